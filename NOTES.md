@@ -1,0 +1,24 @@
+# Notes
+
+## Open questions
+- **Which rule book?** The spec names none. The console follows FIBA's counts: a team may commit four
+  fouls in a period before a personal foul costs two free throws, and a player is out at five. A
+  game file can change both numbers. There's no one-and-one, no last-two-minutes rule, and no
+  ejection for two technical fouls.
+- **Does overtime start a new count?** FIBA carries the fourth period's team fouls on, but the spec
+  says that a foul's consequence depends only on its own period. The spec wins, so it starts at zero.
+- **What becomes of the free throws for a foul that never was?** The foul stays in the list, marked
+  void. Its free throws stay linked to it, and are listed as wrongly awarded.
+- **What if the event list contradicts itself when it's loaded?** A wrongly charged foul can cause
+  just that, so it loads, with a warning. An amendment is refused if it adds a contradiction.
+
+## Rules that must always hold
+1. After any amendment, the team fouls and the bonus are what I'd get by counting the amended events
+   from scratch.
+2. What a foul costs depends only on that foul and the earlier fouls of its period.
+3. Every free throw that shouldn't have been shot is listed, and so is every one that should have
+   been and wasn't. No others are.
+4. An amendment that would contradict a later event, such as a player who fouls out and yet appears
+   later, is refused.
+5. Every recorded free throw stays linked to exactly one foul.
+6. Nothing changes until I say yes, and then only the foul that I amended.
