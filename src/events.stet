@@ -1,0 +1,35 @@
+// The things that a game's event list records.
+
+pub type Side = home | away
+
+pub fn Side.opponent(self) -> Side {
+  if self is :home { :away } else { :home }
+}
+
+pub data Player { name: Text, side: Side }
+
+// When an event happened. Events are ordered by their line in the game file, since several can
+// share a reading of the clock. The clock is the time left in the period, in tenths of a second.
+pub data Stamp { line: Size, period: Size, clock: Size }
+
+// `shots` is the free throws that a foul costs, and `bonus_shots` is what it costs once the other
+// team is in the bonus. A foul that `counts` is a team foul, and one of its player's own.
+pub table Kind   | word: Str   | shots: Size | bonus_shots: Size | counts: Bool | needs_court: Bool {
+  personal       | "personal"  | 0           | 2                 | true         | true
+  offensive      | "offensive" | 0           | 0                 | true         | true
+  double         | "double"    | 0           | 0                 | true         | true
+  and_one        | "and-one"   | 1           | 1                 | true         | true
+  shooting_two   | "shooting2" | 2           | 2                 | true         | true
+  shooting_three | "shooting3" | 3           | 3                 | true         | true
+  flagrant       | "flagrant"  | 2           | 2                 | true         | true
+  technical      | "technical" | 1           | 1                 | true         | false
+  bench          | "bench"     | 1           | 1                 | false        | false
+}
+
+// What a foul is recorded as, which is all that an amendment can change. A void foul is one that
+// was never a foul at all. It stays in the list so that its free throws keep their link.
+pub data Charge { player: Player, kind: Kind, is_void: Bool = false }
+
+pub fn Charge.counts(self) -> Bool { not @is_void and @kind.counts }
+
+pub data Foul { label: Text, at: Stamp, charge: Charge }
