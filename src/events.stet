@@ -33,3 +33,5 @@ pub data Charge { player: Player, kind: Kind, is_void: Bool = false }
 pub fn Charge.counts(self) -> Bool { not @is_void and @kind.counts }
 
 pub data Foul { label: Text, at: Stamp, charge: Charge }
+
+pub data FreeThrow { at: Stamp, shooter: Player, is_made: Bool }
