@@ -26,6 +26,10 @@ pub table Kind   | word: Str   | shots: Size | bonus_shots: Size | counts: Bool 
   bench          | "bench"     | 1           | 1                 | false        | false
 }
 
+pub fn Kind.words() -> List<Text> { Kind.all.map(kind => copy kind.word) }
+
+pub fn Kind.from_word(word: Str) -> Kind? { Kind.all.first_where(kind => kind.word == word) }
+
 // What a foul is recorded as, which is all that an amendment can change. A void foul is one that
 // was never a foul at all. It stays in the list so that its free throws keep their link.
 pub data Charge { player: Player, kind: Kind, is_void: Bool = false }
@@ -35,3 +39,8 @@ pub fn Charge.counts(self) -> Bool { not @is_void and @kind.counts }
 pub data Foul { label: Text, at: Stamp, charge: Charge }
 
 pub data FreeThrow { at: Stamp, shooter: Player, is_made: Bool }
+
+// Anything else that shows a player on the court, such as a shot or a rebound.
+pub data Play { at: Stamp, player: Player }
+
+pub data Substitution { at: Stamp, enters: Player, leaves: Player }

@@ -1,0 +1,165 @@
+// The game file, whose format is in README.md.
+import unicode
+import ./events { Charge, Foul, FreeThrow, Kind, Play, Player, Side, Stamp, Substitution }
+import ./game { Game, Limit, Setup }
+
+pub data BadLine { line: Size, message: Text }
+
+// The lines above the first period.
+type Heading {
+  teams: Map<Side, Text> = Map(),
+  players: Map<Text, Player> = Map(),
+  team_foul_limit: Limit? = none,
+  player_foul_limit: Limit? = none,
+}
+
+// A line that is neither blank nor a comment.
+type Line { number: Size, words: List<Str> }
+
+fn Line.error(self, message: Str) -> BadLine { BadLine { line: @number, message } }
+
+pub fn parse(text: Str) -> Game {
+  lines = significant_lines(text)
+  first_period = lines.find_where(line => line.words[0] == "period") else lines.size
+
+  var heading = Heading {}
+  for line in lines[..first_period] { heading.read(line) }
+
+  heading_end = lines.get(first_period)?.number else max(text.lines().size, 1)
+  var game = Game { setup: heading.finish(heading_end) }, clock: Size? = none
+  for line in lines[first_period..] {
+    if line.words[0] == "period" {
+      start_period(edit game, line)
+      clock = none
+      continue
+    }
+
+    now = parse_clock(line.words[0])
+      else fail line.error("expected a period, or an event that starts with a time such as 9:41")
+    if clock is some(before) and now > before {
+      fail line.error("the clock counts down, but this event has more time left than the last")
+    }
+
+    clock = now
+    add_event(edit game, line, Stamp { line: line.number, period: game.periods, clock: now })
+  }
+
+  game
+}
+
+fn significant_lines(text: Str) -> List<Line> {
+  var lines = List<Line>()
+  for index, line in text.trim_prefix("\u{FEFF}").lines() {
+    words = line.words().list()
+    if words.first() is some(word) and not word.starts_with("#") {
+      lines.push(Line { number: index + 1, words })
+    }
+  }
+
+  lines
+}
+
+fn Heading.read(edit self, line: Line) {
+  match line.words {
+    ["home", _, _, ..] => @add_team(line, :home)
+    ["away", _, _, ..] => @add_team(line, :away)
+    ["team-foul-limit", word] => set_limit(edit @team_foul_limit, line, word)
+    ["player-foul-limit", word] => set_limit(edit @player_foul_limit, line, word)
+    else =>
+      fail line.error("expected home TEAM PLAYER..., away TEAM PLAYER..., a limit or period 1")
+  }
+}
+
+fn Heading.add_team(edit self, line: Line, side: Side) {
+  team = line.words[1]
+  if @teams.has(side) {
+    fail line.error("there is already a line for the {side.name} team")
+  }
+
+  if @teams.get(side.opponent()) == team { fail line.error("both teams are called {team}") }
+
+  @teams[side] = team
+  for name in line.words[2..] {
+    key = unicode.name_key(name)
+    if @players.has(key) { fail line.error("there are two players called {name}") }
+    @players[key] = Player { name, side }
+  }
+}
+
+fn set_limit(edit limit: Limit?, line: Line, word: Str) {
+  if limit is not none { fail line.error("{line.words[0]} is already set") }
+  limit = Limit.of(word.parse_digits(10) else 0)
+    else fail line.error("a limit is a whole number, from 1 up")
+}
+
+fn Heading.finish(self, line: Size) -> Setup {
+  missing = BadLine { line, message: "a home team and an away team have to come before period 1" }
+  Setup {
+    home: @teams.get(:home) else fail missing,
+    away: @teams.get(:away) else fail missing,
+    players: @players,
+    team_foul_limit: @team_foul_limit else 4,
+    player_foul_limit: @player_foul_limit else 5,
+  }
+}
+
+fn start_period(edit game: Game, line: Line) {
+  next = game.periods + 1
+  if line.words.size != 2 or line.words[1] != "{next}" { fail line.error("expected period {next}") }
+  game.periods = next
+}
+
+// Reads 9:41 or 0:03.4 as tenths of a second.
+fn parse_clock(word: Str) -> Size? {
+  (whole, fraction) = word.cut('.')
+  (minutes_text, some(seconds_text)) = whole.cut(':') else return none
+  tenths_text = fraction else "0"
+  if minutes_text.size > 2 or seconds_text.size != 2 or tenths_text.size != 1 { return none }
+
+  minutes = try minutes_text.parse_digits(10)
+  seconds = try seconds_text.parse_digits(10)
+  tenths = try tenths_text.parse_digits(10)
+  if seconds >= 60 { return none }
+  (minutes * 60 + seconds) * 10 + tenths
+}
+
+fn add_event(edit game: Game, line: Line, at: Stamp) {
+  match line.words[1..] {
+    ["foul", label, name, kind] | ["foul", label, name, kind, "void"] => {
+      charge = Charge {
+        player: player(game, line, name),
+        kind: Kind.from_word(kind)
+          else fail line.error("{kind} isn't a kind of foul: {Kind.words().join(", ")}"),
+        is_void: line.words.size == 6,
+      }
+
+      if not game.log.add_foul(Foul { label, at, charge }) {
+        fail line.error("there is already a foul called {label}")
+      }
+    }
+    ["free-throw", label, name, outcome] if outcome is "made" | "missed" => {
+      foul = game.log.find(label) else fail line.error("no earlier foul is called {label}")
+      shooter = player(game, line, name)
+      game.log.add_free_throw(foul, FreeThrow { at, shooter, is_made: outcome == "made" })
+    }
+    ["play", name, ..] => game.plays.push(Play { at, player: player(game, line, name) })
+    ["sub", entering, "for", leaving] => {
+      enters = player(game, line, entering)
+      leaves = player(game, line, leaving)
+      if enters.side != leaves.side or enters == leaves {
+        fail line.error("a substitution takes two players of one team")
+      }
+
+      game.substitutions.push(Substitution { at, enters, leaves })
+    }
+    ["foul", ..] => fail line.error("expected TIME foul LABEL PLAYER KIND")
+    ["free-throw", ..] => fail line.error("expected TIME free-throw LABEL PLAYER made, or missed")
+    ["play", ..] => fail line.error("expected TIME play PLAYER")
+    ["sub", ..] => fail line.error("expected TIME sub PLAYER for PLAYER")
+    else => fail line.error("expected foul, free-throw, play or sub after the time")
+  }
+}
+
+fn player(game: Game, line: Line, name: Str) -> Player {
+  game.setup.find_player(name) else fail line.error("neither team has a player called {name}")
+}
