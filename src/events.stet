@@ -10,7 +10,8 @@ pub data Player { name: Text, side: Side }
 
 // When an event happened. Events are ordered by their line in the game file, since several can
 // share a reading of the clock. The clock is the time left in the period, in tenths of a second.
-pub data Stamp { line: Size, period: Size, clock: Size }
+// Events have the same `stoppage` if the clock didn't run between them.
+pub data Stamp { line: Size, period: Size, clock: Size, stoppage: Size = 0 }
 
 // `shots` is the free throws that a foul costs, and `bonus_shots` is what it costs once the other
 // team is in the bonus. A foul that `counts` is a team foul, and one of its player's own.

@@ -19,6 +19,8 @@ pub fn FoulLog.new() -> FoulLog { FoulLog {} }
 
 pub fn FoulLog.fouls(self) -> [Foul] { @labeled.by_id.values }
 
+pub fn FoulLog.all_free_throws(self) -> [FreeThrow] { @free_throws.values }
+
 pub fn FoulLog.has(self, id: Id<Foul>) -> Bool { @labeled.has(id) }
 
 pub fn FoulLog.find(self, label: Str) -> Id<Foul>? { @labeled.find(unicode.name_key(label)) }

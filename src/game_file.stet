@@ -26,10 +26,11 @@ pub fn parse(text: Str) -> Game {
   for line in lines[..first_period] { heading.read(line) }
 
   heading_end = lines.get(first_period)?.number else max(text.lines().size, 1)
-  var game = Game { setup: heading.finish(heading_end) }, clock: Size? = none
+  var game = Game { setup: heading.finish(heading_end) }, clock: Size? = none, stoppage: Size = 0
   for line in lines[first_period..] {
     if line.words[0] == "period" {
       start_period(edit game, line)
+      if clock != 0 { stoppage += 1 }  // The rest of the last period was played.
       clock = none
       continue
     }
@@ -40,8 +41,14 @@ pub fn parse(text: Str) -> Game {
       fail line.error("the clock counts down, but this event has more time left than the last")
     }
 
+    if clock is some(before) and now < before { stoppage += 1 }
     clock = now
-    add_event(edit game, line, Stamp { line: line.number, period: game.periods, clock: now })
+    add_event(edit game, line, Stamp {
+      line: line.number,
+      period: game.periods,
+      clock: now,
+      stoppage,
+    })
   }
 
   game

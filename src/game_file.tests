@@ -33,9 +33,15 @@ test "every kind of line is read" {
     Charge { player: kim, kind: :personal, is_void: true },
   ]
   expect game.log.free_throws_for(0).map(shot => shot.is_made) == [true, false]
-  expect game.plays == [Play { at: Stamp { line: 13, period: 2, clock: 34 }, player: kim }]
-  expect game.substitutions
-    == [Substitution { at: Stamp { line: 12, period: 2, clock: 6000 }, enters: kim, leaves: lee }]
+  expect game.plays
+    == [Play { at: Stamp { line: 13, period: 2, clock: 34, stoppage: 3 }, player: kim }]
+  expect game.substitutions == [
+    Substitution {
+      at: Stamp { line: 12, period: 2, clock: 6000, stoppage: 2 },
+      enters: kim,
+      leaves: lee,
+    },
+  ]
 }
 
 test "the limits are four and five unless the file says otherwise" {
