@@ -1,5 +1,6 @@
 // A game: its teams, its limits and its events.
 import unicode
+import ./bonus { Bonus }
 import ./events { Play, Player, Side, Substitution }
 import ./foul_log { FoulLog }
 
@@ -26,3 +27,5 @@ pub data Game {
   plays: List<Play> = [],
   substitutions: List<Substitution> = [],
 }
+
+pub fn Game.bonus(self) -> Bonus { bonus.count(@log.fouls(), @setup.team_foul_limit) }
