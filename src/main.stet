@@ -1,32 +1,31 @@
 // fouls GAME
+//
+// Exits with 1 if a command failed, and with 2 if the game or the input can't be read.
 import cli
 import io
-import printf
 import system
-import ./game_file
-import ./report
+import ./console
+import ./game_file { BadLine }
+import ./sheet { Sheet }
 
-// Shows a basketball game's team fouls, bonus and wrong free throws.
+// Amends a basketball game's fouls, and shows the bonus and the wrong free throws.
 data Options { game: cli.File }
 
 Options is cli.Cli { game as "GAME" }
 
-// Names come from the game file, so they may hold control characters.
-fn say(text: Str) {
-  for line in text.lines() { Console.print(printf.replace_control_chars(line)) }
+fn run(path: Path) -> u8 {
+  var sheet = Sheet.load(path)
+  if console.run(edit sheet) { 0 } else { 1 }
 }
 
 fn main() -> u8 {
   options = cli.read<Options>("fouls") catch e { return cli.report(e) }
-  game = game_file.parse(io.read_text(options.game.path())) catch e {
+  run(options.game.path()) catch e {
     message = match e {
-      game_file.BadLine(bad) => "line {bad.line}: {bad.message}"
+      BadLine(bad) => "line {bad.line}: {bad.message}"
       io.Error(reason) => "{reason}"
     }
 
-    return io.report(2, "fouls: {system.unquoted_line(message)}")
+    io.report(2, "fouls: {system.unquoted_line(message)}")
   }
-
-  say(report.status(game))
-  0
 }

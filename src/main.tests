@@ -1,5 +1,5 @@
 // These tests run the real main on a simulated machine.
-import server/scenarios { CommandResult, run_command }
+import server/scenarios { CommandResult, becomes_true, run_command, start_command, write_file }
 
 const final: Str = embed "../examples/final.game"
 
@@ -41,5 +41,39 @@ test "control characters in a name don't reach the terminal" with scenarios {
   text = "home H A\u{1B}\naway O B\nplayer-foul-limit 1\nperiod 1\n1:00 foul F1 A\u{1B} double\n1:00 play A\u{1B}"
   with_game(text, () => {
     expect run_command("game").stdout.contains("Contradiction: A\u{FFFD} (H)")
+  })
+}
+
+test "commands run until quit, and a failed one makes the exit code 1" with scenarios {
+  with_game(final, () => {
+    expect run_command("game", input: "\nstatus\nquit\nstatus\n")
+      == CommandResult { stdout: opening + opening }
+    expect run_command("game", input: "help").stdout.contains("fouls [PERIOD]")
+    expect run_command("game", input: "dunk\nstatus") == CommandResult {
+      exit_code: 1,
+      stdout: "{opening}dunk isn't a command. Try help.\n{opening}",
+    }
+  })
+}
+
+// Types a line, and waits for the console to print the text.
+fn enter(console: scenarios.HostProcess, line: Str, expected: Str) {
+  printed = console.stdout().size
+  console.type_text("{line}\n")
+  expect becomes_true(1s, () => console.stdout()[printed..].contains(expected))
+}
+
+test "events that are added during a session are picked up, and a damaged file can be left"
+    with scenarios {
+  with_game(final, () => {
+    console = start_command("game")
+    enter(console, "fouls", "F13")
+    write_file("game", final + "0:30 foul F14 Vega personal\n")
+    enter(console, "status", "was loaded again")
+    enter(console, "fouls 2", "F14")
+    write_file("game", final + "0:30 foul\n")
+    enter(console, "status", "now has a mistake on line 30")
+    console.type_text("quit\n")
+    expect console.wait_for_exit(1s) == 1
   })
 }

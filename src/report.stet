@@ -3,7 +3,7 @@ import unicode
 import ./audit { Finding }
 import ./bonus { Bonus }
 import ./conflicts { Conflict }
-import ./events { Player, Side, Stamp }
+import ./events { Charge, Player, Side, Stamp }
 import ./game { Game }
 
 // The bonus, the wrong free throws, and any contradictions.
@@ -14,6 +14,31 @@ pub fn status(game: Game) -> Text {
   }
 
   text
+}
+
+// The fouls of one period, or of the whole game.
+pub fn fouls(game: Game, period: Size?) -> Text {
+  state = game.bonus()
+  outs = conflicts.foul_outs(game.log.fouls(), game.setup.player_foul_limit)
+  var rows: List<List<Text>> = [["Foul", "Time", "Player", "Kind", "Team foul", "Due", "Shot"]]
+  for position, foul in game.log.fouls() {
+    if period is some(only) and foul.at.period != only { continue }
+
+    ruling = state.rulings[position]
+    var row: List<Text> = [
+      foul.label,
+      moment(foul.at),
+      who(game, foul.charge.player),
+      kind_of(foul.charge),
+      if foul.charge.counts() { "{ruling.earlier + 1}" } else { "-" },
+      "{ruling.shots}",
+      "{game.log.free_throws_for(position).size}",
+    ]
+    if outs.get(foul.charge.player) == foul.at { row.push("fouls out") }
+    rows.push(row)
+  }
+
+  if rows.size == 1 { "No fouls.\n" } else { unicode.format_table(rows, []) }
 }
 
 fn bonus_table(game: Game) -> Text {
@@ -76,6 +101,10 @@ fn contradiction(game: Game, conflict: Conflict) -> Text {
       "{player} fouls at {place(conflict.at)}, yet {move} at {place(conflict.evidence)}"
     }
   }
+}
+
+fn kind_of(charge: Charge) -> Text {
+  if charge.is_void { "{charge.kind.word}, void" } else { charge.kind.word }
 }
 
 fn who(game: Game, player: Player) -> Text { "{player.name} ({game.setup.team(player.side)})" }

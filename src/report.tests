@@ -31,3 +31,26 @@ test "the status has the bonus, each wrong free throw and each contradiction" {
 
     """
 }
+
+test "the list of fouls has each one's count, its free throws, and who fouls out" {
+  game = game_file.parse("""
+    home Hawks Diaz
+    away Owls Lee
+    team-foul-limit 1
+    player-foul-limit 2
+    period 1
+    9:00 foul F1 Diaz personal
+    8:00 foul F2 Lee and-one void
+    8:00 free-throw F2 Diaz made
+    7:00 foul F3 Diaz personal
+    period 2
+    """)
+  expect fouls(game, each(none, some(1))) == """
+    Foul  Time     Player        Kind           Team foul  Due  Shot
+    F1    P1 9:00  Diaz (Hawks)  personal       1          0    0
+    F2    P1 8:00  Lee (Owls)    and-one, void  -          0    1
+    F3    P1 7:00  Diaz (Hawks)  personal       2          2    0     fouls out
+
+    """
+  expect fouls(game, 2) == "No fouls.\n"
+}
