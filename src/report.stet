@@ -41,6 +41,69 @@ pub fn fouls(game: Game, period: Size?) -> Text {
   if rows.size == 1 { "No fouls.\n" } else { unicode.format_table(rows, []) }
 }
 
+// What amending the foul at `position` does.
+pub fn preview(before: Game, after: Game, position: Size) -> Text {
+  was = before.log.fouls()[position]
+  now = after.log.fouls()[position]
+  var text = "{now.label} at {moment(now.at)}: {charged(before, was.charge)} -> {charged(after, now.charge)}\n"
+  text.add(bonus_changes(before, after, now.at.period))
+  text.add(free_throw_changes(before, after))
+  text + foul_out_changes(before, after, was.charge.player, now.charge.player)
+}
+
+pub fn refusal(game: Game, added: [Conflict]) -> Text {
+  "Refused. The amendment would contradict other events:\n"
+    + added.map(conflict => "  {contradiction(game, conflict)}\n").join("")
+}
+
+fn bonus_changes(before: Game, after: Game, period: Size) -> Text {
+  var rows: List<List<Text>> = [bonus_heading]
+  for side in Side.all {
+    was = bonus_row(before, before.bonus(), period, side)
+    var row = bonus_row(after, after.bonus(), period, side)
+    for column in 0..row.size {
+      if row[column] != was[column] { row[column] = "{was[column]} -> {row[column]}" }
+    }
+
+    rows.push(row)
+  }
+
+  unicode.format_table(rows, [])
+}
+
+// Lists every free throw that would be wrong, and those that would no longer be.
+fn free_throw_changes(before: Game, after: Game) -> Text {
+  was = audit.findings(before.log, before.bonus())
+  now = audit.findings(after.log, after.bonus())
+  was_wrong = Set.of(was)
+  is_wrong = Set.of(now)
+  rows = now.map(
+    finding => finding_row(after, finding)
+      + [if was_wrong.has(finding) { "(as before)" } else { "(new)" }]
+  )
+  put_right =
+    was.filter(finding => not is_wrong.has(finding)).map(finding => finding_row(before, finding))
+
+  text = free_throw_summary(now) + indent(unicode.format_table(rows, []))
+  if put_right.is_empty() { return text }
+  text + "No longer wrong:\n" + indent(unicode.format_table(put_right, []))
+}
+
+fn foul_out_changes(before: Game, after: Game, old_player: Player, new_player: Player) -> Text {
+  was = conflicts.foul_outs(before.log.fouls(), before.setup.player_foul_limit)
+  now = conflicts.foul_outs(after.log.fouls(), after.setup.player_foul_limit)
+  var text = ""
+  for player in Set.of([old_player, new_player]) {
+    if now.get(player) == was.get(player) { continue }
+    text.add(match now.get(player) {
+      some(at) => "{who(after, player)} now fouls out at {moment(at)}.\n"
+      none => "{who(after, player)} no longer fouls out.\n"
+    })
+  }
+
+  text
+}
+
 fn bonus_table(game: Game) -> Text {
   state = game.bonus()
   var rows: List<List<Text>> = [bonus_heading]
@@ -68,11 +131,15 @@ fn bonus_row(game: Game, state: Bonus, period: Size, side: Side) -> List<Text> {
 
 fn wrong_free_throws(game: Game) -> Text {
   found = audit.findings(game.log, game.bonus())
+  rows = found.map(finding => finding_row(game, finding))
+  free_throw_summary(found) + indent(unicode.format_table(rows, []))
+}
+
+fn free_throw_summary(found: [Finding]) -> Text {
   if found.is_empty() { return "No free throw was wrongly awarded or missed.\n" }
 
   awarded = found.count(finding => finding.mistake is :awarded(_))
   "Free throws: {awarded} wrongly awarded, {found.size - awarded} wrongly missed\n"
-    + indent(unicode.format_table(found.map(finding => finding_row(game, finding)), []))
 }
 
 fn finding_row(game: Game, finding: Finding) -> List<Text> {
@@ -102,6 +169,8 @@ fn contradiction(game: Game, conflict: Conflict) -> Text {
     }
   }
 }
+
+fn charged(game: Game, charge: Charge) -> Text { "{who(game, charge.player)}, {kind_of(charge)}" }
 
 fn kind_of(charge: Charge) -> Text {
   if charge.is_void { "{charge.kind.word}, void" } else { charge.kind.word }

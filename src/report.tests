@@ -54,3 +54,45 @@ test "the list of fouls has each one's count, its free throws, and who fouls out
     """
   expect fouls(game, 2) == "No fouls.\n"
 }
+
+test "a preview has what changes in the bonus, the free throws and who fouls out" {
+  text = """
+    home Hawks Diaz
+    away Owls Lee
+    team-foul-limit 1
+    player-foul-limit 2
+    period 1
+    9:00 foul F1 Lee technical
+    8:00 foul F2 Diaz personal
+    7:00 foul F3 Diaz personal
+    7:00 free-throw F3 Lee made
+    """
+  amended = game_file.parse(text.replace("F2 Diaz", "F2 Lee"))
+  expect preview(game_file.parse(text), amended, 1) == """
+    F2 at P1 8:00: Diaz (Hawks), personal -> Lee (Owls), personal
+    Period  Team   Fouls   In the bonus
+    1       Hawks  2 -> 1  after F1 at 9:00
+    1       Owls   1 -> 2  after F2 at 8:00 -> after F3 at 7:00
+    Free throws: 1 wrongly awarded, 3 wrongly missed
+      F1  P1 9:00  wrongly missed   Hawks, shot 1       (as before)
+      F2  P1 8:00  wrongly missed   Hawks, shot 1       (new)
+      F2  P1 8:00  wrongly missed   Hawks, shot 2       (new)
+      F3  P1 7:00  wrongly awarded  Lee (Owls), scored  (new)
+    No longer wrong:
+      F3  P1 7:00  wrongly missed  Owls, shot 2
+    Diaz (Hawks) no longer fouls out.
+    Lee (Owls) now fouls out at P1 8:00.
+
+    """
+}
+
+test "a refusal names the event that it would contradict" {
+  game = game_file.parse(
+    "home Hawks Diaz Tran\naway Owls Lee\nperiod 1\n9:00 sub Tran for Diaz\n8:00 foul F1 Diaz personal"
+  )
+  expect refusal(game, conflicts.find(game)) == """
+    Refused. The amendment would contradict other events:
+      Diaz (Hawks) fouls at P1 8:00 (line 5), yet went off at P1 9:00 (line 4)
+
+    """
+}
