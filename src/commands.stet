@@ -1,19 +1,28 @@
 // The lines that the scorer types.
+import idmap { Id }
+import unicode
+import ./amendment { Change }
+import ./events { Foul, Kind, Player }
 import ./game { Game }
 
-pub type Command = status | fouls(period: Size?) | help | quit
+pub type Command = amend(Id<Foul>, Change) | status | fouls(period: Size?) | help | quit
 
 pub data BadCommand { message: Text }
 
-table Verb | usage: Str       | purpose: Str {
-  status   | "status"         | "show the bonus, the wrong free throws and any contradictions"
-  fouls    | "fouls [PERIOD]" | "list the fouls"
-  help     | "help"           | "show this list"
-  quit     | "quit"           | "leave the console"
+table Verb | usage: Str                  | purpose: Str {
+  charge   | "charge FOUL PLAYER [KIND]" | "charge a foul to another player, of either team"
+  kind     | "kind FOUL KIND"            | "change what kind of foul it was"
+  void     | "void FOUL"                 | "it was never a foul"
+  restore  | "restore FOUL"              | "a void foul was a foul after all"
+  status   | "status"                    | "show the bonus, the wrong free throws and any contradictions"
+  fouls    | "fouls [PERIOD]"            | "list the fouls"
+  help     | "help"                      | "show this list"
+  quit     | "quit"                      | "leave the console"
 }
 
-pub fn help_rows() -> List<List<Text>> {
-  Verb.all.map(verb => [copy verb.usage, copy verb.purpose])
+pub fn help() -> Text {
+  unicode.format_table(Verb.all.map(verb => [copy verb.usage, copy verb.purpose]), [])
+    + "A KIND is one of: {Kind.words().join(", ")}\n"
 }
 
 // False for the lines that have to work even if the game file can no longer be read.
@@ -29,6 +38,12 @@ pub fn parse(game: Game, line: Str) -> Command? {
   verb = Verb.from_name(first.lower_ascii())
     else fail BadCommand { message: "{first} isn't a command. Try help." }
   match (verb, words[1..]) {
+    (:charge, [label, name]) => :amend(foul(game, label), :charge(player(game, name), none))
+    (:charge, [label, name, word]) =>
+      :amend(foul(game, label), :charge(player(game, name), kind(word)))
+    (:kind, [label, word]) => :amend(foul(game, label), :kind(kind(word)))
+    (:void, [label]) => :amend(foul(game, label), :void)
+    (:restore, [label]) => :amend(foul(game, label), :restore)
     (:status, []) => :status
     (:fouls, []) => :fouls(none)
     (:fouls, [word]) => :fouls(period(game, word))
@@ -36,6 +51,20 @@ pub fn parse(game: Game, line: Str) -> Command? {
     (:quit, []) => :quit
     else => fail BadCommand { message: "Usage: {verb.usage}" }
   }
+}
+
+fn foul(game: Game, label: Str) -> Id<Foul> {
+  game.log.find(label) else fail BadCommand { message: "No foul is called {label}. Try fouls." }
+}
+
+fn player(game: Game, name: Str) -> Player {
+  game.setup.find_player(name)
+    else fail BadCommand { message: "Neither team has a player called {name}." }
+}
+
+fn kind(word: Str) -> Kind {
+  Kind.from_word(word.lower_ascii())
+    else fail BadCommand { message: "{word} isn't a kind of foul: {Kind.words().join(", ")}" }
 }
 
 fn period(game: Game, word: Str) -> Size {

@@ -23,3 +23,21 @@ test "a mistyped command says what's wrong" {
   period = each("0", "2", "x", "99999999999999999999")
   expect problem("fouls {period}") == "The game has no period {period}."
 }
+
+test "each amendment names a foul and a change" {
+  game = sample()
+  id = game.log.find("F2") else panic("the sample has F2")
+  okafor = Player { name: "Okafor", side: :home }
+  expect parse(game, "charge f2 okafor") == :amend(id, :charge(okafor, none))
+  expect parse(game, "charge F2 Okafor And-One") == :amend(id, :charge(okafor, :and_one))
+  expect parse(game, "kind F2 shooting3") == :amend(id, :kind(:shooting_three))
+  expect parse(game, "void F2") == :amend(id, :void)
+  expect parse(game, "restore F2") == :amend(id, :restore)
+}
+
+test "an amendment has to name a real foul, player and kind" {
+  expect problem("void F3") == "No foul is called F3. Try fouls."
+  expect problem("charge F1 Wu") == "Neither team has a player called Wu."
+  expect problem("kind F1 rude").starts_with("rude isn't a kind of foul: personal, ")
+  expect problem("void F1 F2") == "Usage: void FOUL"
+}

@@ -1,12 +1,14 @@
 // The conversation with the scorer.
+import idmap { Id }
 import io
 import printf
-import unicode
+import ./amendment { Change, Refusal }
 import ./commands { BadCommand }
+import ./events { Foul }
 import ./game_file { BadLine }
 import ./keyboard
 import ./report
-import ./sheet { Sheet }
+import ./sheet { ChangedMeanwhile, Sheet }
 
 // Runs commands until the scorer quits or the input ends. Returns false if any of them failed.
 pub fn run(edit sheet: Sheet) -> Bool {
@@ -19,6 +21,9 @@ pub fn run(edit sheet: Sheet) -> Bool {
         BadCommand(bad) => bad.message
         BadLine(bad) =>
           "The game file has changed, and now has a mistake on line {bad.line}: {bad.message}"
+        Refusal(refused) => report.refusal(sheet.game, refused.conflicts)
+        ChangedMeanwhile(_) =>
+          "Not committed, because the game file changed meanwhile. Enter the amendment again."
         io.Error(reason) => "Error: {reason}"
       })
 
@@ -40,13 +45,42 @@ fn run_line(edit sheet: Sheet, line: Str) -> Next {
 
   command = commands.parse(sheet.game, line) else return :go_on
   match command {
+    :amend(foul, change) => amend(edit sheet, foul, change)
     :status => say(report.status(sheet.game))
     :fouls(period) => say(report.fouls(sheet.game, period))
-    :help => say(unicode.format_table(commands.help_rows(), []))
+    :help => say(commands.help())
     :quit => return :stop
   }
 
   :go_on
+}
+
+fn amend(edit sheet: Sheet, foul: Id<Foul>, change: Change) {
+  require sheet.game.log.has(foul)
+
+  // Only a proposal that wasn't refused is committed, and only after a yes.
+  claim before Sheet.commit(_, amended, _) {
+    last amendment.propose returned proposal
+      and identical(amended, proposal)
+      and last keyboard.confirm returned true
+  }
+
+  was = sheet.game.log.foul(foul)
+  charge = change.applied_to(was.charge)
+  if charge == was.charge {
+    say("{was.label} is already recorded that way.")
+    return
+  }
+
+  amended = amendment.propose(sheet.game, foul, charge)
+  say(report.preview(sheet.game, amended, sheet.game.log.position_of(foul)))
+  if not keyboard.confirm("Commit this amendment?") {
+    say("Not committed.")
+    return
+  }
+
+  sheet.commit(amended, foul)
+  say("Committed.")
 }
 
 // Names come from the game file, so they may hold control characters.

@@ -54,6 +54,17 @@ pub fn parse(text: Str) -> Game {
   game
 }
 
+// Rewrites one foul's line in the text that it was read from. Every other line stays as it is.
+pub fn with_foul(text: Str, foul: Foul) -> Text {
+  var lines = text.split('\n').map(line => copy line)
+  edit line = lines[foul.at.line - 1]
+  time = line.words().first() else panic("a foul's line starts with its time")
+  void = if foul.charge.is_void { " void" } else { "" }
+  ending = if line.ends_with("\r") { "\r" } else { "" }
+  line = "{time} foul {foul.label} {foul.charge.player.name} {foul.charge.kind.word}{void}{ending}"
+  lines.join("\n")
+}
+
 fn significant_lines(text: Str) -> List<Line> {
   var lines = List<Line>()
   for index, line in text.trim_prefix("\u{FEFF}").lines() {

@@ -106,3 +106,13 @@ test "a damaged file loads or is refused, and never panics" (position: u16, new_
   if new_byte is some(byte) { bytes[index] = byte } else { bytes.truncate(index) }
   _ = problem(bytes.utf8_lossy())
 }
+
+test "rewriting a foul leaves the other lines and the line endings alone" {
+  ending = each("\n", "\r\n")
+  last = each("", "\n", "\n\n# The  end\n")
+  start = "\u{FEFF}{heading}\n# A  comment\nperiod 1\n"
+  text = "{start}09:41.0  foul  F1 diaz personal{last}".replace("\n", ending)
+  charge = Charge { player: Player { name: "Lee", side: :away }, kind: :and_one, is_void: true }
+  expect with_foul(text, Foul { ..parse(text).log.fouls()[0], charge })
+    == "{start}09:41.0 foul F1 Lee and-one void{last}".replace("\n", ending)
+}

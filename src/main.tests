@@ -1,5 +1,8 @@
 // These tests run the real main on a simulated machine.
-import server/scenarios { CommandResult, becomes_true, run_command, start_command, write_file }
+import server/scenarios {
+  CommandResult, becomes_true, check_all_or_nothing, read_file, run_command, start_command,
+  write_file,
+}
 
 const final: Str = embed "../examples/final.game"
 
@@ -76,4 +79,89 @@ test "events that are added during a session are picked up, and a damaged file c
     console.type_text("quit\n")
     expect console.wait_for_exit(1s) == 1
   })
+}
+
+test "an amendment is shown, confirmed and saved" with scenarios {
+  with_game(final, () => {
+    shown = """
+      F3 at P1 7:12: Novak (Hawks), personal -> Lee (Owls), personal
+      Period  Team   Fouls   In the bonus
+      1       Hawks  5 -> 4  no
+      1       Owls   1 -> 2  after F5 at 5:48 -> after F6 at 4:10
+      Free throws: 2 wrongly awarded, 0 wrongly missed
+        F6  P1 4:10  wrongly awarded  Moss (Owls), scored  (new)
+        F6  P1 4:10  wrongly awarded  Moss (Owls), scored  (new)
+      Commit this amendment? [y/N]
+      Committed.
+
+      """
+    expect run_command("game", input: "charge F3 Lee\n{each("y", " YES ")}\n")
+      == CommandResult { stdout: opening + shown }
+    expect read_file("game") == final.replace("F3 Novak", "F3 Lee")
+  })
+}
+
+test "without a yes, nothing changes" with scenarios {
+  with_game(final, () => {
+    answer = each("n", "", "yep", "void F1")
+    expect run_command("game", input: "void F3\n{answer}\nstatus\n").stdout
+      .ends_with("Not committed.\n{opening}")
+    expect run_command("game", input: "void F3\n").stdout.ends_with("Not committed.\n")
+    expect read_file("game") == final
+  })
+}
+
+test "an amendment that fouls out a player who appears later is refused without a question"
+    with scenarios {
+  with_game(final, () => {
+    refusal = """
+      Refused. The amendment would contradict other events:
+        Diaz (Hawks) fouls out at P2 3:57 (line 27), yet appears at P2 1:15 (line 29)
+
+      """
+    expect run_command("game", input: "charge F10 Diaz\n")
+      == CommandResult { exit_code: 1, stdout: opening + refusal }
+    expect read_file("game") == final
+  })
+}
+
+test "an amendment that changes nothing says so" with scenarios {
+  with_game(final, () => {
+    expect run_command("game", input: "restore F1").stdout
+      == "{opening}F1 is already recorded that way.\n"
+  })
+}
+
+test "of two scorers who amend at once, the second has to look again" with scenarios {
+  with_game(final, () => {
+    first = start_command("game")
+    second = start_command("game")
+    enter(first, "void F3", "[y/N]")
+    enter(second, "void F4", "[y/N]")
+    first.type_text("y\n")
+    second.type_text("y\n")
+    expect becomes_true(
+      5s,
+      () => [first, second].all(console => console.stdout().contains("ommitted")),
+    )
+    expect [first, second].count(console => console.stdout().contains("changed meanwhile")) == 1
+
+    (loser, again) = if first.stdout().contains("Committed.") {
+      (second, "void F4")
+    } else {
+      (first, "void F3")
+    }
+
+    enter(loser, again, "[y/N]")
+    enter(loser, "y", "Committed.")
+    expect read_file("game")
+      == final
+        .replace("F3 Novak personal", "F3 Novak personal void")
+        .replace("F4 Lee personal", "F4 Lee personal void")
+  })
+}
+
+test "after a crash or a failing disk, the file has the old game or the amended one"
+    with scenarios {
+  with_game(final, () => check_all_or_nothing("game", input: "void F3\ny\n"))
 }

@@ -1,5 +1,7 @@
 // The game as it stands in its file.
+import idmap { Id }
 import io
+import ./events { Foul }
 import ./game { Game }
 import ./game_file
 
@@ -17,4 +19,26 @@ pub fn Sheet.refresh(edit self) -> Bool {
   @game = game_file.parse(text)
   @text = text
   true
+}
+
+// The file is no longer the one that the scorer was shown.
+pub data ChangedMeanwhile {}
+
+// Saves `amended`, which is this sheet's game with one foul changed.
+pub fn Sheet.commit(edit self, take amended: Game, foul: Id<Foul>) {
+  require amended.log.has(foul)
+
+  claim if fails { identical(self, old self) }
+
+  text = game_file.with_foul(@text, amended.log.foul(foul))
+  io.update(@path, saved => {
+    if saved is some(bytes) and bytes == @text.bytes {
+      copy text.bytes
+    } else {
+      fail ChangedMeanwhile {}
+    }
+  })
+
+  @text = text
+  @game = amended
 }
