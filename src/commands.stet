@@ -1,6 +1,7 @@
 // The lines that the scorer types.
 import idmap { Id }
 import unicode
+import extra/term_ui { Completions }
 import ./amendment { Change }
 import ./events { Foul, Kind, Player }
 import ./game { Game }
@@ -70,4 +71,30 @@ fn kind(word: Str) -> Kind {
 fn period(game: Game, word: Str) -> Size {
   if word.to_int() is some(number) and 1 <= number <= game.periods { return number }
   fail BadCommand { message: "The game has no period {word}." }
+}
+
+// What Tab offers for the word that `typed` ends in.
+pub fn complete(game: Game, typed: Str) -> Completions {
+  (before, partial) = match typed.cut_last(' ') {
+    (before, some(partial)) => (before, partial)
+    (partial, none) => ("", partial)
+  }
+
+  prefix = unicode.name_key(partial)
+  Completions {
+    start: typed.size - partial.size,
+    candidates: next_words(game, before.words().list())
+      .filter(word => unicode.name_key(word).starts_with(prefix)),
+  }
+}
+
+fn next_words(game: Game, words: [Str]) -> List<Text> {
+  first = words.first() else return Verb.all.map(verb => copy verb.name)
+  verb = Verb.from_name(first.lower_ascii()) else return []
+  match (verb, words.size) {
+    (:charge | :kind | :void | :restore, 1) => game.log.fouls().map(foul => foul.label)
+    (:charge, 2) => game.setup.players.map((_, player) => player.name)
+    (:charge, 3) | (:kind, 2) => Kind.words()
+    else => []
+  }
 }

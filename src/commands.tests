@@ -41,3 +41,20 @@ test "an amendment has to name a real foul, player and kind" {
   expect problem("kind F1 rude").starts_with("rude isn't a kind of foul: personal, ")
   expect problem("void F1 F2") == "Usage: void FOUL"
 }
+
+test "Tab completes a command, a foul, a player and a kind" {
+  game = sample()
+  expect complete(game, "ch") == Completions { start: 0, candidates: ["charge"] }
+  expect complete(game, "void ") == Completions { start: 5, candidates: ["F1", "F2"] }
+  expect complete(game, "charge F1  d") == Completions { start: 11, candidates: ["Diaz", "Díaz"] }
+  expect complete(game, "charge F1 DÍ").candidates == ["Díaz"]
+  expect complete(game, "charge F1 Díaz sh")
+    == Completions { start: 16, candidates: ["shooting2", "shooting3"] }
+  expect complete(game, "kind F1 t").candidates == ["technical"]
+  expect complete(game, each("void F1 ", "dunk ")).candidates.is_empty()
+}
+
+test "any line can be parsed or refused, and completed" (line: Text) {
+  _ = problem(line)
+  expect complete(sample(), line).start <= line.size
+}

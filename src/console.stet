@@ -2,19 +2,22 @@
 import idmap { Id }
 import io
 import printf
+import system
 import ./amendment { Change, Refusal }
 import ./commands { BadCommand }
 import ./events { Foul }
 import ./game_file { BadLine }
-import ./keyboard
+import ./keyboard { Keyboard }
 import ./report
 import ./sheet { ChangedMeanwhile, Sheet }
 
 // Runs commands until the scorer quits or the input ends. Returns false if any of them failed.
 pub fn run(edit sheet: Sheet) -> Bool {
   say(report.status(sheet.game))
-  var is_clean = true
-  while keyboard.read_line() is some(line) {
+  if keyboard.is_interactive() { say("Type help for the commands. Tab completes a word.") }
+
+  var keys = Keyboard.new(), is_clean = true
+  while keys.read_command(typed => commands.complete(sheet.game, typed)) is some(line) {
     next = run_line(edit sheet, line) catch e {
       is_clean = false
       say(match e {
@@ -24,6 +27,7 @@ pub fn run(edit sheet: Sheet) -> Bool {
         Refusal(refused) => report.refusal(sheet.game, refused.conflicts)
         ChangedMeanwhile(_) =>
           "Not committed, because the game file changed meanwhile. Enter the amendment again."
+        system.FsError(reason) => "Error: {reason}"
         io.Error(reason) => "Error: {reason}"
       })
 

@@ -1,13 +1,62 @@
-// Reads what the scorer types.
+// Reads what the scorer types: with editing, history and completion at a terminal, and as plain
+// lines from a pipe or a terminal that can't draw.
 import io
+import screen_io { Interrupted, ScreenIo }
 import system
+import terminal { NoTerminal }
+import extra/prompt
+import extra/term_ui { Completions }
 
-// Returns none at the end of the input.
-pub fn read_line() -> Text? { (try io.read_stdin_line(system.no_limit)).utf8_lossy() }
+pub type Keyboard { input: prompt.Input }
 
-// Anything but a yes is a no, and so is the end of the input.
+pub fn Keyboard.new() -> Keyboard { Keyboard { input: prompt.Input.new("> ", []) } }
+
+pub fn is_interactive() -> Bool { Terminal.is_terminal(:input) }
+
+// Returns none at the end of the input. Ctrl-C drops the line, which then reads as blank.
+pub fn Keyboard.read_command(edit self, complete: fn(Str) -> Completions) -> Text? {
+  if not is_interactive() { return read_plain_line() }
+
+  typed = @edit_line(complete) catch e {
+    return match e {
+      NoTerminal(_) => read_plain_line()
+      Interrupted(_) => none
+      system.FsError(reason) => fail reason
+    }
+  }
+
+  match typed {
+    :text(line) => line
+    :interrupted => ""
+    :eof => none
+  }
+}
+
+// Ctrl-C and the end of the input are a no.
 pub fn confirm(question: Str) -> Bool {
+  if not is_interactive() { return confirm_plainly(question) }
+
+  confirm_at_terminal(question) catch e {
+    match e {
+      NoTerminal(_) => confirm_plainly(question)
+      Interrupted(_) => false
+      system.FsError(reason) => fail reason
+    }
+  }
+}
+
+fn Keyboard.edit_line(edit self, complete: fn(Str) -> Completions) -> prompt.LineResult {
+  terminal.prompt(screen => with ScreenIo = screen { @input.read(complete) })
+}
+
+fn confirm_at_terminal(question: Str) -> Bool {
+  terminal.prompt(screen => with ScreenIo = screen { prompt.confirm(question, false) })
+}
+
+fn read_plain_line() -> Text? { (try io.read_stdin_line(system.no_limit)).utf8_lossy() }
+
+fn confirm_plainly(question: Str) -> Bool {
   Console.print("{question} [y/N]")
-  answer = read_line() else return false
+  answer = read_plain_line() else return false
   answer.trim().lower_ascii() is "y" | "yes"
 }

@@ -1,11 +1,12 @@
 // fouls GAME
 //
-// Exits with 1 if a command failed, and with 2 if the game or the input can't be read.
+// Exits with 1 if a piped command failed, and with 2 if the game or the input can't be read.
 import cli
 import io
 import system
 import ./console
 import ./game_file { BadLine }
+import ./keyboard
 import ./sheet { Sheet }
 
 // Amends a basketball game's fouls, and shows the bonus and the wrong free throws.
@@ -15,7 +16,7 @@ Options is cli.Cli { game as "GAME" }
 
 fn run(path: Path) -> u8 {
   var sheet = Sheet.load(path)
-  if console.run(edit sheet) { 0 } else { 1 }
+  if console.run(edit sheet) or keyboard.is_interactive() { 0 } else { 1 }
 }
 
 fn main() -> u8 {
@@ -23,6 +24,7 @@ fn main() -> u8 {
   run(options.game.path()) catch e {
     message = match e {
       BadLine(bad) => "line {bad.line}: {bad.message}"
+      system.FsError(reason) => "{reason}"
       io.Error(reason) => "{reason}"
     }
 

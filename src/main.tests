@@ -1,4 +1,5 @@
 // These tests run the real main on a simulated machine.
+import extra/tui
 import server/scenarios {
   CommandResult, becomes_true, check_all_or_nothing, read_file, run_command, start_command,
   write_file,
@@ -164,4 +165,48 @@ test "of two scorers who amend at once, the second has to look again" with scena
 test "after a crash or a failing disk, the file has the old game or the amended one"
     with scenarios {
   with_game(final, () => check_all_or_nothing("game", input: "void F3\ny\n"))
+}
+
+// Presses the keys, and waits for the terminal's last lines to be these.
+fn press(console: scenarios.HostProcess, keys: Str, expected: Str) {
+  console.type_text(keys)
+  expect becomes_true(1s, () => {
+    var pane = tui.Pane.new(80, 24, 0)
+    _ = pane.push(console.terminal_output().bytes)
+    pane.frame(0)
+      .text()
+      .lines()
+      .map(line => line.trim_end())
+      .join("\n")
+      .trim_end()
+      .ends_with(expected)
+  })
+}
+
+test "at a terminal, Tab completes, Up recalls, and Ctrl-C declines" with scenarios {
+  with_game(final, () => {
+    console = start_command("game", has_terminal: true)
+    press(console, "", ">")
+    press(console, "dunk\r", "Try help.\n>")
+    press(console, "void\u{3}", ">")
+    press(console, "charge F3 ok\t", "> charge F3 Okafor")
+    press(console, "\r", "[y/N]")
+    press(console, "\u{3}", "Not committed.\n>")
+    expect read_file("game") == final
+
+    press(console, "\u{1B}[A", "> charge F3 Okafor")
+    press(console, "\r", "[y/N]")
+    press(console, "y\r", "Committed.\n>")
+    console.type_text("\u{4}")
+    expect console.wait_for_exit(1s) == 0
+    expect read_file("game") == final.replace("F3 Novak", "F3 Okafor")
+  })
+}
+
+test "a terminal that can't draw gets plain lines" with scenarios {
+  with_game(final, () => {
+    console = start_command("TERM=dumb game", has_terminal: true)
+    enter(console, "void F3", "[y/N]")
+    enter(console, "y", "Committed.")
+  })
 }
