@@ -2,6 +2,7 @@
 import idmap { Id }
 import io
 import printf
+import screen_io { Interrupted }
 import system
 import ./amendment { Change, Refusal }
 import ./commands { BadCommand }
@@ -28,6 +29,7 @@ pub fn run(edit sheet: Sheet) -> Bool {
         ChangedMeanwhile(_) =>
           "Not committed, because the game file changed meanwhile. Enter the amendment again."
         system.FsError(reason) => "Error: {reason}"
+        Interrupted(_) => break
         io.Error(reason) => "Error: {reason}"
       })
 

@@ -32,25 +32,20 @@ pub fn Keyboard.read_command(edit self, complete: fn(Str) -> Completions) -> Tex
   }
 }
 
-// Ctrl-C and the end of the input are a no.
+// Ctrl-C and the end of the input are a no. Fails with Interrupted if a signal is ending the
+// program.
 pub fn confirm(question: Str) -> Bool {
   if not is_interactive() { return confirm_plainly(question) }
 
-  confirm_at_terminal(question) catch e {
-    match e {
-      NoTerminal(_) => confirm_plainly(question)
-      Interrupted(_) => false
-      system.FsError(reason) => fail reason
-    }
+  terminal.prompt(screen => with ScreenIo = screen {
+    prompt.confirm(question, false) catch Interrupted(_) { false }
+  }) catch NoTerminal(_) {
+    confirm_plainly(question)
   }
 }
 
 fn Keyboard.edit_line(edit self, complete: fn(Str) -> Completions) -> prompt.LineResult {
   terminal.prompt(screen => with ScreenIo = screen { @input.read(complete) })
-}
-
-fn confirm_at_terminal(question: Str) -> Bool {
-  terminal.prompt(screen => with ScreenIo = screen { prompt.confirm(question, false) })
 }
 
 fn read_plain_line() -> Text? { (try io.read_stdin_line(system.no_limit)).utf8_lossy() }

@@ -210,3 +210,14 @@ test "a terminal that can't draw gets plain lines" with scenarios {
     enter(console, "y", "Committed.")
   })
 }
+
+test "a signal during the question ends the console at once, and commits nothing" with scenarios {
+  with_game(final, () => {
+    console = start_command("game", has_terminal: true)
+    press(console, "", ">")
+    press(console, "void F3\r", "[y/N]")
+    console.signal(:term)
+    expect console.wait_for_exit(1s) == 143
+    expect read_file("game") == final
+  })
+}
