@@ -33,6 +33,12 @@ pub spec fn earlier_fouls(fouls: [Foul], position: Int) -> Int {
   team_fouls(fouls[..position], fouls[position].at.period, fouls[position].charge.player.side)
 }
 
+spec fn reaches_limit(fouls: [Foul], position: Int, period: Int, side: Side, limit: Int) -> Bool {
+  0 <= position < fouls.size
+    and team_fouls(fouls[..position], period, side) == limit - 1
+    and team_fouls(fouls[..position + 1], period, side) == limit
+}
+
 pub fn shots_due(charge: Charge, earlier: Int, limit: Int) -> Size {
   // Only a personal foul is changed by the bonus, and a foul that never was costs nothing.
   claim if charge.is_void { result == 0 }
@@ -65,6 +71,12 @@ pub fn count(fouls: [Foul], limit: Int) -> Bonus {
         == (team_fouls(fouls, period, side) >= limit)
   }
 
+  claim every period: Size, side: Side {
+    if result.tally(period, side).limit_reached_by is some(i) {
+      reaches_limit(fouls, i, period, side, limit)
+    }
+  }
+
   var bonus = Bonus { rulings: [], tallies: Map() }
   for position, foul in fouls {
     invariant bonus.rulings.size == position
@@ -77,6 +89,12 @@ pub fn count(fouls: [Foul], limit: Int) -> Bonus {
       bonus.tally(period, side).fouls == team_fouls(fouls[..position], period, side)
         and (bonus.tally(period, side).limit_reached_by is not none)
           == (bonus.tally(period, side).fouls >= limit)
+    }
+
+    invariant every period: Size, side: Side {
+      if bonus.tally(period, side).limit_reached_by is some(i) {
+        reaches_limit(fouls, i, period, side, limit)
+      }
     }
 
     var tally = bonus.tally(foul.at.period, foul.charge.player.side)

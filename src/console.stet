@@ -14,6 +14,8 @@ import ./sheet { ChangedMeanwhile, Sheet }
 
 // Runs commands until the scorer quits or the input ends. Returns false if any of them failed.
 pub fn run(edit sheet: Sheet) -> Bool {
+  claim never uses files except [files.read, amend]
+
   say(report.status(sheet.game))
   if keyboard.is_interactive() { say("Type help for the commands. Tab completes a word.") }
 
@@ -64,7 +66,8 @@ fn run_line(edit sheet: Sheet, line: Str) -> Next {
 fn amend(edit sheet: Sheet, foul: Id<Foul>, change: Change) {
   require sheet.game.log.has(foul)
 
-  // Only a proposal that wasn't refused is committed, and only after a yes.
+  // Only a proposal that wasn't refused is saved, and only after a yes.
+  claim never uses files except [Sheet.commit]
   claim before Sheet.commit(_, amended, _) {
     last amendment.propose returned proposal
       and identical(amended, proposal)

@@ -15,6 +15,8 @@ data Options { game: cli.File }
 Options is cli.Cli { game as "GAME" }
 
 fn run(path: Path) -> u8 {
+  claim never uses files except [files.read, console.run]
+
   var sheet = Sheet.load(path)
   if console.run(edit sheet) or keyboard.is_interactive() { 0 } else { 1 }
 }
