@@ -16,6 +16,14 @@ END
 "$PROGRAM" game < /dev/null > out
 grep -qF 'after F1 at 9:00' out
 
+printf 'void F1\ny\n' | "$PROGRAM" game > out
+grep -qF 'Free throws: 2 wrongly awarded, 0 wrongly missed' out
+grep -qxF '9:00 foul F1 Diaz personal void' game
+
+# A new run starts from the amended events.
+"$PROGRAM" game < /dev/null > out
+grep -qF 'after F2 at 8:00' out
+
 code=0
 "$PROGRAM" missing 2> err || code=$?
 test "$code" = 2

@@ -1,0 +1,22 @@
+#!/bin/sh
+# Runs every command on a game of 100,000 fouls, far more than any real one has. Work that grew with
+# the square of the events wouldn't finish.
+set -e
+
+awk 'BEGIN {
+  printf "home Hawks"
+  for (i = 0; i <= 25000; i++) printf " h%d", i
+  print "\naway Owls Lee\nperiod 1"
+  for (i = 0; i < 100000; i++) {
+    player = int(i / 4)
+    print "1:00 foul F" i " h" player " personal"
+    print "1:00 free-throw F" i " Lee made"
+    if (i % 4 == 3) print "1:00 sub h" (player + 1) " for h" player
+  }
+}' > game
+
+printf '%s\n' fouls 'void F0' y 'restore F0' y 'kind F1 shooting2' y 'charge F2 Lee' y status |
+  "$PROGRAM" game > out
+test "$(grep -cxF 'Committed.' out)" = 4
+grep -qxF '1:00 foul F2 Lee personal' game
+grep -qE '^1 +Hawks +99999 +no$' out
