@@ -22,3 +22,20 @@
    later, is refused.
 5. Every recorded free throw stays linked to exactly one foul.
 6. Nothing changes until I say yes, and then only the foul that I amended.
+
+## Other rules
+- Events at the same time are in the order of their lines.
+- Players and foul labels match in any case, and no two players in a game may share a name.
+- Appearing means a play, a free throw, a foul that counts or coming on. Going off counts too, if the
+  clock has run since the player fouled out.
+- A substitution says nothing about other periods, since lineups change between them with no record.
+- An amendment that contradicts an earlier substitution is refused too.
+- Free throws by the team that fouled are all wrongly awarded. Of the other team's, the first ones
+  stand, up to the number due. Which of its players shot them isn't judged.
+- The console reports wrong free throws, and never adds, removes or moves one.
+- Charging a void foul restores it. To swap two fouls when each step would be refused, void one first.
+- A commit rewrites that foul's line and no other, and the old line isn't kept.
+- A game file that something else changes is loaded again at the next command. If it changes while the
+  question is open, the amendment isn't committed.
+- From a pipe, any answer but y or yes is a no. So are Ctrl-C and the end of the input at a terminal.
+- The history of typed lines lasts for one session.
