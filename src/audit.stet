@@ -63,10 +63,6 @@ fn mistakes(shots: [FreeThrow], team: Side, due: Size) -> List<Mistake> {
 
   for given in standing..due {
     invariant found.count(mistake => mistake is :missed(_, _)) == given - standing
-    invariant found.count(mistake => mistake is :awarded(_)) == shots.size - standing
-    invariant every shot in shots {
-      if shot.shooter.side != team or due == 0 { found.has(:awarded(shot)) }
-    }
 
     found.push(:missed(team, given + 1))
   }

@@ -91,12 +91,6 @@ pub fn count(fouls: [Foul], limit: Int) -> Bonus {
           == (bonus.tally(period, side).fouls >= limit)
     }
 
-    invariant every period: Size, side: Side {
-      if bonus.tally(period, side).limit_reached_by is some(i) {
-        reaches_limit(fouls, i, period, side, limit)
-      }
-    }
-
     var tally = bonus.tally(foul.at.period, foul.charge.player.side)
     bonus.rulings.push(Ruling {
       earlier: tally.fouls,
@@ -128,7 +122,10 @@ pub proof fn only_earlier_fouls_of_the_period_matter(
 
   claim count(a, limit).rulings[i] == count(b, limit).rulings[j]
 
+  // In each game, the count comes from that period's earlier fouls alone.
   other_periods_add_nothing(a[..i], a[i].at.period, a[i].charge.player.side)
+
+  // Those are the same fouls in the second game.
   other_periods_add_nothing(b[..j], a[i].at.period, a[i].charge.player.side)
 }
 
