@@ -14,9 +14,10 @@ data Options { game: cli.File }
 
 Options is cli.Cli { game as "GAME" }
 
-fn run(path: Path) -> u8 {
-  claim never uses files except [files.read, console.run]
+// The console's own claims say when it may write.
+claim never uses files except [files.read, console.run]
 
+fn run(path: Path) -> u8 {
   var sheet = Sheet.load(path)
   if console.run(edit sheet) or keyboard.is_interactive() { 0 } else { 1 }
 }
