@@ -15,6 +15,19 @@ pub type FoulLog {
     if @free_throws.has(id) { @links.owner_of(id) is not none }
   }
 
+  // Which of a foul's free throws stand depends on their order.
+  claim every foul: Id<Foul> { in_order(@links.members_of(foul), @free_throws) }
+
+spec fn in_order(ids: [Id<FreeThrow>], free_throws: IdMap<FreeThrow>) -> Bool {
+  every j in 0..ids.size {
+    every i in 0..j {
+      free_throws.has(ids[i])
+        and free_throws.has(ids[j])
+        and free_throws.position_of(ids[i]) < free_throws.position_of(ids[j])
+    }
+  }
+}
+
 pub fn FoulLog.new() -> FoulLog { FoulLog {} }
 
 pub fn FoulLog.fouls(self) -> [Foul] { @labeled.by_id.values }
@@ -37,15 +50,51 @@ pub fn FoulLog.foul(self, id: Id<Foul>) -> Foul {
   @labeled.at(id)
 }
 
+// The position in `fouls` of the foul that the free throw at `index` is linked to.
+pub spec fn FoulLog.foul_of(self, index: Int) -> Int {
+  claim if 0 <= index < @all_free_throws().size { 0 <= result < @fouls().size }
+
+  if not 0 <= index < @all_free_throws().size { return -1 }
+  foul = @links.owner_of(@free_throws.id_at(index)) else return -1
+  @position_of(foul)
+}
+
+pub spec fn FoulLog.linked_to(self, position: Int) -> [FreeThrow] {
+  range_list(0, @all_free_throws().size)
+    .filter(index => @foul_of(index) == position)
+    .map(index => @all_free_throws()[index])
+}
+
 // The free throws that were shot for the foul at this position in `fouls`.
 pub fn FoulLog.free_throws_for(self, position: Size) -> List<FreeThrow> {
   require position < @fouls().size
 
-  @links.members_of(@labeled.by_id.id_at(position)).map(id => @free_throws.at(id))
+  claim result == @linked_to(position)
+
+  members = @links.members_of(@labeled.by_id.id_at(position))
+  spec held = members.map(id => Int(@free_throws.position_of(id)))
+  spec linked = range_list(0, @all_free_throws().size).filter(index => @foul_of(index) == position)
+  prove every index in held {
+    0 <= index < @all_free_throws().size and @foul_of(index) == position
+  }
+
+  prove every index in held { linked.has(index) } by {
+    prove range_list(0, @all_free_throws().size)[index] == index
+  }
+
+  prove every index in linked { members.has(@free_throws.id_at(index)) }
+  prove every index in linked { held.has(index) }
+  prove held == linked by { same_members_sorted(held, linked, (a, b) => a < b) }
+  members.map(id => @free_throws.at(id))
 }
 
 // Returns false, and adds nothing, if another foul has the same label.
 pub fn FoulLog.add_foul(edit self, take foul: Foul) -> Bool {
+  claim result == ((old self).find((old foul).label) is none)
+  claim @fouls() == if result { (old self).fouls() + [old foul] } else { (old self).fouls() }
+  claim @all_free_throws() == (old self).all_free_throws()
+  claim every index in 0..@all_free_throws().size { @foul_of(index) == (old self).foul_of(index) }
+
   key = unicode.name_key(foul.label)
   @labeled.add(key, foul) is not none
 }
@@ -53,7 +102,20 @@ pub fn FoulLog.add_foul(edit self, take foul: Foul) -> Bool {
 pub fn FoulLog.add_free_throw(edit self, foul: Id<Foul>, take free_throw: FreeThrow) {
   require @has(foul)
 
-  @links.put(foul, @free_throws.add(free_throw))
+  claim @fouls() == (old self).fouls()
+  claim @all_free_throws() == (old self).all_free_throws() + [old free_throw]
+  claim @foul_of((old self).all_free_throws().size) == @position_of(foul)
+  claim every index in 0..(old self).all_free_throws().size {
+    @foul_of(index) == (old self).foul_of(index)
+  }
+
+  spec before = self
+  id = @free_throws.add(free_throw)
+  @links.put(foul, id)
+  prove @links.members_of(foul) == before.links.members_of(foul) + [id]
+  prove every other: Id<Foul> {
+    if other != foul { @links.members_of(other) == before.links.members_of(other) }
+  }
 }
 
 pub fn FoulLog.set_charge(edit self, id: Id<Foul>, take charge: Charge) {
@@ -67,6 +129,7 @@ pub fn FoulLog.set_charge(edit self, id: Id<Foul>, take charge: Charge) {
   }
 
   claim identical(@free_throws, old @free_throws) and identical(@links, old @links)
+  claim every index in 0..@all_free_throws().size { @foul_of(index) == (old self).foul_of(index) }
 
   @labeled.at(id).charge = charge
 }
