@@ -1,7 +1,7 @@
 // Compares the free throws that were shot with those that were due.
-import ./bonus { Bonus }
+import ./bonus
 import ./events { FreeThrow, Side }
-import ./foul_log { FoulLog }
+import ./game { Game }
 
 // `missed` is a free throw that was due and never given, and not one that failed to score. Its
 // `number` says which of the foul's free throws it would have been, from 1.
@@ -11,31 +11,83 @@ pub type Mistake = awarded(FreeThrow) | missed(team: Side, number: Size)
 pub data Finding { foul: Size, mistake: Mistake }
 
 // Returns the game's wrong free throws, in the order of their fouls.
-pub fn findings(log: FoulLog, bonus: Bonus) -> List<Finding> {
-  require bonus.rulings.size == log.fouls().size
+pub fn findings(game: Game) -> List<Finding> {
+  // Each foul has exactly its own wrong free throws, and nothing else is listed.
+  claim every position in 0..game.log.fouls().size {
+    listed_for(result, position) == wrong_for(game, position)
+  }
 
+  claim every finding in result { finding.foul < game.log.fouls().size }
+  claim every i in 1..result.size { result[i - 1].foul <= result[i].foul }
+
+  rulings = game.bonus().rulings
   var found = List<Finding>()
-  for position, foul in log.fouls() {
+  for position, foul in game.log.fouls() {
+    invariant every finding in found { finding.foul < position }
+    invariant every i in 1..found.size { found[i - 1].foul <= found[i].foul }
+    invariant every done in 0..position { listed_for(found, done) == wrong_for(game, done) }
+
     fouled_team = foul.charge.player.side.opponent()
-    for mistake in mistakes(
-      log.free_throws_for(position),
-      fouled_team,
-      bonus.rulings[position].shots,
-    ) {
-      found.push(Finding { foul: position, mistake })
-    }
+    wrong = mistakes(game.log.free_throws_for(position), fouled_team, rulings[position].shots)
+    prove wrong == wrong_for(game, position)
+    added = wrong.map(mistake => Finding { foul: position, mistake })
+    proof listing_more(found, added, wrong, position)
+    found.append(added)
   }
 
   found
+}
+
+proof fn listing_more(found: [Finding], added: [Finding], wrong: [Mistake], position: Int) {
+  require every finding in found { finding.foul < position }
+  require added.size == wrong.size
+  require every i, finding in added { finding.foul == position and finding.mistake == wrong[i] }
+
+  claim listed_for(found + added, position) == wrong
+  claim every other in 0..position { listed_for(found + added, other) == listed_for(found, other) }
+}
+
+spec fn listed_for(found: [Finding], position: Int) -> [Mistake] {
+  found.filter(finding => finding.foul == position).map(finding => finding.mistake)
+}
+
+// What's wrong with the free throws that are linked to a foul, given a plain count of earlier
+// fouls.
+spec fn wrong_for(game: Game, position: Int) -> [Mistake] {
+  require 0 <= position < game.log.fouls().size
+
+  charge = game.log.fouls()[position].charge
+  earlier = bonus.earlier_fouls(game.log.fouls(), position)
+  due = bonus.shots_due(charge, earlier, game.setup.team_foul_limit)
+  team: Side = if charge.player.side == :home { :away } else { :home }
+  shots = game.log.linked_to(position)
+  wrongly_awarded(shots, team, due) + wrongly_missed(shot_by(shots, team), team, due)
 }
 
 spec fn shot_by(shots: [FreeThrow], team: Side) -> Int {
   shots.count(shot => shot.shooter.side == team)
 }
 
+spec fn wrongly_awarded(shots: [FreeThrow], team: Side, due: Int) -> [Mistake] {
+  last = shots.last() else return []
+  before = shots[..shots.size - 1]
+  stands = last.shooter.side == team and shot_by(before, team) < due
+  wrongly_awarded(before, team, due) + if stands { [] } else { [:awarded(last)] }
+}
+
+spec fn wrongly_missed(given: Int, team: Side, due: Size) -> [Mistake] {
+  if due == 0 or due <= given {
+    []
+  } else {
+    wrongly_missed(given, team, due - 1) + [:missed(team, due)]
+  }
+}
+
 // Judges the free throws for one foul, which gave `due` of them to `team`. That team's first `due`
 // stand, and all others were wrongly awarded.
 fn mistakes(shots: [FreeThrow], team: Side, due: Size) -> List<Mistake> {
+  claim result
+    == wrongly_awarded(shots, team, due) + wrongly_missed(shot_by(shots, team), team, due)
   claim result.count(mistake => mistake is :missed(_, _)) == max(due - shot_by(shots, team), 0)
   claim result.count(mistake => mistake is :awarded(_))
     == shots.size - min(shot_by(shots, team), due)
@@ -47,6 +99,7 @@ fn mistakes(shots: [FreeThrow], team: Side, due: Size) -> List<Mistake> {
 
   var found = List<Mistake>(), standing: Size = 0
   for at, shot in shots {
+    invariant found == wrongly_awarded(shots[..at], team, due)
     invariant standing == min(shot_by(shots[..at], team), due)
     invariant found.count(mistake => mistake is :missed(_, _)) == 0
     invariant found.count(mistake => mistake is :awarded(_)) == at - standing
@@ -63,6 +116,8 @@ fn mistakes(shots: [FreeThrow], team: Side, due: Size) -> List<Mistake> {
 
   for given in standing..due {
     invariant found.count(mistake => mistake is :missed(_, _)) == given - standing
+    invariant found
+      == wrongly_awarded(shots, team, due) + wrongly_missed(shot_by(shots, team), team, given)
 
     found.push(:missed(team, given + 1))
   }

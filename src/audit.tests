@@ -1,4 +1,3 @@
-import ./bonus
 import ./game_file
 
 // Audits a period in which the bonus starts after one foul. Its events start on line 5.
@@ -7,7 +6,7 @@ fn audit(events: [Str]) -> List<Text> {
     "home Hawks Diaz\naway Owls Lee\nteam-foul-limit 1\nperiod 1\n"
       + events.map(event => "1:00 {event}\n").join("")
   )
-  findings(game.log, bonus.count(game.log.fouls(), 1)).map(finding => {
+  findings(game).map(finding => {
     label = game.log.fouls()[finding.foul].label
     match finding.mistake {
       :awarded(shot) => "{label} awarded on line {shot.at.line}"
@@ -42,6 +41,16 @@ test "of too many free throws, the last are the wrong ones" {
 test "a free throw by the team that fouled doesn't make up for the other team's" {
   expect audit(["foul F1 Lee technical", "free-throw F1 Lee made"])
     == ["F1 awarded on line 6", "F1 missed home 1"]
+}
+
+test "a free throw is judged with the foul that it names, and not the latest one" {
+  expect audit([
+    "foul F1 Diaz and-one",
+    "foul F2 Lee technical",
+    "free-throw F1 Lee made",
+    "free-throw F2 Lee made",
+    "free-throw F1 Lee made",
+  ]) == ["F1 awarded on line 9", "F2 awarded on line 8", "F2 missed home 1"]
 }
 
 test "a void foul's free throws were wrongly awarded" {

@@ -202,7 +202,7 @@ fn expect_same(game: Game, rows: [Row]) {
     }
   }
 
-  expect wrong_free_throws(rows) == audit.findings(game.log, state).map(finding => {
+  expect wrong_free_throws(rows) == audit.findings(game).map(finding => {
     label = game.log.fouls()[finding.foul].label
     match finding.mistake {
       :awarded(shot) => "{label} awarded on line {shot.at.line}"

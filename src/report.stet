@@ -73,8 +73,8 @@ fn bonus_changes(before: Game, after: Game, period: Size) -> Text {
 
 // Lists every free throw that would be wrong, and those that would no longer be.
 fn free_throw_changes(before: Game, after: Game) -> Text {
-  was = audit.findings(before.log, before.bonus())
-  now = audit.findings(after.log, after.bonus())
+  was = audit.findings(before)
+  now = audit.findings(after)
   was_wrong = Set.of(was)
   is_wrong = Set.of(now)
   rows = now.map(
@@ -130,7 +130,7 @@ fn bonus_row(game: Game, state: Bonus, period: Size, side: Side) -> List<Text> {
 }
 
 fn wrong_free_throws(game: Game) -> Text {
-  found = audit.findings(game.log, game.bonus())
+  found = audit.findings(game)
   rows = found.map(finding => finding_row(game, finding))
   free_throw_summary(found) + indent(unicode.format_table(rows, []))
 }
