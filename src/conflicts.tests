@@ -42,6 +42,22 @@ test "a player who fouls out is replaced before the clock runs" {
     == ["8: Diaz fouled_out, by 6"]
 }
 
+test "a player who fouls out at the buzzer can't be replaced as late as the next one" {
+  at_the_buzzer = "0:00 foul F2 Diaz personal"
+  expect conflicts([first_foul, at_the_buzzer, "period 2", "0:00 sub Okafor for Diaz"])
+    == ["8: Diaz fouled_out, by 6"]
+
+  second_period = each("0:00 play Lee", "# Nothing was recorded.")
+  expect conflicts([
+    first_foul,
+    at_the_buzzer,
+    "period 2",
+    second_period,
+    "period 3",
+    "10:00 sub Okafor for Diaz",
+  ]) == ["10: Diaz fouled_out, by 6"]
+}
+
 test "a play at the same time as the last foul, but listed before it, is fine" {
   expect conflicts([first_foul, "8:00 play Diaz", last_foul]).is_empty()
 }

@@ -1,8 +1,9 @@
 // A game: its teams, its limits and its events.
 import unicode
 import ./bonus { Bonus }
-import ./events { Play, Player, Side, Substitution }
+import ./events { Play, Player, Side, Stamp, Substitution }
 import ./foul_log { FoulLog }
+import ./game_clock
 
 pub type Limit = Int where it >= 1
 
@@ -26,6 +27,32 @@ pub data Game {
   log: FoulLog = FoulLog.new(),
   plays: List<Play> = [],
   substitutions: List<Substitution> = [],
+}
+
+// When each of the game's events happened, in no particular order.
+pub spec fn Game.stamps(self) -> [Stamp] {
+  @log.fouls().map(foul => foul.at)
+    + @log.all_free_throws().map(shot => shot.at)
+    + @plays.map(play => play.at)
+    + @substitutions.map(sub => sub.at)
+}
+
+// What the rules rely on, and the reader of the game file guarantees.
+pub spec fn Game.is_well_formed(self) -> Bool {
+  game_clock.keeps_time(@stamps()) and @is_in_order()
+}
+
+pub spec fn Game.is_in_order(self) -> Bool {
+  rising(@log.fouls().map(foul => foul.at))
+    and rising(@log.all_free_throws().map(shot => shot.at))
+    and rising(@substitutions.map(sub => sub.at))
+    and every sub in @substitutions { sub.enters != sub.leaves }
+}
+
+spec fn rising(stamps: [Stamp]) -> Bool {
+  every j in 0..stamps.size {
+    every i in 0..j { stamps[i].line < stamps[j].line }
+  }
 }
 
 pub fn Game.bonus(self) -> Bonus { bonus.count(@log.fouls(), @setup.team_foul_limit) }

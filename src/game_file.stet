@@ -2,6 +2,7 @@
 import unicode
 import ./events { Charge, Foul, FreeThrow, Kind, Play, Player, Side, Stamp, Substitution }
 import ./game { Game, Limit, Setup }
+import ./game_clock { GameClock }
 
 pub data BadLine { line: Size, message: Text }
 
@@ -19,6 +20,8 @@ type Line { number: Size, words: List<Str> }
 fn Line.error(self, message: Str) -> BadLine { BadLine { line: @number, message } }
 
 pub fn parse(text: Str) -> Game {
+  claim if succeeds { result.is_well_formed() }
+
   lines = significant_lines(text)
   first_period = lines.find_where(line => line.words[0] == "period") else lines.size
 
@@ -26,31 +29,28 @@ pub fn parse(text: Str) -> Game {
   for line in lines[..first_period] { heading.read(line) }
 
   heading_end = lines.get(first_period)?.number else max(text.lines().size, 1)
-  var game = Game { setup: heading.finish(heading_end) }, clock: Size? = none, stoppage: Size = 0
-  for line in lines[first_period..] {
+  var game = Game { setup: heading.finish(heading_end) }, clock = GameClock.new()
+  events = lines[first_period..]
+  for done, line in events {
+    invariant game.is_in_order()
+    invariant every at: Stamp { game.stamps().has(at) == clock.stamps.has(at) }
+    invariant every at in clock.stamps { done > 0 and at.line <= events[done - 1].number }
+    invariant game.periods == clock.period
+
     if line.words[0] == "period" {
       start_period(edit game, line)
-      if clock != 0 { stoppage += 1 }  // The rest of the last period was played.
-      clock = none
+      clock.start_period()
       continue
     }
 
     now = parse_clock(line.words[0])
       else fail line.error("expected a period, or an event that starts with a time such as 9:41")
-    if clock is some(before) and now > before {
-      fail line.error("the clock counts down, but this event has more time left than the last")
-    }
-
-    if clock is some(before) and now < before { stoppage += 1 }
-    clock = now
-    add_event(edit game, line, Stamp {
-      line: line.number,
-      period: game.periods,
-      clock: now,
-      stoppage,
-    })
+    at = clock.stamp(line.number, now)
+      else fail line.error("the clock counts down, but this event has more time left than the last")
+    add_event(edit game, line, at)
   }
 
+  proof game_clock.order_is_ignored(clock.stamps, game.stamps())
   game
 }
 
@@ -66,8 +66,17 @@ pub fn with_foul(text: Str, foul: Foul) -> Text {
 }
 
 fn significant_lines(text: Str) -> List<Line> {
+  claim every j in 0..result.size {
+    every i in 0..j { result[i].number < result[j].number }
+  }
+
   var lines = List<Line>()
   for index, line in text.trim_prefix("\u{FEFF}").lines() {
+    invariant every earlier in lines { earlier.number <= index }
+    invariant every j in 0..lines.size {
+      every i in 0..j { lines[i].number < lines[j].number }
+    }
+
     words = line.words().list()
     if words.first() is some(word) and not word.starts_with("#") {
       lines.push(Line { number: index + 1, words })
@@ -142,6 +151,16 @@ fn parse_clock(word: Str) -> Size? {
 }
 
 fn add_event(edit game: Game, line: Line, at: Stamp) {
+  proved require game.is_in_order(), every earlier in game.stamps() { earlier.line < at.line }
+
+  claim game.periods == old game.periods
+  claim if succeeds { game.is_in_order() }
+  claim if succeeds {
+    every other: Stamp {
+      game.stamps().has(other) == (other == at or (old game).stamps().has(other))
+    }
+  }
+
   match line.words[1..] {
     ["foul", label, name, kind] | ["foul", label, name, kind, "void"] => {
       charge = Charge {
