@@ -23,11 +23,14 @@ pub data Refusal { conflicts: List<Conflict> }
 // has is no reason to refuse, or a game that needed two amendments could get neither.
 pub fn propose(game: Game, id: Id<Foul>, charge: Charge) -> Game {
   require game.log.has(id)
+  proved require game.is_well_formed()
 
   // It's refused exactly when it would add a conflict.
   claim succeeds == conflicts.find(amended(game, id, charge))
     .all(conflict => conflicts.find(game).any(known => known.key() == conflict.key()))
-  claim if succeeds { identical(result, amended(game, id, charge)) }
+  claim if succeeds {
+    identical(result, amended(game, id, charge)) and result.is_well_formed()
+  }
 
   // The harm: a sound game never comes to have someone who plays on after fouling out.
   claim if succeeds and conflicts.find(game).is_empty() {
@@ -50,8 +53,11 @@ fn amended(game: Game, id: Id<Foul>, charge: Charge) -> Game {
 
   claim identical(result, Game { ..game, log: result.log })
   claim result.log.has(id) and result.log.foul(id) == Foul { ..game.log.foul(id), charge }
+  claim if game.is_well_formed() { result.is_well_formed() }
 
   var next = game
   next.log.set_charge(id, charge)
+  prove next.log.fouls().map(foul => foul.at) == game.log.fouls().map(foul => foul.at)
+  prove next.stamps() == game.stamps()
   next
 }

@@ -1,6 +1,7 @@
 // Finds the events that contradict the fouls.
 import ./events { Foul, Player, Stamp, Substitution }
 import ./game { Game }
+import ./game_clock { stood_still }
 
 pub type Reason = fouled_out | on_bench
 
@@ -13,13 +14,84 @@ pub fn Conflict.key(self) -> (Stamp, Player, Reason) { (@at, @player, @reason) }
 
 // Returns the game's conflicts, in the order of the game.
 pub fn find(game: Game) -> List<Conflict> {
+  proved require game.is_well_formed()
+
+  // Every conflict is found, and nothing else is.
+  claim every conflict: Conflict { result.has(conflict) == is_conflict(game, conflict) }
+
+  // The harm: someone plays on after fouling out, and it goes unnoticed.
   claim every i, foul in game.log.fouls() {
     if result.is_empty() and fouls_out(game.log.fouls(), i, game.setup.player_foul_limit) {
       never_appears_after(game, foul.charge.player, foul.at)
     }
   }
 
-  (after_fouling_out(game) + fouls_from_the_bench(game)).sorted_by(conflict => conflict.at.line)
+  found =
+    (after_fouling_out(game) + fouls_from_the_bench(game)).sorted_by(conflict => conflict.at.line)
+  prove every conflict: Conflict { found.has(conflict) == is_conflict(game, conflict) }
+  proof if found.is_empty() { appearing_is_a_conflict(game) }
+  found
+}
+
+pub spec fn is_conflict(game: Game, conflict: Conflict) -> Bool {
+  Conflict { at, player, reason, evidence } = conflict
+  match reason {
+    :fouled_out => fouls_out_at(game.log.fouls(), game.setup.player_foul_limit, player, evidence)
+      and at.line > evidence.line
+      and (takes_part(game, player, at)
+        or goes_off(game.substitutions, player, at)
+          and not stood_still(game.stamps(), evidence, at))
+    :on_bench => fouls_on_the_court(game, player, at)
+      and shown_on_bench(moves_of(game.substitutions, at.period, player), player, at) == evidence
+  }
+}
+
+spec fn fouls_out_at(fouls: [Foul], limit: Int, player: Player, at: Stamp) -> Bool {
+  any i, foul in fouls {
+    fouls_out(fouls, i, limit) and foul.charge.player == player and foul.at == at
+  }
+}
+
+spec fn takes_part(game: Game, player: Player, at: Stamp) -> Bool {
+  (any play in game.plays { play.at == at and play.player == player })
+    or (any shot in game.log.all_free_throws() { shot.at == at and shot.shooter == player })
+    or (any foul in game.log.fouls() {
+      foul.at == at
+        and foul.charge.player == player
+        and not foul.charge.is_void
+        and foul.charge.kind is not :bench
+    })
+    or (any sub in game.substitutions { sub.at == at and sub.enters == player })
+}
+
+spec fn goes_off(subs: [Substitution], player: Player, at: Stamp) -> Bool {
+  any sub in subs { sub.at == at and sub.leaves == player }
+}
+
+spec fn fouls_on_the_court(game: Game, player: Player, at: Stamp) -> Bool {
+  any foul in game.log.fouls() {
+    foul.at == at
+      and foul.charge.player == player
+      and not foul.charge.is_void
+      and foul.charge.kind is not :technical | :bench
+  }
+}
+
+spec fn moves_of(subs: [Substitution], period: Int, player: Player) -> [Substitution] {
+  subs.filter(sub => sub.at.period == period and (sub.enters == player or sub.leaves == player))
+}
+
+// A player is on the bench if the next move is to come on, or the last one was to go off.
+spec fn shown_on_bench(moves: [Substitution], player: Player, at: Stamp) -> Stamp? {
+  if moves.first_where(sub => sub.at.line >= at.line) is some(next) and next.enters == player {
+    return next.at
+  }
+
+  if moves.last_where(sub => sub.at.line < at.line) is some(last) and last.leaves == player {
+    return last.at
+  }
+
+  none
 }
 
 pub spec fn own_fouls(fouls: [Foul], player: Player) -> Int {
@@ -54,8 +126,40 @@ pub spec fn never_appears_after(game: Game, player: Player, at: Stamp) -> Bool {
       if sub.enters == player { sub.at.line <= at.line }
     })
     and (every sub in game.substitutions {
-      if sub.leaves == player { sub.at.line <= at.line or sub.at.stoppage == at.stoppage }
+      if sub.leaves == player {
+        sub.at.line <= at.line or stood_still(game.stamps(), at, sub.at)
+      }
     })
+}
+
+proof fn appearing_is_a_conflict(game: Game) {
+  require every conflict: Conflict { not is_conflict(game, conflict) }
+
+  claim every i, foul in game.log.fouls() {
+    if fouls_out(game.log.fouls(), i, game.setup.player_foul_limit) {
+      never_appears_after(game, foul.charge.player, foul.at)
+    }
+  } by {
+    prove fouls_out_at(game.log.fouls(), game.setup.player_foul_limit, foul.charge.player, foul.at)
+    stays_out(game, foul.charge.player, foul.at)
+  }
+}
+
+proof fn stays_out(game: Game, player: Player, evidence: Stamp) {
+  require every conflict: Conflict { not is_conflict(game, conflict) }
+  require fouls_out_at(game.log.fouls(), game.setup.player_foul_limit, player, evidence)
+
+  claim never_appears_after(game, player, evidence)
+
+  prove every at: Stamp {
+    if at.line > evidence.line {
+      not takes_part(game, player, at)
+        and (not goes_off(game.substitutions, player, at)
+          or stood_still(game.stamps(), evidence, at))
+    }
+  } by {
+    prove not is_conflict(game, Conflict { at, player, reason: :fouled_out, evidence })
+  }
 }
 
 // Returns when each player who fouled out did so.
@@ -64,6 +168,10 @@ pub fn foul_outs(fouls: [Foul], limit: Int) -> Map<Player, Stamp> {
 
   claim every i, foul in fouls {
     if fouls_out(fouls, i, limit) { result.get(foul.charge.player) == foul.at }
+  }
+
+  claim every player: Player {
+    if result.get(player) is some(at) { fouls_out_at(fouls, limit, player, at) }
   }
 
   claim every player: Player { result.has(player) == (own_fouls(fouls, player) >= limit) }
@@ -75,6 +183,10 @@ pub fn foul_outs(fouls: [Foul], limit: Int) -> Map<Player, Stamp> {
     }
 
     invariant every player: Player { outs.has(player) == ((counts.get(player) else 0) >= limit) }
+    invariant every player: Player {
+      if outs.get(player) is some(at) { fouls_out_at(fouls, limit, player, at) }
+    }
+
     invariant every i in 0..position {
       if fouls_out(fouls, i, limit) { outs.get(fouls[i].charge.player) == fouls[i].at }
     }
@@ -89,13 +201,42 @@ pub fn foul_outs(fouls: [Foul], limit: Int) -> Map<Player, Stamp> {
 }
 
 fn after_fouling_out(game: Game) -> List<Conflict> {
-  claim every i, foul in game.log.fouls() {
-    if result.is_empty() and fouls_out(game.log.fouls(), i, game.setup.player_foul_limit) {
-      never_appears_after(game, foul.charge.player, foul.at)
-    }
+  proved require game.is_well_formed()
+
+  claim every conflict in result {
+    conflict.reason == :fouled_out and is_conflict(game, conflict)
+  }
+
+  claim every conflict: Conflict {
+    if conflict.reason == :fouled_out and is_conflict(game, conflict) { result.has(conflict) }
   }
 
   outs = foul_outs(game.log.fouls(), game.setup.player_foul_limit)
+  prove every player: Player, at: Stamp {
+    (outs.get(player) == at)
+      == fouls_out_at(game.log.fouls(), game.setup.player_foul_limit, player, at)
+  }
+
+  prove every player: Player, at: Stamp {
+    if outs.get(player) == at { game.stamps().has(at) }
+  }
+
+  prove every sub in game.substitutions { game.stamps().has(sub.at) }
+  prove every sub in game.substitutions {
+    if outs.get(sub.leaves) is some(out) and out.line < sub.at.line {
+      (out.stoppage == sub.at.stoppage) == stood_still(game.stamps(), out, sub.at)
+    }
+  }
+
+  appearances(game, outs) + late_exits(game.substitutions, outs)
+}
+
+fn appearances(game: Game, outs: Map<Player, Stamp>) -> List<Conflict> {
+  claim every conflict: Conflict {
+    result.has(conflict)
+      == (follows_foul_out(outs, conflict) and takes_part(game, conflict.player, conflict.at))
+  }
+
   game.plays.filter_map(play => appears(outs, play.player, play.at))
     + game.log.all_free_throws().filter_map(shot => appears(outs, shot.shooter, shot.at))
     + game.log.fouls().filter_map(foul => if foul.charge.counts() {
@@ -104,7 +245,23 @@ fn after_fouling_out(game: Game) -> List<Conflict> {
       none
     })
     + game.substitutions.filter_map(sub => appears(outs, sub.enters, sub.at))
-    + game.substitutions.filter_map(sub => leaves_late(outs, sub))
+}
+
+fn late_exits(subs: [Substitution], outs: Map<Player, Stamp>) -> List<Conflict> {
+  claim every conflict: Conflict {
+    result.has(conflict)
+      == (follows_foul_out(outs, conflict)
+        and goes_off(subs, conflict.player, conflict.at)
+        and conflict.at.stoppage != conflict.evidence.stoppage)
+  }
+
+  subs.filter_map(sub => leaves_late(outs, sub))
+}
+
+spec fn follows_foul_out(outs: Map<Player, Stamp>, conflict: Conflict) -> Bool {
+  conflict.reason == :fouled_out
+    and outs.get(conflict.player) == conflict.evidence
+    and conflict.at.line > conflict.evidence.line
 }
 
 fn appears(outs: Map<Player, Stamp>, player: Player, at: Stamp) -> Conflict? {
@@ -122,10 +279,18 @@ fn leaves_late(outs: Map<Player, Stamp>, sub: Substitution) -> Conflict? {
 // Lineups can change between periods with no record, so only a period's own substitutions show that
 // a player was on the bench.
 fn fouls_from_the_bench(game: Game) -> List<Conflict> {
-  var moves = Map<(Size, Player), List<Substitution>>()
-  for sub in game.substitutions {
-    moves.get_or_insert((sub.at.period, sub.enters), []).push(sub)
-    moves.get_or_insert((sub.at.period, sub.leaves), []).push(sub)
+  proved require game.is_in_order()
+
+  claim every conflict in result { conflict.reason == :on_bench and is_conflict(game, conflict) }
+  claim every conflict: Conflict {
+    if conflict.reason == :on_bench and is_conflict(game, conflict) { result.has(conflict) }
+  }
+
+  moves = moves_by_player(game.substitutions)
+  prove every foul in game.log.fouls() {
+    in_order(moves_of(game.substitutions, foul.at.period, foul.charge.player))
+  } by {
+    filter_in_order(game.substitutions, foul.at.period, foul.charge.player)
   }
 
   game.log.fouls().filter_map(foul => {
@@ -136,8 +301,42 @@ fn fouls_from_the_bench(game: Game) -> List<Conflict> {
   })
 }
 
+spec fn in_order(subs: [Substitution]) -> Bool {
+  every j in 0..subs.size {
+    every i in 0..j { subs[i].at.line < subs[j].at.line }
+  }
+}
+
+proof fn filter_in_order(subs: [Substitution], period: Int, player: Player) {
+  require in_order(subs)
+
+  claim in_order(moves_of(subs, period, player))
+}
+
+fn moves_by_player(subs: [Substitution]) -> Map<(Size, Player), List<Substitution>> {
+  proved require every sub in subs { sub.enters != sub.leaves }
+
+  claim every period: Size, player: Player {
+    (result.get((period, player)) else []) == moves_of(subs, period, player)
+  }
+
+  var moves = Map<(Size, Player), List<Substitution>>()
+  for done, sub in subs {
+    invariant every period: Size, player: Player {
+      (moves.get((period, player)) else []) == moves_of(subs[..done], period, player)
+    }
+
+    moves.get_or_insert((sub.at.period, sub.enters), []).push(sub)
+    moves.get_or_insert((sub.at.period, sub.leaves), []).push(sub)
+  }
+
+  moves
+}
+
 // `subs` are the period's substitutions that name the player, in order.
 fn benched_by(subs: [Substitution], player: Player, at: Stamp) -> Stamp? {
+  claim if in_order(subs) { result == shown_on_bench(subs, player, at) }
+
   next = subs.partition_point(sub => sub.at.line < at.line)
   if subs.get(next) is some(sub) and sub.enters == player { return sub.at }
   if subs[..next].last() is some(sub) and sub.leaves == player { return sub.at }

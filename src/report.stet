@@ -8,6 +8,8 @@ import ./game { Game }
 
 // The bonus, the wrong free throws, and any contradictions.
 pub fn status(game: Game) -> Text {
+  proved require game.is_well_formed()
+
   var text = bonus_table(game) + wrong_free_throws(game)
   for conflict in conflicts.find(game) {
     text.add("Contradiction: {contradiction(game, conflict)}\n")

@@ -6,6 +6,7 @@ import ./game { Game }
 import ./game_file
 
 pub type Sheet { path: Path, text: Text, pub readonly game: Game }
+  claim @game.is_well_formed()
 
 pub fn Sheet.load(path: Path) -> Sheet {
   text = io.read_text(path)
@@ -27,6 +28,7 @@ pub data ChangedMeanwhile {}
 // Saves `amended`, which is this sheet's game with one foul changed.
 pub fn Sheet.commit(edit self, take amended: Game, foul: Id<Foul>) {
   require amended.log.has(foul)
+  proved require amended.is_well_formed()
 
   claim if fails { identical(self, old self) }
 
