@@ -25,12 +25,24 @@ pub fn propose(game: Game, id: Id<Foul>, charge: Charge) -> Game {
   require game.log.has(id)
   proved require game.is_well_formed()
 
-  // It's refused exactly when it would add a conflict.
-  claim succeeds == conflicts.find(amended(game, id, charge))
-    .all(conflict => conflicts.find(game).any(known => known.key() == conflict.key()))
-  claim if succeeds {
-    identical(result, amended(game, id, charge)) and result.is_well_formed()
+  // It's refused exactly when it would add a conflict, and the refusal lists those that it would
+  // add.
+  claim succeeds == conflicts.adds_none(game, amended(game, id, charge))
+  claim if fails Refusal(refusal) {
+    every conflict: Conflict {
+      refusal.conflicts.has(conflict)
+        == conflicts.is_added(game, amended(game, id, charge), conflict)
+    }
   }
+
+  claim if succeeds {
+    is_amended(game, result, id, charge)
+      and conflicts.adds_none(game, result)
+      and result.is_well_formed()
+  }
+
+  // The harm: a scorer who knows that a foul never happened can't say so.
+  claim if charge == Charge { ..game.log.foul(id).charge, is_void: true } { succeeds }
 
   // The harm: a sound game never comes to have someone who plays on after fouling out.
   claim if succeeds and conflicts.find(game).is_empty() {
@@ -42,17 +54,35 @@ pub fn propose(game: Game, id: Id<Foul>, charge: Charge) -> Game {
   }
 
   proposal = amended(game, id, charge)
-  known = Set.of(conflicts.find(game).map(conflict => conflict.key()))
-  added = conflicts.find(proposal).filter(conflict => not known.has(conflict.key()))
+  proof if charge == Charge { ..game.log.foul(id).charge, is_void: true } {
+    conflicts.voiding_adds_none(game, proposal, game.log.position_of(id))
+  }
+
+  added = conflicts.added(game, proposal)
   if not added.is_empty() { fail Refusal { conflicts: added } }
+  proof if conflicts.find(game).is_empty() { conflicts.appearing_is_a_conflict(proposal) }
   proposal
+}
+
+// True if `after` is `before` with that foul's charge replaced, and nothing else changed.
+pub spec fn is_amended(before: Game, after: Game, id: Id<Foul>, charge: Charge) -> Bool {
+  before.log.has(id)
+    and after.log.has(id)
+    and after.log.position_of(id) == before.log.position_of(id)
+    and identical(after, Game { ..before, log: after.log })
+    and after.log.fouls() == before.log.fouls()
+      .with_item_at(before.log.position_of(id), Foul { ..before.log.foul(id), charge })
+    and after.log.all_free_throws() == before.log.all_free_throws()
+    and every index in 0..before.log.all_free_throws().size {
+      after.log.foul_of(index) == before.log.foul_of(index)
+    }
 }
 
 fn amended(game: Game, id: Id<Foul>, charge: Charge) -> Game {
   require game.log.has(id)
 
-  claim identical(result, Game { ..game, log: result.log })
-  claim result.log.has(id) and result.log.foul(id) == Foul { ..game.log.foul(id), charge }
+  claim is_amended(game, result, id, charge)
+  claim result.stamps() == game.stamps()
   claim if game.is_well_formed() { result.is_well_formed() }
 
   var next = game

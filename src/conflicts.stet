@@ -1,5 +1,7 @@
 // Finds the events that contradict the fouls.
-import ./events { Foul, Player, Stamp, Substitution }
+part proofs/conflicts
+
+import ./events { Charge, Foul, Player, Stamp, Substitution }
 import ./game { Game }
 import ./game_clock { stood_still }
 
@@ -10,7 +12,7 @@ pub type Reason = fouled_out | on_bench
 pub data Conflict { at: Stamp, player: Player, reason: Reason, evidence: Stamp }
 
 // Two conflicts are the same one even if an amendment has changed the evidence.
-pub fn Conflict.key(self) -> (Stamp, Player, Reason) { (@at, @player, @reason) }
+fn Conflict.key(self) -> (Stamp, Player, Reason) { (@at, @player, @reason) }
 
 // Returns the game's conflicts, in the order of the game.
 pub fn find(game: Game) -> List<Conflict> {
@@ -33,7 +35,47 @@ pub fn find(game: Game) -> List<Conflict> {
   found
 }
 
+// Returns the conflicts that `after` has and `before` doesn't, in the order of the game.
+pub fn added(before: Game, after: Game) -> List<Conflict> {
+  proved require before.is_well_formed(), after.is_well_formed()
+
+  claim every conflict: Conflict { result.has(conflict) == is_added(before, after, conflict) }
+  claim result.is_empty() == adds_none(before, after)
+
+  had = find(before)
+  known = Set.of(had.map(conflict => conflict.key()))
+  prove every conflict: Conflict {
+    if was_known(before, conflict) { known.has(conflict.key()) }
+  }
+
+  prove every conflict: Conflict {
+    if known.has(conflict.key()) { was_known(before, conflict) }
+  } by {
+    if had.first_where(other => other.key() == conflict.key()) is some(other) {
+      prove is_conflict(before, Conflict { ..conflict, evidence: other.evidence })
+    }
+  }
+
+  found = find(after).filter(conflict => not known.has(conflict.key()))
+  prove every conflict: Conflict { found.has(conflict) == is_added(before, after, conflict) }
+  prove if not found.is_empty() { is_added(before, after, found[0]) }
+  found
+}
+
+pub spec fn adds_none(before: Game, after: Game) -> Bool {
+  every conflict: Conflict { not is_added(before, after, conflict) }
+}
+
+pub spec fn is_added(before: Game, after: Game, conflict: Conflict) -> Bool {
+  is_conflict(after, conflict) and not was_known(before, conflict)
+}
+
+spec fn was_known(game: Game, conflict: Conflict) -> Bool {
+  any evidence: Stamp { is_conflict(game, Conflict { ..conflict, evidence }) }
+}
+
 pub spec fn is_conflict(game: Game, conflict: Conflict) -> Bool {
+  opaque
   Conflict { at, player, reason, evidence } = conflict
   match reason {
     :fouled_out => fouls_out_at(game.log.fouls(), game.setup.player_foul_limit, player, evidence)
@@ -130,36 +172,6 @@ pub spec fn never_appears_after(game: Game, player: Player, at: Stamp) -> Bool {
         sub.at.line <= at.line or stood_still(game.stamps(), at, sub.at)
       }
     })
-}
-
-proof fn appearing_is_a_conflict(game: Game) {
-  require every conflict: Conflict { not is_conflict(game, conflict) }
-
-  claim every i, foul in game.log.fouls() {
-    if fouls_out(game.log.fouls(), i, game.setup.player_foul_limit) {
-      never_appears_after(game, foul.charge.player, foul.at)
-    }
-  } by {
-    prove fouls_out_at(game.log.fouls(), game.setup.player_foul_limit, foul.charge.player, foul.at)
-    stays_out(game, foul.charge.player, foul.at)
-  }
-}
-
-proof fn stays_out(game: Game, player: Player, evidence: Stamp) {
-  require every conflict: Conflict { not is_conflict(game, conflict) }
-  require fouls_out_at(game.log.fouls(), game.setup.player_foul_limit, player, evidence)
-
-  claim never_appears_after(game, player, evidence)
-
-  prove every at: Stamp {
-    if at.line > evidence.line {
-      not takes_part(game, player, at)
-        and (not goes_off(game.substitutions, player, at)
-          or stood_still(game.stamps(), evidence, at))
-    }
-  } by {
-    prove not is_conflict(game, Conflict { at, player, reason: :fouled_out, evidence })
-  }
 }
 
 // Returns when each player who fouled out did so.
@@ -265,9 +277,9 @@ spec fn follows_foul_out(outs: Map<Player, Stamp>, conflict: Conflict) -> Bool {
 }
 
 fn appears(outs: Map<Player, Stamp>, player: Player, at: Stamp) -> Conflict? {
-  last_foul = try outs.get(player)
-  if at.line <= last_foul.line { return none }
-  Conflict { at, player, reason: :fouled_out, evidence: last_foul }
+  out = try outs.get(player)
+  if at.line <= out.line { return none }
+  Conflict { at, player, reason: :fouled_out, evidence: out }
 }
 
 // A player who fouls out is replaced before the clock runs again. Leaving later means playing on.

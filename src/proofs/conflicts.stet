@@ -1,0 +1,128 @@
+// Lemmas about conflicts.
+part of conflicts
+
+pub proof fn appearing_is_a_conflict(game: Game) {
+  require every conflict: Conflict { not is_conflict(game, conflict) }
+
+  claim every i, foul in game.log.fouls() {
+    if fouls_out(game.log.fouls(), i, game.setup.player_foul_limit) {
+      never_appears_after(game, foul.charge.player, foul.at)
+    }
+  } by {
+    prove fouls_out_at(game.log.fouls(), game.setup.player_foul_limit, foul.charge.player, foul.at)
+    stays_out(game, foul.charge.player, foul.at)
+  }
+}
+
+proof fn stays_out(game: Game, player: Player, evidence: Stamp) {
+  require every conflict: Conflict { not is_conflict(game, conflict) }
+  require fouls_out_at(game.log.fouls(), game.setup.player_foul_limit, player, evidence)
+
+  claim never_appears_after(game, player, evidence)
+
+  prove every at: Stamp {
+    if at.line > evidence.line {
+      not takes_part(game, player, at)
+        and (not goes_off(game.substitutions, player, at)
+          or stood_still(game.stamps(), evidence, at))
+    }
+  } by {
+    prove not is_conflict(game, Conflict { at, player, reason: :fouled_out, evidence })
+  }
+}
+
+// Voiding a foul can only make a player foul out later, and whatever follows that also followed the
+// earlier foul.
+pub proof fn voiding_adds_none(before: Game, after: Game, position: Size) {
+  require before.is_well_formed(), is_voided(before, after, position)
+
+  claim adds_none(before, after)
+
+  prove every conflict: Conflict {
+    if is_conflict(after, conflict) { was_known(before, conflict) }
+  } by {
+    if conflict.reason == :on_bench {
+      prove is_conflict(before, conflict)
+    } else {
+      was_out_already(before, after, position, conflict)
+    }
+  }
+}
+
+pub spec fn is_voided(before: Game, after: Game, position: Size) -> Bool {
+  fouls = before.log.fouls()
+  position < fouls.size
+    and identical(after, Game { ..before, log: after.log })
+    and after.log.fouls() == fouls.with_item_at(position, Foul {
+      ..fouls[position],
+      charge: Charge { ..fouls[position].charge, is_void: true },
+    })
+    and after.log.all_free_throws() == before.log.all_free_throws()
+    and after.stamps() == before.stamps()
+}
+
+proof fn was_out_already(before: Game, after: Game, position: Size, conflict: Conflict) {
+  require before.is_well_formed(), is_voided(before, after, position)
+  require conflict.reason == :fouled_out, is_conflict(after, conflict)
+
+  claim was_known(before, conflict)
+
+  fouls = before.log.fouls()
+  voided = after.log.fouls()
+  limit = before.setup.player_foul_limit
+  prove fouls_out_at(voided, limit, conflict.player, conflict.evidence)
+  prove every later in 0..fouls.size {
+    if fouls_out(voided, later, limit)
+        and voided[later].charge.player == conflict.player
+        and voided[later].at == conflict.evidence {
+      was_known(before, conflict)
+    }
+  } by {
+    prove own_fouls(voided[..later + 1], conflict.player) == limit
+    prove own_fouls(fouls[..later + 1], conflict.player) >= limit by {
+      fewer_fouls(fouls, voided, later + 1, conflict.player)
+    }
+
+    earlier = last_foul(fouls, later + 1, conflict.player, limit)
+    evidence = fouls[earlier].at
+    prove fouls_out_at(fouls, limit, conflict.player, evidence)
+    prove evidence == conflict.evidence or evidence.line < conflict.evidence.line
+    prove before.stamps().has(evidence) and before.stamps().has(conflict.evidence)
+    prove if takes_part(after, conflict.player, conflict.at) {
+      takes_part(before, conflict.player, conflict.at)
+    }
+
+    prove if goes_off(before.substitutions, conflict.player, conflict.at)
+        and stood_still(before.stamps(), evidence, conflict.at) {
+      stood_still(before.stamps(), conflict.evidence, conflict.at)
+    } by {
+      prove before.stamps().has(conflict.at)
+    }
+
+    prove is_conflict(before, Conflict { ..conflict, evidence })
+  }
+}
+
+proof fn fewer_fouls(fouls: [Foul], voided: [Foul], end: Int, player: Player) {
+  require 0 <= end <= fouls.size, voided.size == fouls.size
+  require every i in 0..fouls.size { voided[i] == fouls[i] or voided[i].charge.is_void }
+
+  claim own_fouls(voided[..end], player) <= own_fouls(fouls[..end], player)
+
+  if end > 0 { fewer_fouls(fouls, voided, end - 1, player) }
+}
+
+// The position of the foul that puts out a player who has reached the limit before `end`.
+spec fn last_foul(fouls: [Foul], end: Int, player: Player, limit: Int) -> Int {
+  require 0 <= end <= fouls.size, 1 <= limit <= own_fouls(fouls[..end], player)
+
+  claim 0 <= result < end
+    and fouls_out(fouls, result, limit)
+    and fouls[result].charge.player == player
+
+  if own_fouls(fouls[..end - 1], player) < limit {
+    end - 1
+  } else {
+    last_foul(fouls, end - 1, player, limit)
+  }
+}
