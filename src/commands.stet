@@ -34,6 +34,13 @@ pub fn needs_game(line: Str) -> Bool {
 
 // Returns none for a blank line.
 pub fn parse(game: Game, line: Str) -> Command? {
+  proved require game.is_well_formed()
+
+  // A line is read as an amendment just when it asks for that one.
+  claim every foul: Id<Foul>, change: Change {
+    (succeeds and result == :amend(foul, change)) == asks_for(game, line, foul, change)
+  }
+
   words = line.words().list()
   first = try words.first()
   verb = Verb.from_name(first.lower_ascii())
@@ -53,6 +60,29 @@ pub fn parse(game: Game, line: Str) -> Command? {
     else => fail BadCommand { message: "Usage: {verb.usage}" }
   }
 }
+
+pub spec fn asks_for(game: Game, line: Str, foul: Id<Foul>, change: Change) -> Bool {
+  words = line.words().list()
+  if words.size < 2 or not game.log.has(foul) { return false }
+
+  verb = words[0].lower_ascii()
+  is_same_name(game.log.foul(foul).label, words[1]) and match change {
+    :charge(player, none) => verb == "charge" and words.size == 3 and names(game, words[2], player)
+    :charge(player, some(kind)) => verb == "charge"
+      and words.size == 4
+      and names(game, words[2], player)
+      and kind.word == words[3].lower_ascii()
+    :kind(kind) => verb == "kind" and words.size == 3 and kind.word == words[2].lower_ascii()
+    :void => verb == "void" and words.size == 2
+    :restore => verb == "restore" and words.size == 2
+  }
+}
+
+spec fn names(game: Game, word: Str, player: Player) -> Bool {
+  is_same_name(player.name, word) and any _, listed in game.setup.players { listed == player }
+}
+
+spec fn is_same_name(a: Str, b: Str) -> Bool { unicode.name_key(a) == unicode.name_key(b) }
 
 fn foul(game: Game, label: Str) -> Id<Foul> {
   game.log.find(label) else fail BadCommand { message: "No foul is called {label}. Try fouls." }

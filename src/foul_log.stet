@@ -15,6 +15,14 @@ pub type FoulLog {
     if @free_throws.has(id) { @links.owner_of(id) is not none }
   }
 
+  // Each foul is filed under its own label.
+  claim every key: Text {
+    if @labeled.find(key) is some(id) { key == unicode.name_key(@labeled.at(id).label) }
+  }
+  claim every id: Id<Foul> {
+    if @labeled.has(id) { @labeled.find(unicode.name_key(@labeled.at(id).label)) == id }
+  }
+
   // Which of a foul's free throws stand depends on their order.
   claim every foul: Id<Foul> { in_order(@links.members_of(foul), @free_throws) }
 
@@ -36,7 +44,13 @@ pub fn FoulLog.all_free_throws(self) -> [FreeThrow] { @free_throws.values }
 
 pub fn FoulLog.has(self, id: Id<Foul>) -> Bool { @labeled.has(id) }
 
-pub fn FoulLog.find(self, label: Str) -> Id<Foul>? { @labeled.find(unicode.name_key(label)) }
+pub fn FoulLog.find(self, label: Str) -> Id<Foul>? {
+  claim every id: Id<Foul> {
+    (result == id) == (@has(id) and unicode.name_key(@foul(id).label) == unicode.name_key(label))
+  }
+
+  @labeled.find(unicode.name_key(label))
+}
 
 pub fn FoulLog.position_of(self, id: Id<Foul>) -> Size {
   require @has(id)

@@ -21,6 +21,10 @@ pub fn Setup.team(self, side: Side) -> Str {
 
 pub fn Setup.find_player(self, name: Str) -> Player? { @players.get(unicode.name_key(name)) }
 
+pub spec fn is_filed_by_name(players: Map<Text, Player>) -> Bool {
+  every key, player in players { key == unicode.name_key(player.name) }
+}
+
 pub data Game {
   setup: Setup,
   periods: Size = 0,
@@ -39,7 +43,7 @@ pub spec fn Game.stamps(self) -> [Stamp] {
 
 // What the rules rely on, and the reader of the game file guarantees.
 pub spec fn Game.is_well_formed(self) -> Bool {
-  game_clock.keeps_time(@stamps()) and @is_in_order()
+  game_clock.keeps_time(@stamps()) and @is_in_order() and is_filed_by_name(@setup.players)
 }
 
 pub spec fn Game.is_in_order(self) -> Bool {

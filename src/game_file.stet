@@ -1,7 +1,7 @@
 // The game file, whose format is in README.md.
 import unicode
 import ./events { Charge, Foul, FreeThrow, Kind, Play, Player, Side, Stamp, Substitution }
-import ./game { Game, Limit, Setup }
+import ./game { Game, Limit, Setup, is_filed_by_name }
 import ./game_clock { GameClock }
 
 pub data BadLine { line: Size, message: Text }
@@ -13,6 +13,7 @@ type Heading {
   team_foul_limit: Limit? = none,
   player_foul_limit: Limit? = none,
 }
+  claim is_filed_by_name(@players)
 
 // A line that is neither blank nor a comment.
 type Line { number: Size, words: List<Str> }
@@ -32,7 +33,7 @@ pub fn parse(text: Str) -> Game {
   var game = Game { setup: heading.finish(heading_end) }, clock = GameClock.new()
   events = lines[first_period..]
   for done, line in events {
-    invariant game.is_in_order()
+    invariant game.is_in_order() and is_filed_by_name(game.setup.players)
     invariant every at: Stamp { game.stamps().has(at) == clock.stamps.has(at) }
     invariant every at in clock.stamps { done > 0 and at.line <= events[done - 1].number }
     invariant game.periods == clock.period
@@ -153,12 +154,19 @@ fn parse_clock(word: Str) -> Size? {
 fn add_event(edit game: Game, line: Line, at: Stamp) {
   proved require game.is_in_order(), every earlier in game.stamps() { earlier.line < at.line }
 
-  claim game.periods == old game.periods
+  claim game.periods == old game.periods and identical(game.setup, old game.setup)
   claim if succeeds { game.is_in_order() }
   claim if succeeds {
     every other: Stamp {
       game.stamps().has(other) == (other == at or (old game).stamps().has(other))
     }
+  }
+
+  // A free throw is linked to the foul that its line names, and the earlier ones keep their links.
+  spec shots = (old game).log.all_free_throws().size
+  claim every index in 0..shots { game.log.foul_of(index) == (old game).log.foul_of(index) }
+  claim if succeeds and line.words[1..] is ["free-throw", label, _, _] {
+    game.log.find(label) is some(foul) and game.log.foul_of(shots) == game.log.position_of(foul)
   }
 
   match line.words[1..] {
