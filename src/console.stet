@@ -6,6 +6,7 @@ import screen_io { Interrupted }
 import system
 import ./amendment { Change, Refusal }
 import ./commands { BadCommand }
+import ./conflicts
 import ./events { Foul }
 import ./game_file { BadLine }
 import ./keyboard { Keyboard }
@@ -15,6 +16,20 @@ import ./sheet { ChangedMeanwhile, Sheet }
 // Runs commands until the scorer quits or the input ends. Returns false if any of them failed.
 pub fn run(edit sheet: Sheet) -> Bool {
   claim never uses files except [files.read, amend]
+
+  // Whatever is saved is the amendment that the last typed line asks for.
+  claim before Sheet.commit(shown, amended, foul) {
+    last Keyboard.read_command returned some(line) and any change: Change {
+      commands.asks_for(shown.game, line, foul, change)
+        and shown.game.log.has(foul)
+        and amendment.is_amended(
+          shown.game,
+          amended,
+          foul,
+          change.applied_to(shown.game.log.foul(foul).charge),
+        )
+    }
+  }
 
   say(report.status(sheet.game))
   if keyboard.is_interactive() { say("Type help for the commands. Tab completes a word.") }
@@ -73,6 +88,38 @@ fn amend(edit sheet: Sheet, foul: Id<Foul>, change: Change) {
       and identical(amended, proposal)
       and last keyboard.confirm returned true
   }
+
+  // It's the change that was asked for, to the game that the scorer was shown.
+  spec game = (old sheet).game
+  spec asked = change.applied_to(game.log.foul(foul).charge)
+  claim before Sheet.commit(shown, amended, saved) {
+    identical(shown, old sheet)
+      and saved == foul
+      and amendment.is_amended(game, amended, foul, asked)
+      and conflicts.adds_none(game, amended)
+  }
+
+  claim before keyboard.confirm(_) {
+    last report.preview(was, now, position) returned text
+      and identical(was, game)
+      and amendment.is_amended(game, now, foul, asked)
+      and position == game.log.position_of(foul)
+      and last say(said) returned _
+      and said == text
+  }
+
+  // A yes is always acted on, and nothing changes without one.
+  claim if succeeds {
+    (Sheet.commit returned _) == (keyboard.confirm returned true)
+  }
+
+  claim if Sheet.commit returned _ {
+    amendment.is_amended(game, sheet.game, foul, asked)
+  } else {
+    identical(sheet, old sheet)
+  }
+
+  claim if succeeds and asked != game.log.foul(foul).charge { keyboard.confirm called }
 
   was = sheet.game.log.foul(foul)
   charge = change.applied_to(was.charge)

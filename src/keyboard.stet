@@ -35,6 +35,12 @@ pub fn Keyboard.read_command(edit self, complete: fn(Str) -> Completions) -> Tex
 // Ctrl-C and the end of the input are a no. Fails with Interrupted if a signal is ending the
 // program.
 pub fn confirm(question: Str) -> Bool {
+  // Enter alone is never a yes.
+  claim before prompt.confirm(_, default) { default == false }
+  claim if succeeds and result {
+    confirm_plainly returned true or prompt.confirm returned true
+  }
+
   if not is_interactive() { return confirm_plainly(question) }
 
   terminal.prompt(screen => with ScreenIo = screen {
@@ -51,6 +57,11 @@ fn Keyboard.edit_line(edit self, complete: fn(Str) -> Completions) -> prompt.Lin
 fn read_plain_line() -> Text? { (try io.read_stdin_line(system.no_limit)).utf8_lossy() }
 
 fn confirm_plainly(question: Str) -> Bool {
+  claim if succeeds {
+    result
+      == (last read_plain_line returned some(answer) and answer.trim().lower_ascii() is "y" | "yes")
+  }
+
   Console.print("{question} [y/N]")
   answer = read_plain_line() else return false
   answer.trim().lower_ascii() is "y" | "yes"
