@@ -102,6 +102,29 @@ pub fn FoulLog.free_throws_for(self, position: Size) -> List<FreeThrow> {
   members.map(id => @free_throws.at(id))
 }
 
+pub fn FoulLog.is_same_as(self, other: FoulLog) -> Bool {
+  claim result
+    == (@fouls() == other.fouls()
+      and @all_free_throws() == other.all_free_throws()
+      and every index in 0..@all_free_throws().size { @foul_of(index) == other.foul_of(index) })
+
+  @fouls() == other.fouls()
+    and @all_free_throws() == other.all_free_throws()
+    and @linked_positions() == other.linked_positions()
+}
+
+fn FoulLog.linked_positions(self) -> List<Size> {
+  claim result.size == @all_free_throws().size
+  claim every index, position in result { position == @foul_of(index) }
+
+  List.filled_by(
+    @free_throws.size(),
+    index => @position_of(
+      @links.owner_of(@free_throws.id_at(index)) else panic("every free throw has a foul")
+    ),
+  )
+}
+
 // Returns false, and adds nothing, if another foul has the same label.
 pub fn FoulLog.add_foul(edit self, take foul: Foul) -> Bool {
   claim result == ((old self).find((old foul).label) is none)

@@ -59,4 +59,14 @@ spec fn rising(stamps: [Stamp]) -> Bool {
   }
 }
 
+// A game has no `==`, because its log has none.
+pub fn Game.is_same_as(self, other: Game) -> Bool {
+  Game { setup, periods, log, plays, substitutions } = other
+  @setup == setup
+    and @periods == periods
+    and @log.is_same_as(log)
+    and @plays == plays
+    and @substitutions == substitutions
+}
+
 pub fn Game.bonus(self) -> Bonus { bonus.count(@log.fouls(), @setup.team_foul_limit) }

@@ -57,13 +57,24 @@ pub fn parse(text: Str) -> Game {
 
 // Rewrites one foul's line in the text that it was read from. Every other line stays as it is.
 pub fn with_foul(text: Str, foul: Foul) -> Text {
+  spec before = text.split('\n').list()
+  spec index = foul.at.line - 1
+  claim 0 <= index < before.size
+  claim result == text.parts('\n').with_item_at(index, foul_line(before[index], foul)).join("\n")
+
   var lines = text.split('\n').map(line => copy line)
   edit line = lines[foul.at.line - 1]
-  time = line.words().first() else panic("a foul's line starts with its time")
-  void = if foul.charge.is_void { " void" } else { "" }
-  ending = if line.ends_with("\r") { "\r" } else { "" }
-  line = "{time} foul {foul.label} {foul.charge.player.name} {foul.charge.kind.word}{void}{ending}"
+  line = foul_line(line, foul)
+  prove lines == text.parts('\n').with_item_at(index, foul_line(before[index], foul))
   lines.join("\n")
+}
+
+// Keeps the old line's ending, and its time as it was written.
+fn foul_line(was: Str, foul: Foul) -> Text {
+  time = was.words().first() else panic("a foul's line starts with its time")
+  void = if foul.charge.is_void { " void" } else { "" }
+  ending = if was.ends_with("\r") { "\r" } else { "" }
+  "{time} foul {foul.label} {foul.charge.player.name} {foul.charge.kind.word}{void}{ending}"
 }
 
 fn significant_lines(text: Str) -> List<Line> {

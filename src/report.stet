@@ -60,9 +60,10 @@ pub fn refusal(game: Game, added: [Conflict]) -> Text {
 
 fn bonus_changes(before: Game, after: Game, period: Size) -> Text {
   var rows: List<List<Text>> = [bonus_heading]
+  (old_state, new_state) = (before.bonus(), after.bonus())
   for side in Side.all {
-    was = bonus_row(before, before.bonus(), period, side)
-    var row = bonus_row(after, after.bonus(), period, side)
+    was = bonus_row(before, old_state, period, side)
+    var row = bonus_row(after, new_state, period, side)
     for column in 0..row.size {
       if row[column] != was[column] { row[column] = "{was[column]} -> {row[column]}" }
     }

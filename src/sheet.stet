@@ -7,14 +7,24 @@ import ./game_file
 
 pub type Sheet { path: Path, text: Text, pub readonly game: Game }
   claim @game.is_well_formed()
+  claim game_file.parse(@text).is_same_as(@game)
+  claim every method { identical(@path, old @path) }
 
 pub fn Sheet.load(path: Path) -> Sheet {
+  claim if succeeds { identical(result.path, path) }
+
   text = io.read_text(path)
   Sheet { path, game: game_file.parse(text), text }
 }
 
 // Loads the file again if something else has changed it, and returns true if so.
 pub fn Sheet.refresh(edit self) -> Bool {
+  claim if succeeds {
+    last io.read_text(path, _) returned text and identical(path, @path) and text == @text
+  }
+
+  claim if fails { identical(self, old self) }
+
   text = io.read_text(@path)
   if text == @text { return false }
   @game = game_file.parse(text)
@@ -25,22 +35,56 @@ pub fn Sheet.refresh(edit self) -> Bool {
 // The file is no longer the one that the scorer was shown.
 pub data ChangedMeanwhile {}
 
-// Saves `amended`, which is this sheet's game with one foul changed.
+// Saves `amended`, which is this sheet's game with one foul changed. The new text is read back
+// first, so that a slip in the reader or the writer can't damage the only record of the game.
 pub fn Sheet.commit(edit self, take amended: Game, foul: Id<Foul>) {
   require amended.log.has(foul)
   proved require amended.is_well_formed()
 
   claim if fails { identical(self, old self) }
+  claim if succeeds { identical(@game, old amended) }
+
+  // The one write replaces the text that the scorer was shown with one that reads as `amended`.
+  claim never uses files except [replace_text]
+  claim before replace_text(path, was, now) {
+    identical(path, (old self).path)
+      and was == (old self).text
+      and game_file.parse(now).is_same_as(old amended)
+  }
+
+  claim if succeeds {
+    @text == game_file.with_foul(old @text, (old amended).log.foul(foul))
+  }
+
+  claim if succeeds { last replace_text(_, _, now) returned _ and now == @text }
 
   text = game_file.with_foul(@text, amended.log.foul(foul))
-  io.update(@path, saved => {
-    if saved is some(bytes) and bytes == @text.bytes {
-      copy text.bytes
+  if not reads_as(text, amended) {
+    panic("the rewritten game file reads back as the amended game")
+  }
+
+  replace_text(@path, @text, text)
+  @text = text
+  @game = amended
+}
+
+fn reads_as(text: Str, game: Game) -> Bool {
+  reread = game_file.parse(text) catch _ { return false }
+  reread.is_same_as(game)
+}
+
+fn replace_text(path: Path, was: Str, now: Str) {
+  claim never uses files except [io.update]
+  claim before io.update(updated, _, _, _) { identical(updated, path) }
+
+  io.update(path, saved => {
+    claim succeeds == (saved is some(bytes) and bytes == was.bytes)
+    claim if succeeds { result == now.bytes }
+
+    if saved is some(bytes) and bytes == was.bytes {
+      copy now.bytes
     } else {
       fail ChangedMeanwhile {}
     }
   })
-
-  @text = text
-  @game = amended
 }

@@ -1,0 +1,64 @@
+import ./events { Charge, Kind, Player }
+
+const game_text = """
+  home Hawks Diaz Okafor
+  away Owls Lee
+  period 1
+  9:00 foul F1 Diaz and-one
+  9:00 foul F2 Diaz technical
+  9:00 free-throw F1 Lee made
+  8:00 play Lee
+  7:00 sub Okafor for Diaz
+
+  """
+
+test "a text reads as a game however it's spaced and commented" {
+  text = game_text.replace("F1 Diaz", "F1   DIAZ") + "# The end\n"
+  expect reads_as(text, game_file.parse(game_text))
+}
+
+test "a text that differs in any part, or doesn't load, doesn't read as the game" {
+  (was, now) = each(
+    ("Hawks", "Bats"),
+    ("Owls Lee", "Owls Lee Kim"),
+    ("for Diaz\n", "for Diaz\nperiod 2\n"),
+    ("F1 Diaz", "F1 Okafor"),
+    ("and-one", "and-one void"),
+    ("F2", "F3"),
+    ("made", "missed"),
+    ("free-throw F1", "free-throw F2"),
+    ("play Lee", "play Diaz"),
+    ("7:00", "6:00"),
+    ("technical", "rude"),
+  )
+  expect not reads_as(game_text.replace(was, now), game_file.parse(game_text))
+}
+
+// The first word of `text`, or else one that the format gives a meaning of its own.
+fn odd_word(text: Str, other: Str) -> Text { text.words().first() else other }
+
+// A commit panics if this doesn't hold, so no file that loads may break it.
+test "a rewritten foul reads back, whatever its words, spacing and line endings" (
+  label_text: Text,
+  name_text: Text,
+  kind: Kind,
+  is_void: Bool,
+  layout: (u8, u8, u8, u8),
+) {
+  start = ["", "\u{FEFF}", "\u{FEFF}\u{FEFF}", "\n# foul\n"][layout.0 % 4]
+  gap = [" ", "\t", " \r ", "\u{C}"][layout.1 % 4]
+  ending = ["\n", "\r\n", " \r\r\n", "\n\n"][layout.2 % 4]
+  last = ["", "\r", "\n", "\n0:00 play Diaz"][layout.3 % 4]
+  name = odd_word(name_text, "void")
+  text = "{start}home H Diaz{ending}away A {name}{ending}period 1{ending}"
+    + ["", "00:03.4", "foul", odd_word(label_text, "#"), "diaz", "personal", "void"].join(gap)
+    + last
+  var game = game_file.parse(text) catch e {
+    expect e.message.starts_with("there are two players called")
+    return
+  }
+
+  id = game.log.find(game.log.fouls()[0].label) else panic("the game has that foul")
+  game.log.set_charge(id, Charge { player: Player { name, side: :away }, kind, is_void })
+  expect reads_as(game_file.with_foul(text, game.log.foul(id)), game)
+}
