@@ -18,20 +18,24 @@ table Name | is_home: Bool {
   dee      | false
 }
 
-table Sort  | word: Str   | shots: Int {
-  personal  | "personal"  | 0
-  offensive | "offensive" | 0
-  shooting  | "shooting2" | 2
-  technical | "technical" | 1
-  bench     | "bench"     | 1
+table Sort       | word: Str   | shots: Int {
+  personal       | "personal"  | 0
+  offensive      | "offensive" | 0
+  double         | "double"    | 0
+  and_one        | "and-one"   | 1
+  shooting_two   | "shooting2" | 2
+  shooting_three | "shooting3" | 3
+  flagrant       | "flagrant"  | 2
+  technical      | "technical" | 1
+  bench          | "bench"     | 1
 }
 
 type Call { player: Name, sort: Sort, is_void: Bool }
 
 // A `u8` picks one of the fouls so far. `sub` brings a player on for her one teammate.
 type Action = foul(Call) | free_throw(Name, u8) | play(Name) | sub(Name)
-type Step = act(Action) | foul(Name) | tick | next_period
-type Edit = charge(Name) | kind(Sort) | void | restore
+type Step = act(Action) | foul(Name) | tick | buzzer | next_period
+type Edit = charge(Name, Sort?) | kind(Sort) | void | restore
 
 // The event at index i is on line i + 1. The heading's lines and the periods' have no action.
 type Row { text: Text = "", action: Action? = none, period: Int = 0, clock: Int = 0 }
@@ -71,7 +75,8 @@ fn rows_of(steps: [Step]) -> List<Row> {
   var rows = heading.map(text => Row { text }), period = 1, clock = 59
   for step in steps {
     match step {
-      :tick => clock = max(clock - 1, 1)
+      :tick => clock = max(clock - 1, 0)
+      :buzzer => clock = 0
       :next_period => {
         period += 1
         clock = 59
@@ -162,17 +167,28 @@ fn moves(rows: [Row], period: Int, player: Name) -> List<Bool> {
   })
 }
 
+// Whether the clock ran between the first and the last of `rows`. A period starts at its first
+// event, unless that has no time left.
+fn clock_ran(rows: [Row]) -> Bool {
+  times = Set.of(rows.filter(row => row.action is not none).map(row => (row.period, row.clock)))
+  match times.keys() {
+    [_] => false
+    [(period, 0), (next_period, clock)] => next_period != period + 1 or clock == 0
+    else => true
+  }
+}
+
 fn contradictions(rows: [Row]) -> Set<Text> {
   var found = Set<Text>()
   for i, row in rows {
     for player in Name.all {
       if counted_rows(rows[..i], name => name == player).get(player_limit - 1) is some(last) {
-        clock_ran = rows[last].period != row.period or rows[last].clock != row.clock
         appears = match row.action {
           none => false
           some(:foul(call)) => call.player == player and not call.is_void and call.sort != :bench
           some(:free_throw(name, _)) | some(:play(name)) => name == player
-          some(:sub(enters)) => enters == player or (enters == teammate(player) and clock_ran)
+          some(:sub(enters)) =>
+            enters == player or (enters == teammate(player) and clock_ran(rows[last..i + 1]))
         }
 
         if appears { _ = found.add("{i + 1} {player.name} fouled_out") }
@@ -219,11 +235,27 @@ fn expect_same(game: Game, rows: [Row]) {
 // The line that the scorer types, and the foul as it should then be.
 fn amend_call(label: Str, call: Call, change: Edit) -> (Text, Call) {
   match change {
-    :charge(player) => ("charge {label} {player.name}", Call { ..call, player, is_void: false })
+    :charge(player, none) =>
+      ("charge {label} {player.name}", Call { ..call, player, is_void: false })
+    :charge(player, some(sort)) =>
+      ("charge {label} {player.name} {sort.word}", Call { player, sort, is_void: false })
     :kind(sort) => ("kind {label} {sort.word}", Call { ..call, sort })
     :void => ("void {label}", Call { ..call, is_void: true })
     :restore => ("restore {label}", Call { ..call, is_void: false })
   }
+}
+
+// Generated games seldom have a player who fouls out at the buzzer.
+test "every way to be replaced after a last foul matches the model" {
+  waits: List<List<Step>> = [[], [:tick], [:buzzer], [:next_period], [:act(:play(:cat))]]
+  steps = [Step.foul(:ann), each(:tick, :buzzer), :foul(:ann)]
+    + each(waits)
+    + each(waits)
+    + each(waits)
+    + each(waits)
+    + [:act(:sub(:bea))]
+  rows = rows_of(steps)
+  expect_same(game_file.parse(text_of(rows)), rows)
 }
 
 test "after each amendment, the game and its file match the model" (
