@@ -8,17 +8,17 @@ import ./game { Game }
 import ./game_file
 
 // The limits are small and the players few, so that short games reach the bonus and foul-outs.
-const team_limit = 1
+pub const team_limit = 1
 const player_limit = 2
 
-table Name | is_home: Bool {
-  ann      | true
-  bea      | true
-  cat      | false
-  dee      | false
+pub table Name | is_home: Bool {
+  ann          | true
+  bea          | true
+  cat          | false
+  dee          | false
 }
 
-table Sort       | word: Str   | shots: Int {
+pub table Sort   | word: Str   | shots: Int {
   personal       | "personal"  | 0
   offensive      | "offensive" | 0
   double         | "double"    | 0
@@ -30,15 +30,15 @@ table Sort       | word: Str   | shots: Int {
   bench          | "bench"     | 1
 }
 
-type Call { player: Name, sort: Sort, is_void: Bool }
+pub data Call { player: Name, sort: Sort, is_void: Bool }
 
 // A `u8` picks one of the fouls so far. `sub` brings a player on for her one teammate.
-type Action = foul(Call) | free_throw(Name, u8) | play(Name) | sub(Name)
-type Step = act(Action) | foul(Name) | tick | buzzer | next_period
-type Edit = charge(Name, Sort?) | kind(Sort) | void | restore
+pub type Action = foul(Call) | free_throw(Name, u8) | play(Name) | sub(Name)
+pub type Step = act(Action) | foul(Name) | tick | buzzer | next_period
+pub type Edit = charge(Name, Sort?) | kind(Sort) | void | restore
 
 // The event at index i is on line i + 1. The heading's lines and the periods' have no action.
-type Row { text: Text = "", action: Action? = none, period: Int = 0, clock: Int = 0 }
+pub data Row { text: Text = "", action: Action? = none, period: Int = 0, clock: Int = 0 }
 
 fn teammate(name: Name) -> Name {
   Name.all.first_where(other => other != name and other.is_home == name.is_home)
@@ -49,7 +49,9 @@ fn call_at(rows: [Row], i: Int) -> Call? {
   if rows[i].action is some(:foul(call)) { call } else { none }
 }
 
-fn foul_rows(rows: [Row]) -> List<Int> {
+pub fn foul_at(rows: [Row], i: Int) -> Call { call_at(rows, i) else panic("it's a foul's row") }
+
+pub fn foul_rows(rows: [Row]) -> List<Int> {
   var found = List<Int>()
   for i in 0..rows.size {
     if call_at(rows, i) is not none { found.push(i) }
@@ -59,12 +61,12 @@ fn foul_rows(rows: [Row]) -> List<Int> {
 }
 
 // The row of the foul that the free throw in row `i` is for.
-fn linked_row(rows: [Row], i: Int, pick: u8) -> Int {
+pub fn linked_row(rows: [Row], i: Int, pick: u8) -> Int {
   earlier = foul_rows(rows[..i])
   earlier[Int(pick) % earlier.size]
 }
 
-fn rows_of(steps: [Step]) -> List<Row> {
+pub fn rows_of(steps: [Step]) -> List<Row> {
   heading = [
     "home H ann bea",
     "away A cat dee",
@@ -95,7 +97,10 @@ fn rows_of(steps: [Step]) -> List<Row> {
   rows
 }
 
-fn text_of(rows: [Row]) -> Text {
+// Whether the free throw in row `i` scored.
+pub fn is_made(i: Int) -> Bool { i % 2 == 0 }
+
+pub fn text_of(rows: [Row]) -> Text {
   var text = ""
   for i, row in rows {
     if row.action is not none { text.add("{row.clock}:00 ") }
@@ -103,8 +108,7 @@ fn text_of(rows: [Row]) -> Text {
       none => row.text
       some(:foul(call)) =>
         "foul F{i} {call.player.name} {call.sort.word}{if call.is_void { " void" } else { "" }}"
-      some(:free_throw(shooter, pick)) =>
-        "free-throw F{linked_row(rows, i, pick)} {shooter.name} made"
+      some(:free_throw(shooter, pick)) => "free-throw F{linked_row(rows, i, pick)} {shooter.name} {if is_made(i) { "made" } else { "missed" }}"
       some(:play(player)) => "play {player.name}"
       some(:sub(player)) => "sub {player.name} for {teammate(player).name}"
     })
@@ -124,47 +128,68 @@ fn counted_rows(rows: [Row], is_wanted: fn(Name) -> Bool) -> List<Int> {
   )
 }
 
-fn team_foul_rows(rows: [Row], period: Int, is_home: Bool) -> List<Int> {
+pub fn team_foul_rows(rows: [Row], period: Int, is_home: Bool) -> List<Int> {
   counted_rows(rows, player => player.is_home == is_home).filter(i => rows[i].period == period)
 }
 
-fn wrong_free_throws(rows: [Row]) -> List<Text> {
-  var wrong = List<Text>()
-  for i in foul_rows(rows) {
-    call = call_at(rows, i) else panic("it's a foul's row")
-    in_bonus = team_foul_rows(rows[..i], rows[i].period, call.player.is_home).size >= team_limit
-    var owed = if call.is_void {
-      0
-    } else if call.sort == :personal and in_bonus {
-      2
-    } else {
-      call.sort.shots
-    }
+pub fn shots_due(rows: [Row], i: Int) -> Int {
+  call = foul_at(rows, i)
+  in_bonus = team_foul_rows(rows[..i], rows[i].period, call.player.is_home).size >= team_limit
+  if call.is_void { 0 } else if call.sort == :personal and in_bonus { 2 } else { call.sort.shots }
+}
 
-    for j, row in rows {
-      some(:free_throw(shooter, pick)) = row.action else continue
-      if linked_row(rows, j, pick) != i { continue }
-      if owed > 0 and shooter.is_home != call.player.is_home {
+// The free throws for the foul in row `i`: each one's row and shooter.
+pub fn free_throws_for(rows: [Row], i: Int) -> List<(Int, Name)> {
+  var found = List<(Int, Name)>()
+  for j, row in rows {
+    some(:free_throw(shooter, pick)) = row.action else continue
+    if linked_row(rows, j, pick) == i { found.push((j, shooter)) }
+  }
+
+  found
+}
+
+pub type Wrong =
+  | awarded(foul: Int, shot: Int, shooter: Name)
+  | missed(foul: Int, is_home: Bool, number: Int)
+
+pub fn wrong_free_throws(rows: [Row]) -> List<Wrong> {
+  var wrong = List<Wrong>()
+  for i in foul_rows(rows) {
+    is_home = not foul_at(rows, i).player.is_home
+    due = shots_due(rows, i)
+    var owed = due
+    for (j, shooter) in free_throws_for(rows, i) {
+      if owed > 0 and shooter.is_home == is_home {
         owed -= 1
       } else {
-        wrong.push("F{i} awarded on line {j + 1}")
+        wrong.push(:awarded(i, j, shooter))
       }
     }
 
-    for _ in 0..owed {
-      wrong.push("F{i} missed by {if call.player.is_home { "away" } else { "home" }}")
-    }
+    for k in 0..owed { wrong.push(:missed(i, is_home, due - owed + k + 1)) }
   }
 
   wrong
 }
 
-// Whether each of the period's substitutions among `rows` that name the player brought her on.
-fn moves(rows: [Row], period: Int, player: Name) -> List<Bool> {
-  rows.filter_map(row => {
-    some(:sub(enters)) = row.action else return none
-    if row.period == period and enters.is_home == player.is_home { enters == player } else { none }
-  })
+// The row of the substitution that shows the player on the bench at row `i`.
+fn benched_by(rows: [Row], i: Int, player: Name) -> Int? {
+  var previous: (Int, Name)? = none
+  for j, row in rows {
+    some(:sub(enters)) = row.action else continue
+    if row.period != rows[i].period or enters.is_home != player.is_home { continue }
+    if j > i and enters == player { return j }
+    if j > i { break }
+    previous = (j, enters)
+  }
+
+  if previous is some((j, enters)) and enters != player { j } else { none }
+}
+
+// The row of the foul that puts the player out.
+pub fn last_foul(rows: [Row], player: Name) -> Int? {
+  counted_rows(rows, name => name == player).get(player_limit - 1)
 }
 
 // Whether the clock ran between the first and the last of `rows`. A period starts at its first
@@ -178,32 +203,37 @@ fn clock_ran(rows: [Row]) -> Bool {
   }
 }
 
-fn contradictions(rows: [Row]) -> Set<Text> {
-  var found = Set<Text>()
+pub data Contradiction { row: Int, player: Name, is_on_bench: Bool, evidence: Int }
+
+pub fn contradictions(rows: [Row]) -> List<Contradiction> {
+  var found = List<Contradiction>()
   for i, row in rows {
-    for player in Name.all {
-      if counted_rows(rows[..i], name => name == player).get(player_limit - 1) is some(last) {
-        appears = match row.action {
-          none => false
-          some(:foul(call)) => call.player == player and not call.is_void and call.sort != :bench
-          some(:free_throw(name, _)) | some(:play(name)) => name == player
-          some(:sub(enters)) =>
-            enters == player or (enters == teammate(player) and clock_ran(rows[last..i + 1]))
-        }
-
-        if appears { _ = found.add("{i + 1} {player.name} fouled_out") }
-      }
+    action = row.action else continue
+    players: List<Name> = match action {
+      :foul(call) => if call.is_void or call.sort == :bench { [] } else { [call.player] }
+      :free_throw(name, _) | :play(name) => [name]
+      :sub(enters) => [enters, teammate(enters)]
     }
 
-    call = call_at(rows, i) else continue
+    for player in players {
+      last = last_foul(rows[..i], player) else continue
+      if action == :sub(teammate(player)) and not clock_ran(rows[last..i + 1]) { continue }
+      found.push(Contradiction { row: i, player, is_on_bench: false, evidence: last })
+    }
+
+    :foul(call) = action else continue
     if call.is_void or call.sort is :technical | :bench { continue }
-    if moves(rows[..i], row.period, call.player).last() == false
-        or moves(rows[i..], row.period, call.player).first() == true {
-      _ = found.add("{i + 1} {call.player.name} on_bench")
-    }
+    evidence = benched_by(rows, i, call.player) else continue
+    found.push(Contradiction { row: i, player: call.player, is_on_bench: true, evidence })
   }
 
   found
+}
+
+pub fn added_contradictions(before: [Row], after: [Row]) -> List<Contradiction> {
+  known = contradictions(before)
+  contradictions(after)
+    .filter(now => not known.any(was => Contradiction { ..was, evidence: now.evidence } == now))
 }
 
 fn expect_same(game: Game, rows: [Row]) {
@@ -218,22 +248,29 @@ fn expect_same(game: Game, rows: [Row]) {
     }
   }
 
-  expect wrong_free_throws(rows) == audit.findings(game).map(finding => {
+  wrong = wrong_free_throws(rows).map(mistake => match mistake {
+    :awarded(foul, shot, _) => "F{foul} awarded on line {shot + 1}"
+    :missed(foul, is_home, number) => "F{foul} missed {number} {is_home}"
+  })
+
+  expect wrong == audit.findings(game).map(finding => {
     label = game.log.fouls()[finding.foul].label
     match finding.mistake {
       :awarded(shot) => "{label} awarded on line {shot.at.line}"
-      :missed(team, _) => "{label} missed by {team.name}"
+      :missed(team, number) => "{label} missed {number} {team == :home}"
     }
   })
 
-  expect contradictions(rows) == Set.of(
-    conflicts.find(game)
-      .map(conflict => "{conflict.at.line} {conflict.player.name} {conflict.reason.name}")
-  )
+  expect contradictions(rows) == conflicts.find(game).map(conflict => Contradiction {
+    row: conflict.at.line - 1,
+    player: Name.from_name(conflict.player.name) else panic("it's one of the four players"),
+    is_on_bench: conflict.reason == :on_bench,
+    evidence: conflict.evidence.line - 1,
+  })
 }
 
 // The line that the scorer types, and the foul as it should then be.
-fn amend_call(label: Str, call: Call, change: Edit) -> (Text, Call) {
+pub fn amend_call(label: Str, call: Call, change: Edit) -> (Text, Call) {
   match change {
     :charge(player, none) =>
       ("charge {label} {player.name}", Call { ..call, player, is_void: false })
@@ -271,10 +308,10 @@ test "after each amendment, the game and its file match the model" (
 
   for (pick, change) in edits {
     i = linked_row(rows, rows.size, pick)
-    (line, call) = amend_call("F{i}", call_at(rows, i) else panic("it's a foul's row"), change)
+    (line, call) = amend_call("F{i}", foul_at(rows, i), change)
     var proposed = copy rows
     proposed[i].action = :foul(call)
-    is_allowed = contradictions(rows).has_all(contradictions(proposed))
+    is_allowed = added_contradictions(rows, proposed).is_empty()
 
     some(:amend(id, parsed)) = commands.parse(game, line) else panic("it's an amendment")
     game = amendment.propose(game, id, parsed.applied_to(game.log.foul(id).charge)) catch _ {
