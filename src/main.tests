@@ -4,6 +4,7 @@ import server/scenarios {
   CommandResult, becomes_true, check_all_or_nothing, read_file, run_command, start_command,
   write_file,
 }
+import ./transcript { Script }
 
 const final: Str = embed "../examples/final.game"
 
@@ -130,6 +131,17 @@ test "an amendment that changes nothing says so" with scenarios {
   with_game(final, () => {
     expect run_command("game", input: "restore F1").stdout
       == "{opening}F1 is already recorded that way.\n"
+  })
+}
+
+test "a generated session prints and saves what the model does" (script: Script) with scenarios {
+  set_time_limit(120s)
+  session = transcript.expected(script)
+  with_game(session.first_file, () => {
+    ran = run_command("game", input: session.input)
+    expect ran.stdout.lines().map(line => line.words().list().join(" ")) == session.output
+    expect ran.stderr == "" and ran.exit_code == session.exit_code
+    expect read_file("game") == session.last_file
   })
 }
 
