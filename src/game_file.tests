@@ -68,7 +68,7 @@ test "a mistake in the heading is reported with its line" {
 
 test "events have to be in the order of the game" {
   expect problem("{heading}period 2") == "3: expected period 1"
-  expect event_problem("period 1") == "4: expected period 2"
+  expect event_problem(each("period 1", "period", "period 2 3")) == "4: expected period 2"
   expect event_problem("1:00 play Lee\n1:00.1 play Lee").starts_with("5: the clock counts down")
 }
 

@@ -78,6 +78,8 @@ test "events that are added during a session are picked up, and a damaged file c
     enter(console, "fouls 2", "F14")
     write_file("game", final + "0:30 foul\n")
     enter(console, "status", "now has a mistake on line 30")
+    enter(console, "void F1", "now has a mistake on line 30")
+    enter(console, "help", "fouls [PERIOD]")
     console.type_text("quit\n")
     expect console.wait_for_exit(1s) == 1
   })
@@ -174,6 +176,37 @@ test "of two scorers who amend at once, the second has to look again" with scena
   })
 }
 
+test "an amendment is judged against the events that were added since the last command"
+    with scenarios {
+  with_game(final, () => {
+    console = start_command("game")
+    enter(console, "fouls", "F13")
+    longer = final + "0:30 foul F14 Diaz personal\n"
+    write_file("game", longer)
+    enter(console, "charge F13 Diaz", "yet appears at P2 0:30 (line 30)")
+    expect read_file("game") == longer
+  })
+}
+
+test "a file that's edited or removed while the question is open is left as it is" with scenarios {
+  with_game(final, () => {
+    console = start_command("game")
+    enter(console, "void F3", "[y/N]")
+    meanwhile = each(some(final.replace("F4 Lee", "F4 Kim")), none)
+    if meanwhile is some(text) { write_file("game", text) } else { scenarios.remove_file("game") }
+    enter(console, "y", "Not committed, because the game file changed meanwhile.")
+    expect read_file("game") == meanwhile
+  })
+}
+
+test "a file with a byte-order mark and CR LF keeps them through a commit" with scenarios {
+  text = "\u{FEFF}" + final.replace("\n", "\r\n")
+  with_game(text, () => {
+    expect run_command("game", input: "charge F3 Lee\ny\n").stdout.ends_with("Committed.\n")
+    expect read_file("game") == text.replace("F3 Novak", "F3 Lee")
+  })
+}
+
 test "after a crash or a failing disk, the file has the old game or the amended one"
     with scenarios {
   with_game(final, () => check_all_or_nothing("game", input: "void F3\ny\n"))
@@ -212,6 +245,25 @@ test "at a terminal, Tab completes, Up recalls, and Ctrl-C declines" with scenar
     console.type_text("\u{4}")
     expect console.wait_for_exit(1s) == 0
     expect read_file("game") == final.replace("F3 Novak", "F3 Okafor")
+  })
+}
+
+test "at a terminal, Enter alone, n and Ctrl-D each decline" with scenarios {
+  with_game(final, () => {
+    console = start_command("game", has_terminal: true)
+    press(console, "", ">")
+    press(console, "void F3\r", "[y/N]")
+    press(console, each("\r", "n\r", "\u{4}"), "Not committed.\n>")
+    expect read_file("game") == final
+  })
+}
+
+test "a signal ends a console that's waiting for a command" with scenarios {
+  with_game(final, () => {
+    console = start_command("game", has_terminal: true)
+    press(console, "", ">")
+    console.signal(:term)
+    expect console.wait_for_exit(1s) == 143
   })
 }
 

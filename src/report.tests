@@ -55,6 +55,24 @@ test "the list of fouls has each one's count, its free throws, and who fouls out
   expect fouls(game, 2) == "No fouls.\n"
 }
 
+test "a period's list leaves out the fouls of earlier and later periods" {
+  game = game_file.parse("""
+    home Hawks Diaz
+    away Owls Lee
+    period 1
+    9:00 foul F1 Diaz personal
+    period 2
+    9:00 foul F2 Diaz personal
+    period 3
+    9:00 foul F3 Diaz personal
+    """)
+  expect fouls(game, 2) == """
+    Foul  Time     Player        Kind      Team foul  Due  Shot
+    F2    P2 9:00  Diaz (Hawks)  personal  1          0    0
+
+    """
+}
+
 test "a preview has what changes in the bonus, the free throws and who fouls out" {
   text = """
     home Hawks Diaz
