@@ -92,7 +92,5 @@ fn amended(game: Game, id: Id<Foul>, charge: Charge) -> Game {
 
   var next = game
   next.log.set_charge(id, charge)
-  prove next.log.fouls().map(foul => foul.at) == game.log.fouls().map(foul => foul.at)
-  prove next.stamps() == game.stamps()
   next
 }

@@ -23,13 +23,11 @@ pub fn findings(game: Game) -> List<Finding> {
   rulings = game.bonus().rulings
   var found = List<Finding>()
   for position, foul in game.log.fouls() {
-    invariant every finding in found { finding.foul < position }
-    invariant every i in 1..found.size { found[i - 1].foul <= found[i].foul }
+    // Each foul's findings are complete once its turn is over.
     invariant every done in 0..position { listed_for(found, done) == wrong_for(game, done) }
 
     fouled_team = foul.charge.player.side.opponent()
     wrong = mistakes(game.log.free_throws_for(position), fouled_team, rulings[position].shots)
-    prove wrong == wrong_for(game, position)
     added = wrong.map(mistake => Finding { foul: position, mistake })
     proof listing_more(found, added, wrong, position)
     found.append(added)
@@ -68,6 +66,7 @@ spec fn shot_by(shots: [FreeThrow], team: Side) -> Int {
   shots.count(shot => shot.shooter.side == team)
 }
 
+// A free throw stands if the fouled team shot it, and hadn't yet had all that were due.
 spec fn wrongly_awarded(shots: [FreeThrow], team: Side, due: Int) -> [Mistake] {
   last = shots.last() else return []
   before = shots[..shots.size - 1]

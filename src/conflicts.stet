@@ -30,7 +30,6 @@ pub fn find(game: Game) -> List<Conflict> {
 
   found =
     (after_fouling_out(game) + fouls_from_the_bench(game)).sorted_by(conflict => conflict.at.line)
-  prove every conflict: Conflict { found.has(conflict) == is_conflict(game, conflict) }
   proof if found.is_empty() { appearing_is_a_conflict(game) }
   found
 }
@@ -42,24 +41,16 @@ pub fn added(before: Game, after: Game) -> List<Conflict> {
   claim every conflict: Conflict { result.has(conflict) == is_added(before, after, conflict) }
   claim result.is_empty() == adds_none(before, after)
 
-  had = find(before)
-  known = Set.of(had.map(conflict => conflict.key()))
+  known = Set.of(find(before).map(conflict => conflict.key()))
   prove every conflict: Conflict {
     if was_known(before, conflict) { known.has(conflict.key()) }
   }
 
   prove every conflict: Conflict {
     if known.has(conflict.key()) { was_known(before, conflict) }
-  } by {
-    if had.first_where(other => other.key() == conflict.key()) is some(other) {
-      prove is_conflict(before, Conflict { ..conflict, evidence: other.evidence })
-    }
   }
 
-  found = find(after).filter(conflict => not known.has(conflict.key()))
-  prove every conflict: Conflict { found.has(conflict) == is_added(before, after, conflict) }
-  prove if not found.is_empty() { is_added(before, after, found[0]) }
-  found
+  find(after).filter(conflict => not known.has(conflict.key()))
 }
 
 pub spec fn adds_none(before: Game, after: Game) -> Bool {
@@ -74,6 +65,7 @@ spec fn was_known(game: Game, conflict: Conflict) -> Bool {
   any evidence: Stamp { is_conflict(game, Conflict { ..conflict, evidence }) }
 }
 
+// What a contradiction is. This shares no code with the search.
 pub spec fn is_conflict(game: Game, conflict: Conflict) -> Bool {
   opaque
   Conflict { at, player, reason, evidence } = conflict
@@ -81,8 +73,8 @@ pub spec fn is_conflict(game: Game, conflict: Conflict) -> Bool {
     :fouled_out => fouls_out_at(game.log.fouls(), game.setup.player_foul_limit, player, evidence)
       and at.line > evidence.line
       and (takes_part(game, player, at)
-        or goes_off(game.substitutions, player, at)
-          and not stood_still(game.stamps(), evidence, at))
+        or (goes_off(game.substitutions, player, at)
+          and not stood_still(game.stamps(), evidence, at)))
     :on_bench => fouls_on_the_court(game, player, at)
       and shown_on_bench(moves_of(game.substitutions, at.period, player), player, at) == evidence
   }
@@ -224,22 +216,6 @@ fn after_fouling_out(game: Game) -> List<Conflict> {
   }
 
   outs = foul_outs(game.log.fouls(), game.setup.player_foul_limit)
-  prove every player: Player, at: Stamp {
-    (outs.get(player) == at)
-      == fouls_out_at(game.log.fouls(), game.setup.player_foul_limit, player, at)
-  }
-
-  prove every player: Player, at: Stamp {
-    if outs.get(player) == at { game.stamps().has(at) }
-  }
-
-  prove every sub in game.substitutions { game.stamps().has(sub.at) }
-  prove every sub in game.substitutions {
-    if outs.get(sub.leaves) is some(out) and out.line < sub.at.line {
-      (out.stoppage == sub.at.stoppage) == stood_still(game.stamps(), out, sub.at)
-    }
-  }
-
   appearances(game, outs) + late_exits(game.substitutions, outs)
 }
 
@@ -317,12 +293,6 @@ spec fn in_order(subs: [Substitution]) -> Bool {
   every j in 0..subs.size {
     every i in 0..j { subs[i].at.line < subs[j].at.line }
   }
-}
-
-proof fn filter_in_order(subs: [Substitution], period: Int, player: Player) {
-  require in_order(subs)
-
-  claim in_order(moves_of(subs, period, player))
 }
 
 fn moves_by_player(subs: [Substitution]) -> Map<(Size, Player), List<Substitution>> {

@@ -64,7 +64,8 @@ pub fn FoulLog.foul(self, id: Id<Foul>) -> Foul {
   @labeled.at(id)
 }
 
-// The position in `fouls` of the foul that the free throw at `index` is linked to.
+// The position in `fouls` of the foul that the free throw at `index` is linked to, or -1 if
+// there's no such free throw.
 pub spec fn FoulLog.foul_of(self, index: Int) -> Int {
   claim if 0 <= index < @all_free_throws().size { 0 <= result < @fouls().size }
 

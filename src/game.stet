@@ -46,6 +46,7 @@ pub spec fn Game.is_well_formed(self) -> Bool {
   game_clock.keeps_time(@stamps()) and @is_in_order() and is_filed_by_name(@setup.players)
 }
 
+// The lists whose order matters follow the lines of the file, and nobody replaces themselves.
 pub spec fn Game.is_in_order(self) -> Bool {
   rising(@log.fouls().map(foul => foul.at))
     and rising(@log.all_free_throws().map(shot => shot.at))

@@ -27,11 +27,10 @@ pub proof fn order_is_ignored(these: [Stamp], those: [Stamp]) {
   require every at: Stamp { these.has(at) == those.has(at) }
 
   claim if keeps_time(these) { keeps_time(those) }
-
-  prove every a: Stamp, b: Stamp { stood_still(these, a, b) == stood_still(those, a, b) }
 }
 
-// `reading` is the time left at this period's latest event.
+// `reading` is the time left at this period's latest event, and `stamps` are all those given so
+// far.
 pub type GameClock {
   pub readonly period: Size = 0,
   pub readonly reading: Size? = none,

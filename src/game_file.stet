@@ -36,7 +36,6 @@ pub fn parse(text: Str) -> Game {
     invariant game.is_in_order() and is_filed_by_name(game.setup.players)
     invariant every at: Stamp { game.stamps().has(at) == clock.stamps.has(at) }
     invariant every at in clock.stamps { done > 0 and at.line <= events[done - 1].number }
-    invariant game.periods == clock.period
 
     if line.words[0] == "period" {
       start_period(edit game, line)
@@ -65,7 +64,6 @@ pub fn with_foul(text: Str, foul: Foul) -> Text {
   var lines = text.split('\n').map(line => copy line)
   edit line = lines[foul.at.line - 1]
   line = foul_line(line, foul)
-  prove lines == text.parts('\n').with_item_at(index, foul_line(before[index], foul))
   lines.join("\n")
 }
 
@@ -85,9 +83,6 @@ fn significant_lines(text: Str) -> List<Line> {
   var lines = List<Line>()
   for index, line in text.trim_prefix("\u{FEFF}").lines() {
     invariant every earlier in lines { earlier.number <= index }
-    invariant every j in 0..lines.size {
-      every i in 0..j { lines[i].number < lines[j].number }
-    }
 
     words = line.words().list()
     if words.first() is some(word) and not word.starts_with("#") {

@@ -9,7 +9,6 @@ pub proof fn appearing_is_a_conflict(game: Game) {
       never_appears_after(game, foul.charge.player, foul.at)
     }
   } by {
-    prove fouls_out_at(game.log.fouls(), game.setup.player_foul_limit, foul.charge.player, foul.at)
     stays_out(game, foul.charge.player, foul.at)
   }
 }
@@ -31,6 +30,12 @@ proof fn stays_out(game: Game, player: Player, evidence: Stamp) {
   }
 }
 
+proof fn filter_in_order(subs: [Substitution], period: Int, player: Player) {
+  require in_order(subs)
+
+  claim in_order(moves_of(subs, period, player))
+}
+
 // Voiding a foul can only make a player foul out later, and whatever follows that also followed the
 // earlier foul.
 pub proof fn voiding_adds_none(before: Game, after: Game, position: Size) {
@@ -41,11 +46,7 @@ pub proof fn voiding_adds_none(before: Game, after: Game, position: Size) {
   prove every conflict: Conflict {
     if is_conflict(after, conflict) { was_known(before, conflict) }
   } by {
-    if conflict.reason == :on_bench {
-      prove is_conflict(before, conflict)
-    } else {
-      was_out_already(before, after, position, conflict)
-    }
+    if conflict.reason == :fouled_out { was_out_already(before, after, position, conflict) }
   }
 }
 
@@ -70,7 +71,6 @@ proof fn was_out_already(before: Game, after: Game, position: Size, conflict: Co
   fouls = before.log.fouls()
   voided = after.log.fouls()
   limit = before.setup.player_foul_limit
-  prove fouls_out_at(voided, limit, conflict.player, conflict.evidence)
   prove every later in 0..fouls.size {
     if fouls_out(voided, later, limit)
         and voided[later].charge.player == conflict.player
@@ -78,7 +78,6 @@ proof fn was_out_already(before: Game, after: Game, position: Size, conflict: Co
       was_known(before, conflict)
     }
   } by {
-    prove own_fouls(voided[..later + 1], conflict.player) == limit
     prove own_fouls(fouls[..later + 1], conflict.player) >= limit by {
       fewer_fouls(fouls, voided, later + 1, conflict.player)
     }
@@ -87,16 +86,11 @@ proof fn was_out_already(before: Game, after: Game, position: Size, conflict: Co
     evidence = fouls[earlier].at
     prove fouls_out_at(fouls, limit, conflict.player, evidence)
     prove evidence == conflict.evidence or evidence.line < conflict.evidence.line
-    prove before.stamps().has(evidence) and before.stamps().has(conflict.evidence)
-    prove if takes_part(after, conflict.player, conflict.at) {
-      takes_part(before, conflict.player, conflict.at)
-    }
 
+    // If the clock stood still since the earlier foul, it did since the later one.
     prove if goes_off(before.substitutions, conflict.player, conflict.at)
         and stood_still(before.stamps(), evidence, conflict.at) {
       stood_still(before.stamps(), conflict.evidence, conflict.at)
-    } by {
-      prove before.stamps().has(conflict.at)
     }
 
     prove is_conflict(before, Conflict { ..conflict, evidence })
