@@ -119,7 +119,14 @@ fn amend(edit sheet: Sheet, foul: Id<Foul>, change: Change) {
     identical(sheet, old sheet)
   }
 
-  claim if succeeds and asked != game.log.foul(foul).charge { keyboard.confirm called }
+  // Any real change gets the question, unless that very change is refused.
+  claim if asked != game.log.foul(foul).charge {
+    keyboard.confirm called or amendment.propose failed _
+  }
+
+  claim before amendment.propose(was, id, charge) {
+    identical(was, game) and id == foul and charge == asked
+  }
 
   was = sheet.game.log.foul(foul)
   charge = change.applied_to(was.charge)
