@@ -36,7 +36,8 @@
 - Free throws by the team that fouled are all wrongly awarded. Of the other team's, the first ones
   stand, up to the number due. Which of its players shot them isn't judged.
 - The console reports wrong free throws, and never adds, removes or moves one.
-- Charging a void foul restores it. To swap two fouls when each step would be refused, void one first.
+- Charging a void foul restores it, and changing only its kind doesn't.
+- To swap two fouls when each step would be refused, void one first.
 - A commit rewrites that foul's line and no other, and the old line isn't kept.
 - A game file that something else changes is loaded again at the next command. If it changes while the
   question is open, the amendment isn't committed.

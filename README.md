@@ -75,22 +75,42 @@ technical) by a player whom the period's substitutions put on the bench.
 
 ## What's proved, and what's tested
 
-Proved, for any list of events:
-- The team fouls, the foul that starts the bonus and each foul's free throws are those of a plain
-  count over the fouls. No bonus state is stored, so each amendment counts again from scratch.
-- What a foul costs depends only on that foul and the earlier fouls of its period.
-- Every recorded free throw is linked to exactly one foul. Changing a foul's charge leaves the other
-  fouls, the free throws and their links as they were.
-- Given one foul's free throws, the right numbers of them are found wrongly awarded and wrongly
-  missed. Gathering them for the whole game, and which of too many are the wrong ones, is only tested.
-- If no contradiction is found, nobody appears after fouling out. Finding fouls from the bench, and
-  finding no contradiction where there is none, is only tested.
-- No file is written except to commit an amendment that wasn't refused, after the question returned a
-  yes. Reading that answer is only tested.
+Proved, for any game that loads:
+- **The bonus.** The team fouls, the foul that starts the bonus and each foul's free throws are those
+  of a plain count over the fouls. No bonus state is stored, so each amendment counts again from
+  scratch. What a foul costs depends only on that foul and the earlier fouls of its period.
+- **Links.** Every recorded free throw is linked to exactly one foul, and no amendment changes which.
+  Reading a free throw's line links it to the foul that the line names.
+- **Wrong free throws.** The list has, foul by foul, just those that were wrongly awarded and those
+  that were wrongly missed, each once.
+- **Contradictions.** Every one of the two kinds is found, and nothing else is. Whether the clock ran
+  before a substitution follows from the events' periods and times. A period is taken to start at its
+  first event (see NOTES.md).
+- **Refusals.** An amendment is refused if, and only if, it would add a contradiction that the game
+  didn't already have. Voiding a foul is never refused.
+- **Amendments.** What's committed is the change that the last command line asks for, to the foul that
+  it names, and nothing else in the game changes. The preview is made from that same change.
+- **Saving.** No file is written except to commit an amendment that wasn't refused, after a yes. It's
+  the game file, with only that foul's line rewritten, and only if it still holds the text that the
+  amendment was judged on. From a pipe, only y or yes is a yes.
 
-Checked on every amendment: it's refused if, and only if, a contradiction is found that the game
-didn't already have.
+Checked on every commit: the new text is read back, and has to give the amended game. It's proved that
+no save skips this check. If it ever failed, the console would stop and leave the file as it was. The
+comparison itself, and that the check always passes, are only tested.
 
-Only tested: reading and rewriting the game file, the commands, the printed reports, the terminal, two
-consoles on one file, and crashes during a save. Generated games and amendments are compared with a
-slow model of the rules.
+Where the proofs stop, and so what's only tested:
+- **Reading the game file.** The events are proved to come out in order, but not to have the players,
+  kinds and times that their lines give. Nor is it proved that every valid file loads.
+- **Printing.** The proofs are about the counts and lists, and not the reports that show them. That
+  includes the preview's marks of what's new, and the order and number of times that contradictions
+  are listed.
+- **The terminal,** including the keys that answer the question, as well as `status`, `fouls`, `help`
+  and `quit`, the exit codes, and when the file is loaded again.
+- **Two consoles on one file,** and crashes during a save. Consoles take turns, but an editor doesn't,
+  so what it saves in the instant before a commit replaces the file can be lost.
+
+The proofs are about calls that return, so they don't rule out a panic. They take Stet's libraries as
+right, including how names are matched in any case.
+
+Generated games and amendments are compared with a slow model of the rules, and so is all that a
+generated session prints and saves. A script runs the built program on a game of 100,000 fouls.
