@@ -129,6 +129,26 @@ test "an amendment that fouls out a player who appears later is refused without 
   })
 }
 
+test "a foul at the buzzer can't put out a player who is still on well into the next period"
+    with scenarios {
+  time = each("7:42", "0:30", "9:00.1")
+  text = """
+    home Hawks Diaz Okafor Tran
+    away Owls Lee
+    player-foul-limit 2
+    period 1
+    9:41 foul F1 Diaz personal
+    0:00 foul F2 Okafor personal
+    period 2
+    {time} foul F3 Lee personal
+    {time} sub Tran for Diaz
+    """
+  with_game(text, () => {
+    expect run_command("game", input: "charge F2 Diaz\n").stdout
+      .ends_with("fouls out at P1 0:00 (line 6), yet appears at P2 {time} (line 9)\n")
+  })
+}
+
 test "an amendment that changes nothing says so" with scenarios {
   with_game(final, () => {
     expect run_command("game", input: "restore F1").stdout
