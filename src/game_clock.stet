@@ -2,14 +2,20 @@
 import ./events { Stamp }
 
 // True if the clock didn't run from `a` to the later event `b`. A game file doesn't say how long a
-// period is, so a period is taken to start at its first event, unless that has no time left.
+// period is, so a period is taken to start at its first event, if a period can be that long.
 pub spec fn stood_still(stamps: [Stamp], a: Stamp, b: Stamp) -> Bool {
   if a.period == b.period { return a.clock == b.clock }
 
-  a.clock == 0 and b.period == a.period + 1 and b.clock > 0 and every other in stamps {
-    if other.period == b.period { other.clock <= b.clock }
-  }
+  a.clock == 0
+    and b.period == a.period + 1
+    and is_period_length(b.clock)
+    and every other in stamps {
+      if other.period == b.period { other.clock <= b.clock }
+    }
 }
+
+// A period lasts one or more whole minutes.
+spec fn is_period_length(tenths: Int) -> Bool { tenths >= 600 and tenths % 600 == 0 }
 
 // Time never runs backward, and `stoppage` says just what the periods and the clock do.
 pub spec fn keeps_time(stamps: [Stamp]) -> Bool {

@@ -37,8 +37,13 @@ pub type Action = foul(Call) | free_throw(Name, u8) | play(Name) | sub(Name)
 pub type Step = act(Action) | foul(Name) | tick | buzzer | next_period
 pub type Edit = charge(Name, Sort?) | kind(Sort) | void | restore
 
-// The event at index i is on line i + 1. The heading's lines and the periods' have no action.
+// The event at index i is on line i + 1. The heading's lines and the periods' have no action. The
+// clock is in seconds.
 pub data Row { text: Text = "", action: Action? = none, period: Int = 0, clock: Int = 0 }
+
+pub fn Row.time(self) -> Text { "{@clock / 60}:{(@clock % 60).zero_pad(2)}" }
+
+const period_seconds = 59 * 60
 
 fn teammate(name: Name) -> Name {
   Name.all.first_where(other => other != name and other.is_home == name.is_home)
@@ -74,14 +79,14 @@ pub fn rows_of(steps: [Step]) -> List<Row> {
     "player-foul-limit {player_limit}",
     "period 1",
   ]
-  var rows = heading.map(text => Row { text }), period = 1, clock = 59
+  var rows = heading.map(text => Row { text }), period = 1, clock = period_seconds
   for step in steps {
     match step {
-      :tick => clock = max(clock - 1, 0)
+      :tick => clock = max(clock - 30, 0)
       :buzzer => clock = 0
       :next_period => {
         period += 1
-        clock = 59
+        clock = period_seconds
         rows.push(Row { text: "period {period}" })
       }
       :foul(player) => rows.push(Row {
@@ -103,7 +108,7 @@ pub fn is_made(i: Int) -> Bool { i % 2 == 0 }
 pub fn text_of(rows: [Row]) -> Text {
   var text = ""
   for i, row in rows {
-    if row.action is not none { text.add("{row.clock}:00 ") }
+    if row.action is not none { text.add("{row.time()} ") }
     text.add(match row.action {
       none => row.text
       some(:foul(call)) =>
@@ -193,12 +198,13 @@ pub fn last_foul(rows: [Row], player: Name) -> Int? {
 }
 
 // Whether the clock ran between the first and the last of `rows`. A period starts at its first
-// event, unless that has no time left.
+// event, if that has one or more whole minutes left.
 fn clock_ran(rows: [Row]) -> Bool {
   times = Set.of(rows.filter(row => row.action is not none).map(row => (row.period, row.clock)))
   match times.keys() {
     [_] => false
-    [(period, 0), (next_period, clock)] => next_period != period + 1 or clock == 0
+    [(period, 0), (next_period, clock)] =>
+      next_period != period + 1 or clock == 0 or clock % 60 != 0
     else => true
   }
 }

@@ -128,7 +128,7 @@ fn changed(was: Str, now: Str) -> Text {
 
 fn in_bonus(rows: [Row], period: Int, is_home: Bool) -> Text {
   i = model.team_foul_rows(rows, period, not is_home).get(model.team_limit - 1) else return "no"
-  "after F{i} at {rows[i].clock}:00"
+  "after F{i} at {rows[i].time()}"
 }
 
 fn summary(wrong: [Wrong]) -> Text {
@@ -171,4 +171,4 @@ fn team(is_home: Bool) -> Str {
   if is_home { "H" } else { "A" }
 }
 
-fn moment(row: Row) -> Text { "P{row.period} {row.clock}:00" }
+fn moment(row: Row) -> Text { "P{row.period} {row.time()}" }
