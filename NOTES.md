@@ -13,7 +13,8 @@
   just that, so it loads, with a warning. An amendment is refused if it adds a contradiction.
 - **When does a period start?** The game file gives no period's length. A player who fouls out at the
   buzzer may be replaced at the next period's start, which is taken to be the time of its first event,
-  unless that's 0:00. So if nothing is recorded before a late substitution, it isn't a contradiction.
+  if that has one or more whole minutes left. So a late substitution at exactly 2:00, with nothing
+  recorded earlier in the period, isn't a contradiction. A line for the period's length would settle it.
 
 ## Rules that must always hold
 1. After any amendment, the team fouls and the bonus are what I'd get by counting the amended events

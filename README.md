@@ -85,7 +85,7 @@ Proved, for any game that loads:
   that were wrongly missed, each once.
 - **Contradictions.** Every one of the two kinds is found, and nothing else is. Whether the clock ran
   before a substitution follows from the events' periods and times. A period is taken to start at its
-  first event (see NOTES.md).
+  first event, if that's on a whole minute (see NOTES.md).
 - **Refusals.** An amendment is refused if, and only if, it would add a contradiction that the game
   didn't already have. Voiding a foul is never refused.
 - **Amendments.** What's committed is the change that the last command line asks for, to the foul that

@@ -42,6 +42,11 @@ test "a player who fouls out is replaced before the clock runs" {
     == ["8: Diaz fouled_out, by 6"]
 }
 
+test "a player who fouls out at the buzzer can be replaced at the start of a period of any length" {
+  sub = "{each(3, 5, 8, 10, 12, 20)}:00 sub Okafor for Diaz"
+  expect conflicts([first_foul, "0:00 foul F2 Diaz personal", "period 2", sub]).is_empty()
+}
+
 test "a player who fouls out at the buzzer can't be replaced as late as the next one" {
   at_the_buzzer = "0:00 foul F2 Diaz personal"
   expect conflicts([first_foul, at_the_buzzer, "period 2", "0:00 sub Okafor for Diaz"])

@@ -1,6 +1,8 @@
 // Follows the clock through a game's events, to tell which of them share a stoppage.
 import ./events { Stamp }
 
+const minute = 600  // in tenths of a second
+
 // True if the clock didn't run from `a` to the later event `b`. A game file doesn't say how long a
 // period is, so a period is taken to start at its first event, if a period can be that long.
 pub spec fn stood_still(stamps: [Stamp], a: Stamp, b: Stamp) -> Bool {
@@ -84,7 +86,7 @@ pub fn GameClock.stamp(edit self, line: Size, now: Size) -> Stamp? {
 
   if @reading is some(before) and now > before { return none }
 
-  has_run = if @reading is some(before) { now < before } else { now == 0 }
+  has_run = if @reading is some(before) { now < before } else { now == 0 or now % minute != 0 }
   if has_run { @stoppage += 1 }
   @reading = now
   at = Stamp { line, period: @period, clock: now, stoppage: @stoppage }

@@ -34,10 +34,10 @@ test "every kind of line is read" {
   ]
   expect game.log.free_throws_for(0).map(shot => shot.is_made) == [true, false]
   expect game.plays
-    == [Play { at: Stamp { line: 13, period: 2, clock: 34, stoppage: 3 }, player: kim }]
+    == [Play { at: Stamp { line: 13, period: 2, clock: 34, stoppage: 4 }, player: kim }]
   expect game.substitutions == [
     Substitution {
-      at: Stamp { line: 12, period: 2, clock: 6000, stoppage: 2 },
+      at: Stamp { line: 12, period: 2, clock: 6000, stoppage: 3 },
       enters: kim,
       leaves: lee,
     },
