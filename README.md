@@ -99,11 +99,14 @@ no save skips this check. If it ever failed, the console would stop and leave th
 comparison itself, and that the check always passes, are only tested.
 
 Where the proofs stop, and so what's only tested:
-- **Reading the game file.** The events are proved to come out in order, but not to have the players,
-  kinds and times that their lines give. Nor is it proved that every valid file loads.
+- **Reading the game file.** The proofs are about the game as it was read. Its events are proved to be
+  in order. It isn't proved that no line is skipped, that the teams, limits, players, kinds and times
+  are those that the lines give, or that every valid file loads.
+- **That a typed amendment gets its turn.** It's proved that no other amendment is saved in its place,
+  but not that every one that's typed goes on to be judged.
 - **Printing.** The proofs are about the counts and lists, and not the reports that show them. That
-  includes the preview's marks of what's new, and the order and number of times that contradictions
-  are listed.
+  includes "Committed.", the preview's marks of what's new, and the order and number of times that
+  contradictions are listed.
 - **The terminal,** including the keys that answer the question, as well as `status`, `fouls`, `help`
   and `quit`, the exit codes, and when the file is loaded again.
 - **Two consoles on one file,** and crashes during a save. Consoles take turns, but an editor doesn't,
