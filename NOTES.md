@@ -15,6 +15,20 @@
   buzzer may be replaced at the next period's start, which is taken to be the time of its first event,
   if that has one or more whole minutes left. So a late substitution at exactly 2:00, with nothing
   recorded earlier in the period, isn't a contradiction. A line for the period's length would settle it.
+- **Will another program add events during a session?** A commit replaces the file, so that a crash
+  can't leave half a game. The price is that an event added during the commit can be lost, and so is
+  everything later from a program that holds the file open. Keeping amendments in a file of their own
+  would avoid both.
+- **Is a play at the time of a player's last foul an appearance?** It is if its line comes later. So
+  `8:00 play Diaz turnover` below an offensive foul at 8:00 stops that foul from being Diaz's last. The
+  alternative is to allow any play until the clock runs.
+- **How late may a free throw be?** Its time isn't judged, so one in a later period than its foul can
+  stand. The alternative is to list it as wrongly awarded.
+- **May an amendment always be undone?** No. If it removed a contradiction, undoing it would add one,
+  so that's refused, and takes an edit of the file.
+- **Should the question be asked when the output is redirected?** With `> file` at a terminal, the
+  preview and any refusal go to the file, and the question is still asked on the screen. `| tee file`
+  shows both. The alternative is to show them beside the question too.
 
 ## Rules that must always hold
 1. After any amendment, the team fouls and the bonus are what I'd get by counting the amended events
@@ -29,7 +43,8 @@
 
 ## Other rules
 - Events at the same time are in the order of their lines.
-- Players and foul labels match in any case, and no two players in a game may share a name.
+- Players and foul labels match in any case, and no two players in a game may share a name. Turkish
+  I and ı, and İ and i, count as different letters.
 - Appearing means a play, a free throw, a foul that counts or coming on. Going off counts too, if the
   clock has run since the player fouled out.
 - A substitution says nothing about other periods, since lineups change between them with no record.

@@ -40,6 +40,9 @@ At a terminal, Tab completes commands, fouls, players and kinds, and Up recalls 
 Commands can also be piped in, with each answer on a line of its own. The exit code is then 1 if a
 command failed or was refused. It's 2 if the game can't be loaded.
 
+A commit replaces the game file with a new one. A program that holds the file open, as `feed >> game`
+does, goes on writing to the old one, and all that it adds from then on is lost.
+
 ## The game file
 
     # A line that starts with # is a comment. The limits are optional, and these are the defaults.
