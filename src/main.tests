@@ -149,6 +149,101 @@ test "a foul at the buzzer can't put out a player who is still on well into the 
   })
 }
 
+// A game in which two fouls put a player out. Its events start on line 5.
+fn short_game(events: [Str]) -> Text {
+  heading = "home Hawks Diaz Novak Tran\naway Owls Lee Kim\nplayer-foul-limit 2\nperiod 1\n"
+  heading + events.join("\n") + "\n"
+}
+
+// The status of a game with no bonus and no wrong free throws, from each period's team fouls.
+fn quiet_status(periods: [(Int, Int)]) -> Text {
+  var text = "Period  Team   Fouls  In the bonus\n"
+  for index, (hawks, owls) in periods {
+    text.add("{index + 1}       Hawks  {hawks}      no\n{index + 1}       Owls   {owls}      no\n")
+  }
+
+  text + "No free throw was wrongly awarded or missed.\n"
+}
+
+test "an offensive foul can be a player's last, though its turnover is listed below it"
+    with scenarios {
+  text = short_game([
+    "9:30 foul F1 Novak personal",
+    "8:00 foul F2 Diaz offensive",
+    "8:00 play Diaz turnover",
+    "8:00 sub Tran for Diaz",
+  ])
+  status = quiet_status([(2, 0)])
+  with_game(text, () => {
+    expect run_command("game", input: "charge F1 Diaz\ny\nstatus\n") == CommandResult {
+      stdout: status
+        + "F1 at P1 9:30: Novak (Hawks), personal -> Diaz (Hawks), personal\n{status}"
+        + "Diaz (Hawks) now fouls out at P1 8:00.\n"
+        + "Commit this amendment? [y/N]\nCommitted.\n{status}",
+    }
+
+    expect read_file("game") == text.replace("F1 Novak", "F1 Diaz")
+    expect run_command("game") == CommandResult { stdout: status }
+  })
+}
+
+test "a play a tenth of a second after a last foul is a contradiction, and its turnover isn't"
+    with scenarios {
+  text = short_game([
+    "9:30 foul F1 Diaz personal",
+    "8:00 foul F2 Diaz offensive",
+    "8:00 play Diaz turnover",
+    "7:59.9 play Diaz steal",
+  ])
+  with_game(text, () => {
+    expect run_command("game") == CommandResult {
+      stdout: quiet_status([(2, 0)])
+        + "Contradiction: Diaz (Hawks) fouls out at P1 8:00 (line 6), "
+        + "yet appears at P1 7:59.9 (line 8)\n",
+    }
+  })
+}
+
+const refused: Str = "Refused. The amendment would contradict other events:\n"
+
+test "a free throw at the time of a last foul is an appearance, and a turnover isn't"
+    with scenarios {
+  text = short_game([
+    "9:30 foul F1 Novak personal",
+    "8:00 foul F2 Diaz offensive",
+    "8:00 play Diaz turnover",
+    "8:00 foul F3 Lee technical",
+    "8:00 free-throw F3 Diaz made",
+  ])
+  with_game(text, () => {
+    expect run_command("game", input: "charge F1 Diaz\n") == CommandResult {
+      exit_code: 1,
+      stdout: quiet_status([(2, 1)])
+        + refused
+        + "  Diaz (Hawks) fouls out at P1 8:00 (line 6), yet appears at P1 8:00 (line 9)\n",
+    }
+  })
+}
+
+test "after a last foul at the buzzer, a play at the next period's start is an appearance"
+    with scenarios {
+  text = short_game([
+    "9:30 foul F1 Novak personal",
+    "0:00 foul F2 Diaz offensive",
+    "0:00 play Diaz turnover",
+    "period 2",
+    "10:00 play Diaz jump ball",
+  ])
+  with_game(text, () => {
+    expect run_command("game", input: "charge F1 Diaz\n") == CommandResult {
+      exit_code: 1,
+      stdout: quiet_status([(2, 0), (0, 0)])
+        + refused
+        + "  Diaz (Hawks) fouls out at P1 0:00 (line 6), yet appears at P2 10:00 (line 9)\n",
+    }
+  })
+}
+
 test "an amendment that changes nothing says so" with scenarios {
   with_game(final, () => {
     expect run_command("game", input: "restore F1").stdout
