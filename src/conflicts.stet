@@ -28,6 +28,14 @@ pub fn find(game: Game) -> List<Conflict> {
     }
   }
 
+  // The harm: a player who left properly is said to play on. At the very time of a last foul, it
+  // takes more than a play, or going off, to contradict it.
+  claim every conflict in result {
+    if conflict.reason == :fouled_out and is_same_time(conflict.at, conflict.evidence) {
+      shoots_fouls_or_comes_on(game, conflict.player, conflict.at)
+    }
+  }
+
   found =
     (after_fouling_out(game) + fouls_from_the_bench(game)).sorted_by(conflict => conflict.at.line)
   proof if found.is_empty() { appearing_is_a_conflict(game) }
@@ -72,7 +80,7 @@ pub spec fn is_conflict(game: Game, conflict: Conflict) -> Bool {
   match reason {
     :fouled_out => fouls_out_at(game.log.fouls(), game.setup.player_foul_limit, player, evidence)
       and at.line > evidence.line
-      and (takes_part(game, player, at)
+      and (takes_part(game, player, at, evidence)
         or (goes_off(game.substitutions, player, at)
           and not stood_still(game.stamps(), evidence, at)))
     :on_bench => fouls_on_the_court(game, player, at)
@@ -86,9 +94,17 @@ spec fn fouls_out_at(fouls: [Foul], limit: Int, player: Player, at: Stamp) -> Bo
   }
 }
 
-spec fn takes_part(game: Game, player: Player, at: Stamp) -> Bool {
-  (any play in game.plays { play.at == at and play.player == player })
-    or (any shot in game.log.all_free_throws() { shot.at == at and shot.shooter == player })
+// `out` is when the player fouled out.
+spec fn takes_part(game: Game, player: Player, at: Stamp, out: Stamp) -> Bool {
+  shoots_fouls_or_comes_on(game, player, at)
+    or (not is_same_time(at, out)
+      and any play in game.plays { play.at == at and play.player == player })
+}
+
+spec fn is_same_time(a: Stamp, b: Stamp) -> Bool { a.period == b.period and a.clock == b.clock }
+
+spec fn shoots_fouls_or_comes_on(game: Game, player: Player, at: Stamp) -> Bool {
+  (any shot in game.log.all_free_throws() { shot.at == at and shot.shooter == player })
     or (any foul in game.log.fouls() {
       foul.at == at
         and foul.charge.player == player
@@ -148,7 +164,7 @@ pub spec fn fouls_out(fouls: [Foul], position: Int, limit: Int) -> Bool {
 
 pub spec fn never_appears_after(game: Game, player: Player, at: Stamp) -> Bool {
   (every play in game.plays {
-    if play.player == player { play.at.line <= at.line }
+    if play.player == player { play.at.line <= at.line or is_same_time(play.at, at) }
   })
     and (every shot in game.log.all_free_throws() {
       if shot.shooter == player { shot.at.line <= at.line }
@@ -222,7 +238,8 @@ fn after_fouling_out(game: Game) -> List<Conflict> {
 fn appearances(game: Game, outs: Map<Player, Stamp>) -> List<Conflict> {
   claim every conflict: Conflict {
     result.has(conflict)
-      == (follows_foul_out(outs, conflict) and takes_part(game, conflict.player, conflict.at))
+      == (follows_foul_out(outs, conflict)
+        and takes_part(game, conflict.player, conflict.at, conflict.evidence))
   }
 
   game.plays.filter_map(play => appears(outs, play.player, play.at))

@@ -224,6 +224,10 @@ pub fn contradictions(rows: [Row]) -> List<Contradiction> {
     for player in players {
       last = last_foul(rows[..i], player) else continue
       if action == :sub(teammate(player)) and not clock_ran(rows[last..i + 1]) { continue }
+      if action is :play(_) and row.period == rows[last].period and row.clock == rows[last].clock {
+        continue
+      }
+
       found.push(Contradiction { row: i, player, is_on_bench: false, evidence: last })
     }
 
@@ -297,6 +301,24 @@ test "every way to be replaced after a last foul matches the model" {
     + each(waits)
     + each(waits)
     + [:act(:sub(:bea))]
+  rows = rows_of(steps)
+  expect_same(game_file.parse(text_of(rows)), rows)
+}
+
+test "every way to appear soon after a last foul matches the model" {
+  waits: List<List<Step>> = [[], [:tick], [:buzzer], [:next_period]]
+  appearances: List<Step> = [
+    :act(:play(:ann)),
+    :act(:free_throw(:ann, 0)),
+    :foul(:ann),
+    :act(:sub(:ann)),
+  ]
+  steps = [Step.foul(:ann)]
+    + each(waits)
+    + [:foul(:ann)]
+    + each(waits)
+    + each(waits)
+    + [each(appearances)]
   rows = rows_of(steps)
   expect_same(game_file.parse(text_of(rows)), rows)
 }

@@ -21,7 +21,7 @@ proof fn stays_out(game: Game, player: Player, evidence: Stamp) {
 
   prove every at: Stamp {
     if at.line > evidence.line {
-      not takes_part(game, player, at)
+      not takes_part(game, player, at, evidence)
         and (not goes_off(game.substitutions, player, at)
           or stood_still(game.stamps(), evidence, at))
     }
