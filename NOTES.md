@@ -19,9 +19,6 @@
   can't leave half a game. The price is that an event added during the commit can be lost, and so is
   everything later from a program that holds the file open. Keeping amendments in a file of their own
   would avoid both.
-- **Is a play at the time of a player's last foul an appearance?** It is if its line comes later. So
-  `8:00 play Diaz turnover` below an offensive foul at 8:00 stops that foul from being Diaz's last. The
-  alternative is to allow any play until the clock runs.
 - **How late may a free throw be?** Its time isn't judged, so one in a later period than its foul can
   stand. The alternative is to list it as wrongly awarded.
 - **May an amendment always be undone?** No. If it removed a contradiction, undoing it would add one,
@@ -36,8 +33,8 @@
 2. What a foul costs depends only on that foul and the earlier fouls of its period.
 3. Every free throw that shouldn't have been shot is listed, and so is every one that should have
    been and wasn't. No others are.
-4. An amendment that would contradict a later event, such as a player who fouls out and yet appears
-   later, is refused.
+4. An amendment is refused just when it adds a contradiction, such as a player who fouls out and yet
+   appears later. A play at the very time of a player's last foul is never one.
 5. Every recorded free throw stays linked to exactly one foul.
 6. Nothing changes until I say yes, and then only the foul that I amended.
 
@@ -47,6 +44,7 @@
   I and ı, and İ and i, count as different letters.
 - Appearing means a play, a free throw, a foul that counts or coming on. Going off counts too, if the
   clock has run since the player fouled out.
+- A player's last foul is the one that reaches the limit, even if the file has more after it.
 - A substitution says nothing about other periods, since lineups change between them with no record.
 - An amendment that contradicts an earlier substitution is refused too.
 - Free throws by the team that fouled are all wrongly awarded. Of the other team's, the first ones

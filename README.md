@@ -74,7 +74,9 @@ at `player-foul-limit` fouls in the game. Every kind but `bench` counts toward b
 | `shooting3` | 3 |
 
 Two things are contradictions: a player who appears after fouling out, and a foul (other than a
-technical) by a player whom the period's substitutions put on the bench.
+technical) by a player whom the period's substitutions put on the bench. A play in the same period and
+at the same time as a player's last foul, such as an offensive foul's turnover, isn't an appearance,
+whichever line comes first. A free throw, a foul that counts or coming on is one at once.
 
 ## What's proved, and what's tested
 
@@ -86,9 +88,10 @@ Proved, for any game that loads:
   Reading a free throw's line links it to the foul that the line names.
 - **Wrong free throws.** The list has, foul by foul, just those that were wrongly awarded and those
   that were wrongly missed, each once.
-- **Contradictions.** Every one of the two kinds is found, and nothing else is. Whether the clock ran
-  before a substitution follows from the events' periods and times. A period is taken to start at its
-  first event, if that's on a whole minute (see NOTES.md).
+- **Contradictions.** Every one of the two kinds is found, and nothing else is. A play at the very
+  time of a player's last foul is never one. Whether the clock ran before a substitution follows from
+  the events' periods and times. A period is taken to start at its first event, if that's on a whole
+  minute (see NOTES.md).
 - **Refusals.** An amendment is refused if, and only if, it would add a contradiction that the game
   didn't already have. Voiding a foul is never refused.
 - **Amendments.** What's committed is the change that the last command line asks for, to the foul that

@@ -1,7 +1,7 @@
 // Finds the events that contradict the fouls.
 part proofs/conflicts
 
-import ./events { Charge, Foul, Player, Stamp, Substitution }
+import ./events { Charge, Foul, Play, Player, Stamp, Substitution }
 import ./game { Game }
 import ./game_clock { stood_still }
 
@@ -242,7 +242,7 @@ fn appearances(game: Game, outs: Map<Player, Stamp>) -> List<Conflict> {
         and takes_part(game, conflict.player, conflict.at, conflict.evidence))
   }
 
-  game.plays.filter_map(play => appears(outs, play.player, play.at))
+  game.plays.filter_map(play => plays_on(outs, play))
     + game.log.all_free_throws().filter_map(shot => appears(outs, shot.shooter, shot.at))
     + game.log.fouls().filter_map(foul => if foul.charge.counts() {
       appears(outs, foul.charge.player, foul.at)
@@ -273,6 +273,14 @@ fn appears(outs: Map<Player, Stamp>, player: Player, at: Stamp) -> Conflict? {
   out = try outs.get(player)
   if at.line <= out.line { return none }
   Conflict { at, player, reason: :fouled_out, evidence: out }
+}
+
+// A play at the time of a last foul may be part of it, as an offensive foul's turnover is. Sharing
+// a stoppage isn't enough, since one can last into the next period.
+fn plays_on(outs: Map<Player, Stamp>, play: Play) -> Conflict? {
+  conflict = try appears(outs, play.player, play.at)
+  out = conflict.evidence
+  if play.at.period == out.period and play.at.clock == out.clock { none } else { conflict }
 }
 
 // A player who fouls out is replaced before the clock runs again. Leaving later means playing on.

@@ -13,7 +13,7 @@ const last_foul: Str = "8:00 foul F2 Diaz technical"
 
 test "a player who has fouled out can't appear again" {
   event = each(
-    "8:00 play Diaz",
+    "7:59.9 play Diaz",
     "8:00 free-throw F1 Diaz made",
     "8:00 foul F3 Diaz technical",
     "7:59 sub Okafor for Diaz",
@@ -21,9 +21,14 @@ test "a player who has fouled out can't appear again" {
   expect conflicts([first_foul, last_foul, event]) == ["7: Diaz fouled_out, by 6"]
 }
 
-test "fouling out lasts into later periods" {
-  expect conflicts([first_foul, last_foul, "period 2", "9:00 sub Diaz for Okafor"])
+test "a player who has fouled out can't come back on, even at once" {
+  expect conflicts([first_foul, last_foul, "8:00 sub Okafor for Diaz", "8:00 sub Diaz for Okafor"])
     == ["8: Diaz fouled_out, by 6"]
+}
+
+test "fouling out lasts into later periods" {
+  event = each("9:00 sub Diaz for Okafor", "8:00 play Diaz")
+  expect conflicts([first_foul, last_foul, "period 2", event]) == ["8: Diaz fouled_out, by 6"]
 }
 
 test "a player who fouls out is replaced before the clock runs" {
@@ -63,8 +68,15 @@ test "a player who fouls out at the buzzer can't be replaced as late as the next
   ]) == ["10: Diaz fouled_out, by 6"]
 }
 
-test "a play at the same time as the last foul, but listed before it, is fine" {
-  expect conflicts([first_foul, "8:00 play Diaz", last_foul]).is_empty()
+test "a play at the same time as the last foul is fine, whichever line comes first" {
+  play = each("8:00 play Diaz", "08:00.0 play Diaz")
+  expect conflicts([first_foul, play, last_foul]).is_empty()
+  expect conflicts([first_foul, last_foul, play]).is_empty()
+}
+
+test "a foul after fouling out doesn't excuse a play at its time" {
+  expect conflicts([first_foul, last_foul, "7:00 foul F3 Diaz offensive", "7:00 play Diaz"])
+    == ["7: Diaz fouled_out, by 6", "8: Diaz fouled_out, by 6"]
 }
 
 test "void fouls and bench technicals don't put a player out, and aren't appearances" {

@@ -43,7 +43,7 @@ test "a game that can't be loaded exits with 2" with scenarios {
 }
 
 test "control characters in a name don't reach the terminal" with scenarios {
-  text = "home H A\u{1B}\naway O B\nplayer-foul-limit 1\nperiod 1\n1:00 foul F1 A\u{1B} double\n1:00 play A\u{1B}"
+  text = "home H A\u{1B}\naway O B\nplayer-foul-limit 1\nperiod 1\n1:00 foul F1 A\u{1B} double\n0:59 play A\u{1B}"
   with_game(text, () => {
     expect run_command("game").stdout.contains("Contradiction: A\u{FFFD} (H)")
   })
