@@ -42,6 +42,38 @@ test "a game that can't be loaded exits with 2" with scenarios {
   })
 }
 
+test "a remark on a team's line stops the game from loading" with scenarios {
+  text = """
+    home Hawks Diaz Novak # Shah is hurt
+    away Owls Lee Kim
+    period 1
+    9:00 foul F1 Diaz personal
+    """
+  with_game(text, () => {
+    expect run_command("game", input: "charge F1 hurt\ny\n") == CommandResult {
+      exit_code: 2,
+      stderr: "fouls: line 1: a comment needs a line of its own\n",
+    }
+
+    expect read_file("game") == text
+  })
+}
+
+test "a name can start with #, and a play can have a remark" with scenarios {
+  text = """
+    home Hawks #4 #5
+    away Owls #14 #15
+    # A comment.
+    period 1
+    9:30 play #14 layup # a nice one
+    9:00 foul F1 #4 personal
+
+    """
+  with_game(text.replace("\n", "\r\n"), () => {
+    expect run_command("game") == CommandResult { stdout: quiet_status([(1, 0)]) }
+  })
+}
+
 test "control characters in a name don't reach the terminal" with scenarios {
   text = "home H A\u{1B}\naway O B\nplayer-foul-limit 1\nperiod 1\n1:00 foul F1 A\u{1B} double\n0:59 play A\u{1B}"
   with_game(text, () => {
@@ -82,6 +114,16 @@ test "events that are added during a session are picked up, and a damaged file c
     enter(console, "help", "fouls [PERIOD]")
     console.type_text("quit\n")
     expect console.wait_for_exit(1s) == 1
+  })
+}
+
+test "a remark that's added to a team's line during a session is reported" with scenarios {
+  text = short_game(["9:00 foul F1 Diaz personal"])
+  with_game(text, () => {
+    console = start_command("game")
+    enter(console, "fouls", "F1")
+    write_file("game", text.replace("Lee Kim", "Lee Kim # Moss is hurt"))
+    enter(console, "charge F1 hurt", "a mistake on line 2: a comment needs a line of its own\n")
   })
 }
 
