@@ -96,6 +96,56 @@ test "a mistake in an event is reported with its line" {
   expect event_problem("1:00") == "4: expected foul, free-throw, play or sub after the time"
 }
 
+// One line of each kind.
+const sample: List<Text> = [
+  "# The final",
+  "home Hawks Diaz Okafor",
+  "away Owls Lee Kim",
+  "team-foul-limit 2",
+  "player-foul-limit 3",
+  "",
+  "period 1",
+  "9:41 foul F1 Diaz and-one",
+  "9:41 free-throw F1 Lee made",
+  "9:00 play Kim layup",
+  "8:00 sub Okafor for Diaz",
+  "7:00 foul F2 Lee personal void",
+]
+
+// The words of a remark, most of which mean something in a game file.
+const remark_words: List<Text> = ["hurt", "Diaz", "void", "made", "2", "#", "#4"]
+
+test "a remark after any line is ignored or refused, and never changes the game" (picks: List<u8>) {
+  remark = ["#"] + picks.map(pick => copy remark_words[Int(pick) % remark_words.size])
+  gap = each(" ", "\t")
+  for index, line in sample {
+    var lines = copy sample
+    lines[index] = line + gap + remark.join(gap)
+    text = lines.join("\n")
+    match line.words().list() {
+      [] | ["#", ..] | [_, "play", ..] => expect parse(text).is_same_as(parse(sample.join("\n")))
+      ["home" | "away", ..] =>
+        expect problem(text) == "{index + 1}: a comment needs a line of its own"
+      else => expect problem(text).starts_with("{index + 1}: expected ")
+    }
+  }
+}
+
+test "a team's line gives just its name and players, unless a word is # alone" {
+  words: List<Str> = [each("Owls", "#", "#1"), each("Lee", "#", "#4"), each("Kim", "#", "##", "K#")]
+  given = words[..each(1..=3)]
+  text = "home Hawks Diaz\naway {given.join(" ")}"
+  if given.has("#") {
+    expect problem(text) == "2: a comment needs a line of its own"
+  } else if given.size == 1 {
+    expect problem(text).starts_with("2: expected home TEAM")
+  } else {
+    setup = parse(text).setup
+    expect setup.away == given[0]
+    expect setup.players.map((_, player) => player.name).join(" ") == "Diaz {given[1..].join(" ")}"
+  }
+}
+
 test "a damaged file loads or is refused, and never panics" (position: u16, new_byte: u8?) {
   var bytes = concat([
     heading,
