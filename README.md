@@ -62,6 +62,9 @@ does, goes on writing to the old one, and all that it adds from then on is lost.
 A team, a player and a foul's label are one word each. Periods count up from 1, and times count down.
 A free throw names the earlier foul that it was shot for.
 
+A comment needs a line of its own, so a word that's just `#` on a team's line stops the game from
+loading. Names such as `#4` are players.
+
 A team is in the bonus once its opponent has `team-foul-limit` fouls in the period. A player is out
 at `player-foul-limit` fouls in the game. Every kind but `bench` counts toward both.
 

@@ -95,6 +95,8 @@ fn significant_lines(text: Str) -> List<Line> {
 
 fn Heading.read(edit self, line: Line) {
   match line.words {
+    ["home" | "away", ..] if line.words.has("#") =>
+      fail line.error("a comment needs a line of its own")
     ["home", _, _, ..] => @add_team(line, :home)
     ["away", _, _, ..] => @add_team(line, :away)
     ["team-foul-limit", word] => set_limit(edit @team_foul_limit, line, word)

@@ -54,7 +54,12 @@ test "a rewritten foul reads back, whatever its words, spacing and line endings"
     + ["", "00:03.4", "foul", odd_word(label_text, "#"), "diaz", "personal", "void"].join(gap)
     + last
   var game = game_file.parse(text) catch e {
-    expect e.message.starts_with("there are two players called")
+    if name == "#" {
+      expect e.message == "a comment needs a line of its own"
+    } else {
+      expect e.message.starts_with("there are two players called")
+    }
+
     return
   }
 
