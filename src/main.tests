@@ -74,6 +74,20 @@ test "a name can start with #, and a play can have a remark" with scenarios {
   })
 }
 
+test "a foul behind a carriage return stops the game from loading" with scenarios {
+  foul = "\r9:00 foul F1 Diaz personal"
+  (text, line) = each(
+    (short_game(["9:30 play Lee layup{foul}"]), 5),
+    (short_game(["9:30 play Lee layup", "# Check this one.{foul}"]), 6),
+  )
+  with_game(text, () => {
+    expect run_command("game") == CommandResult {
+      exit_code: 2,
+      stderr: "fouls: line {line}: a carriage return in the middle of a line\n",
+    }
+  })
+}
+
 test "control characters in a name don't reach the terminal" with scenarios {
   text = "home H A\u{1B}\naway O B\nplayer-foul-limit 1\nperiod 1\n1:00 foul F1 A\u{1B} double\n0:59 play A\u{1B}"
   with_game(text, () => {
@@ -124,6 +138,15 @@ test "a remark that's added to a team's line during a session is reported" with 
     enter(console, "fouls", "F1")
     write_file("game", text.replace("Lee Kim", "Lee Kim # Moss is hurt"))
     enter(console, "charge F1 hurt", "a mistake on line 2: a comment needs a line of its own\n")
+  })
+}
+
+test "a foul that's added behind a carriage return during a session is reported" with scenarios {
+  with_game(final, () => {
+    console = start_command("game")
+    enter(console, "fouls", "F13")
+    write_file("game", final + "0:40 play Lee\r0:30 foul F14 Vega personal\n")
+    enter(console, "status", "a mistake on line 30: a carriage return in the middle of a line\n")
   })
 }
 
