@@ -23,6 +23,11 @@ fn Line.error(self, message: Str) -> BadLine { BadLine { line: @number, message 
 pub fn parse(text: Str) -> Game {
   claim if succeeds { result.is_well_formed() }
 
+  // The harm: an editor shows an event on a line of its own, and it's read as part of another.
+  claim if succeeds {
+    every line in text.trim_prefix("\u{FEFF}").lines() { shows_as_one_line(line.bytes) }
+  }
+
   lines = significant_lines(text)
   first_period = lines.find_where(line => line.words[0] == "period") else lines.size
 
@@ -52,6 +57,17 @@ pub fn parse(text: Str) -> Game {
 
   proof game_clock.order_is_ignored(clock.stamps, game.stamps())
   game
+}
+
+// True if all the line's words stay together in an editor that breaks lines at a carriage return.
+spec fn shows_as_one_line(line: [u8]) -> Bool {
+  every last in 0..line.size {
+    every first in 0..last {
+      if not line[first].is_space() and not line[last].is_space() {
+        every between in first..last { line[between] != '\r' }
+      }
+    }
+  }
 }
 
 // Rewrites one foul's line in the text that it was read from. Every other line stays as it is.

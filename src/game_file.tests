@@ -146,6 +146,46 @@ test "a team's line gives just its name and players, unless a word is # alone" {
   }
 }
 
+const endings: List<Text> = ["\n", "\r\n", "\r\r\n", "\n\r", " \r\t\n", "\r", "\r\r", " \r\u{C}"]
+
+// The lines that have no pick end in LF.
+test "whatever ends each line, every event is read, or the first two that run together are refused" (
+  picks: List<(u8, u8)>,
+) {
+  chosen = Map.of(picks, ((line, pick)) => (Int(line) % sample.size, Int(pick) % endings.size))
+  var text = each("", "\u{FEFF}", "\u{FEFF}\r") + "", number = 1, has_words = false
+  var joined: Int? = none
+  for index, line in sample {
+    if has_words and not line.is_empty() { joined = joined else number }
+
+    ending = endings[chosen.get(index) else 0]
+    text.add(line + ending)
+    number += ending.count("\n")
+    has_words = (has_words or not line.is_empty()) and not ending.has('\n')
+  }
+
+  if joined is some(line) {
+    expect problem(text) == "{line}: a carriage return in the middle of a line"
+    return
+  }
+
+  game = parse(text)
+  expect game.is_same_as(parse(text.replace("\r", "")))
+  expect game.log.fouls().size == 2 and game.log.all_free_throws().size == 1
+  expect game.plays.size == 1 and game.substitutions.size == 1
+}
+
+test "a carriage return is reported ahead of the mistakes that it causes, and after earlier ones" {
+  stray = "a carriage return in the middle of a line"
+  expect problem("{heading}period 1\n".replace("\n", "\r")) == "1: {stray}"
+  expect problem("home Hawks Diaz\r# The visitors\naway Owls Lee") == "1: {stray}"
+  expect problem("home Hawks Diaz\n# The visitors\raway Owls Lee") == "2: {stray}"
+  expect event_problem("1:00 play Lee\r1:00 foul F1 Diaz and-one\n1:00 free-throw F1 Lee made")
+    == "4: {stray}"
+  expect event_problem("1:00 play Wu\n1:00 play Lee\r1:00 play Kim")
+    == "4: neither team has a player called Wu"
+}
+
 test "a damaged file loads or is refused, and never panics" (position: u16, new_byte: u8?) {
   var bytes = concat([
     heading,
