@@ -37,9 +37,12 @@
    appears later. A play at the very time of a player's last foul is never one.
 5. Every recorded free throw stays linked to exactly one foul.
 6. Nothing changes until I say yes, and then only the foul that I amended.
+7. If a game loads, no carriage return has hidden one of its events.
 
 ## Other rules
 - Events at the same time are in the order of their lines.
+- Only a game file's earliest mistake is reported. A carriage return in the middle of a line comes
+  ahead of that line's other mistakes. Line numbers count line feeds alone.
 - Players and foul labels match in any case, and no two players in a game may share a name. Turkish
   I and ı, and İ and i, count as different letters.
 - Appearing means a play, a free throw, a foul that counts or coming on. Going off counts too, if the

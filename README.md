@@ -63,7 +63,8 @@ A team, a player and a foul's label are one word each. Periods count up from 1, 
 A free throw names the earlier foul that it was shot for.
 
 A comment needs a line of its own, so a word that's just `#` on a team's line stops the game from
-loading. Names such as `#4` are players.
+loading. Names such as `#4` are players. Lines end in LF or CR LF, and one with words on both sides of
+a carriage return stops the game from loading too, even if it's a comment.
 
 A team is in the bonus once its opponent has `team-foul-limit` fouls in the period. A player is out
 at `player-foul-limit` fouls in the game. Every kind but `bench` counts toward both.
@@ -84,6 +85,7 @@ whichever line comes first. A free throw, a foul that counts or coming on is one
 ## What's proved, and what's tested
 
 Proved, for any game that loads:
+- **Line endings.** No line has words on both sides of a carriage return, so none hides an event.
 - **The bonus.** The team fouls, the foul that starts the bonus and each foul's free throws are those
   of a plain count over the fouls. No bonus state is stored, so each amendment counts again from
   scratch. What a foul costs depends only on that foul and the earlier fouls of its period.
@@ -110,7 +112,8 @@ comparison itself, and that the check always passes, are only tested.
 Where the proofs stop, and so what's only tested:
 - **Reading the game file.** The proofs are about the game as it was read. Its events are proved to be
   in order. It isn't proved that no line is skipped, that the teams, limits, players, kinds and times
-  are those that the lines give, or that every valid file loads.
+  are those that the lines give, or that every valid file loads. Refusing a `#` on a team's line is
+  only tested, and so are each mistake's message and line number.
 - **That a typed amendment gets its turn.** It's proved that no other amendment is saved in its place,
   but not that every one that's typed goes on to be judged.
 - **Printing.** The proofs are about the counts and lists, and not the reports that show them. That

@@ -28,6 +28,39 @@ pub fn parse(text: Str) -> Game {
     every line in text.trim_prefix("\u{FEFF}").lines() { shows_as_one_line(line.bytes) }
   }
 
+  // The earliest mistake is reported. A carriage return wins a tie, since it may cause the other.
+  stray = stray_return(text)
+  game = read_game(text) catch e {
+    fail if stray is some(bad) and bad.line <= e.line { bad } else { e }
+  }
+
+  if stray is some(bad) { fail bad }
+  game
+}
+
+// True if all the line's words stay together in an editor that breaks lines at a carriage return.
+spec fn shows_as_one_line(line: [u8]) -> Bool {
+  every last in 0..line.size {
+    every first in 0..last {
+      if not line[first].is_space() and not line[last].is_space() {
+        every between in first..last { line[between] != '\r' }
+      }
+    }
+  }
+}
+
+// Finds the first line that has words on both sides of a carriage return.
+fn stray_return(text: Str) -> BadLine? {
+  claim (result is none)
+    == every line in text.trim_prefix("\u{FEFF}").lines() { shows_as_one_line(line.bytes) }
+
+  index = try lines_of(text).find_where(line => line.trim().has('\r'))
+  BadLine { line: index + 1, message: "a carriage return in the middle of a line" }
+}
+
+fn read_game(text: Str) -> Game {
+  claim if succeeds { result.is_well_formed() }
+
   lines = significant_lines(text)
   first_period = lines.find_where(line => line.words[0] == "period") else lines.size
 
@@ -59,17 +92,6 @@ pub fn parse(text: Str) -> Game {
   game
 }
 
-// True if all the line's words stay together in an editor that breaks lines at a carriage return.
-spec fn shows_as_one_line(line: [u8]) -> Bool {
-  every last in 0..line.size {
-    every first in 0..last {
-      if not line[first].is_space() and not line[last].is_space() {
-        every between in first..last { line[between] != '\r' }
-      }
-    }
-  }
-}
-
 // Rewrites one foul's line in the text that it was read from. Every other line stays as it is.
 pub fn with_foul(text: Str, foul: Foul) -> Text {
   spec before = text.split('\n').list()
@@ -91,13 +113,15 @@ fn foul_line(was: Str, foul: Foul) -> Text {
   "{time} foul {foul.label} {foul.charge.player.name} {foul.charge.kind.word}{void}{ending}"
 }
 
+fn lines_of(text: Str) -> List<Str> { text.trim_prefix("\u{FEFF}").lines() }
+
 fn significant_lines(text: Str) -> List<Line> {
   claim every j in 0..result.size {
     every i in 0..j { result[i].number < result[j].number }
   }
 
   var lines = List<Line>()
-  for index, line in text.trim_prefix("\u{FEFF}").lines() {
+  for index, line in lines_of(text) {
     invariant every earlier in lines { earlier.number <= index }
 
     words = line.words().list()

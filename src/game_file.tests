@@ -153,7 +153,7 @@ test "whatever ends each line, every event is read, or the first two that run to
   picks: List<(u8, u8)>,
 ) {
   chosen = Map.of(picks, ((line, pick)) => (Int(line) % sample.size, Int(pick) % endings.size))
-  var text = each("", "\u{FEFF}", "\u{FEFF}\r") + "", number = 1, has_words = false
+  var text: Text = each("", "\u{FEFF}", "\u{FEFF}\r"), number = 1, has_words = false
   var joined: Int? = none
   for index, line in sample {
     if has_words and not line.is_empty() { joined = joined else number }

@@ -1,3 +1,4 @@
+import unicode
 import ./events { Charge, Kind, Player }
 
 const game_text = """
@@ -47,7 +48,7 @@ test "a rewritten foul reads back, whatever its words, spacing and line endings"
 ) {
   start = ["", "\u{FEFF}", "\u{FEFF}\u{FEFF}", "\n# foul\n"][layout.0 % 4]
   gap = [" ", "\t", " \r ", "\u{C}"][layout.1 % 4]
-  ending = ["\n", "\r\n", " \r\r\n", "\n\n"][layout.2 % 4]
+  ending = ["\n", "\r\n", " \r\r\n", "\n\n", "\n\r"][layout.2 % 5]
   last = ["", "\r", "\n", "\n0:00 play Diaz"][layout.3 % 4]
   name = odd_word(name_text, "void")
   text = "{start}home H Diaz{ending}away A {name}{ending}period 1{ending}"
@@ -56,13 +57,16 @@ test "a rewritten foul reads back, whatever its words, spacing and line endings"
   var game = game_file.parse(text) catch e {
     if name == "#" {
       expect e.message == "a comment needs a line of its own"
-    } else {
+    } else if unicode.name_key(name) == "diaz" {
       expect e.message.starts_with("there are two players called")
+    } else {
+      expect gap.has('\r') and e.message == "a carriage return in the middle of a line"
     }
 
     return
   }
 
+  expect not gap.has('\r')
   id = game.log.find(game.log.fouls()[0].label) else panic("the game has that foul")
   game.log.set_charge(id, Charge { player: Player { name, side: :away }, kind, is_void })
   expect reads_as(game_file.with_foul(text, game.log.foul(id)), game)
