@@ -1,31 +1,7 @@
 # Notes
 
 ## Open questions
-- **Which rule book?** The spec names none. The console follows FIBA's counts: a team may commit four
-  fouls in a period before a personal foul costs two free throws, and a player is out at five. A
-  game file can change both numbers. There's no one-and-one, no last-two-minutes rule, and no
-  ejection for two technical fouls.
-- **Does overtime start a new count?** FIBA carries the fourth period's team fouls on, but the spec
-  says that a foul's consequence depends only on its own period. The spec wins, so it starts at zero.
-- **What becomes of the free throws for a foul that never was?** The foul stays in the list, marked
-  void. Its free throws stay linked to it, and are listed as wrongly awarded.
-- **What if the event list contradicts itself when it's loaded?** A wrongly charged foul can cause
-  just that, so it loads, with a warning. An amendment is refused if it adds a contradiction.
-- **When does a period start?** The game file gives no period's length. A player who fouls out at the
-  buzzer may be replaced at the next period's start, which is taken to be the time of its first event,
-  if that has one or more whole minutes left. So a late substitution at exactly 2:00, with nothing
-  recorded earlier in the period, isn't a contradiction. A line for the period's length would settle it.
-- **Will another program add events during a session?** A commit replaces the file, so that a crash
-  can't leave half a game. The price is that an event added during the commit can be lost, and so is
-  everything later from a program that holds the file open. Keeping amendments in a file of their own
-  would avoid both.
-- **How late may a free throw be?** Its time isn't judged, so one in a later period than its foul can
-  stand. The alternative is to list it as wrongly awarded.
-- **May an amendment always be undone?** No. If it removed a contradiction, undoing it would add one,
-  so that's refused, and takes an edit of the file.
-- **Should the question be asked when the output is redirected?** With `> file` at a terminal, the
-  preview and any refusal go to the file, and the question is still asked on the screen. `| tee file`
-  shows both. The alternative is to show them beside the question too.
+None.
 
 ## Rules that must always hold
 1. After any amendment, the team fouls and the bonus are what I'd get by counting the amended events
@@ -40,6 +16,21 @@
 7. If a game loads, no carriage return has hidden one of its events.
 
 ## Other rules
+- The counts are FIBA's: a team may commit four fouls in a period before a personal foul costs two
+  free throws, and a player is out at five. A game file can change both numbers. There's no
+  one-and-one, no last-two-minutes rule, and no ejection for two technical fouls.
+- Overtime's team fouls start at zero, like any period's, though FIBA carries the fourth period's on.
+- A void foul stays in the list. Its free throws stay linked to it, and are listed as wrongly awarded.
+- A game that contradicts itself loads, with a warning, since a wrongly charged foul can cause that.
+- A period starts at its first event, if that has one or more whole minutes left. A player who fouls
+  out at the buzzer may be replaced then. README.md gives the limit of this.
+- A commit replaces the file, so that a crash can't leave half a game. What another program adds can
+  be lost, as README.md says.
+- A free throw's time isn't judged, so one in a later period than its foul can stand.
+- Undoing an amendment that removed a contradiction would add one, so it's refused, and takes an edit
+  of the file.
+- With `> file` at a terminal, the preview and any refusal go to the file, and the question is still
+  asked on the screen. `| tee file` shows both.
 - Events at the same time are in the order of their lines.
 - Only a game file's earliest mistake is reported. A carriage return in the middle of a line comes
   ahead of that line's other mistakes. Line numbers count line feeds alone.

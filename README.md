@@ -40,8 +40,9 @@ At a terminal, Tab completes commands, fouls, players and kinds, and Up recalls 
 Commands can also be piped in, with each answer on a line of its own. The exit code is then 1 if a
 command failed or was refused. It's 2 if the game can't be loaded.
 
-A commit replaces the game file with a new one. A program that holds the file open, as `feed >> game`
-does, goes on writing to the old one, and all that it adds from then on is lost.
+A commit replaces the game file with a new one, so an event that another program adds during the
+commit can be lost, with no warning. A program that holds the file open, as `feed >> game` does, goes
+on writing to the old one, and all that it adds from then on is lost.
 
 ## The game file
 
@@ -82,6 +83,11 @@ technical) by a player whom the period's substitutions put on the bench. A play 
 at the same time as a player's last foul, such as an offensive foul's turnover, isn't an appearance,
 whichever line comes first. A free throw, a foul that counts or coming on is one at once.
 
+A player who fouls out has to go off before the clock runs, which after a foul at the buzzer may be at
+the next period's start. The file doesn't give a period's length, so a period is taken to start at its
+first event, if that has one or more whole minutes left. A late substitution at exactly 2:00, with
+nothing recorded earlier in the period, is therefore not seen as a contradiction.
+
 ## What's proved, and what's tested
 
 Proved, for any game that loads:
@@ -96,7 +102,7 @@ Proved, for any game that loads:
 - **Contradictions.** Every one of the two kinds is found, and nothing else is. A play at the very
   time of a player's last foul is never one. Whether the clock ran before a substitution follows from
   the events' periods and times. A period is taken to start at its first event, if that's on a whole
-  minute (see NOTES.md).
+  minute.
 - **Refusals.** An amendment is refused if, and only if, it would add a contradiction that the game
   didn't already have. Voiding a foul is never refused.
 - **Amendments.** What's committed is the change that the last command line asks for, to the foul that
