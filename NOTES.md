@@ -8,12 +8,17 @@ None.
    from scratch.
 2. What a foul costs depends only on that foul and the earlier fouls of its period.
 3. Every free throw that shouldn't have been shot is listed, and so is every one that should have
-   been and wasn't. No others are.
+   been and wasn't. No others are. A cancelled free throw counts as never shot, so it's never listed.
 4. An amendment is refused just when it adds a contradiction, such as a player who fouls out and yet
    appears later. A play at the very time of a player's last foul is never one.
-5. Every recorded free throw stays linked to exactly one foul.
-6. Nothing changes until I say yes, and then only the foul that I amended.
+5. Every recorded free throw stays linked to exactly one foul. None is ever removed, or linked to
+   another.
+6. Nothing changes until I say yes. An amendment then changes only the foul that I amended. `cancel`,
+   `reinstate` and `shoot` change only that foul's free throws, and the score as previewed, and never a
+   foul, a team foul count or the bonus.
 7. If a game loads, no carriage return has hidden one of its events.
+8. Cancelling and shooting take off the list of wrong free throws just those that they put right, and
+   never add one. A rightly awarded free throw is never cancelled.
 
 ## Other rules
 - The counts are FIBA's: a team may commit four fouls in a period before a personal foul costs two
@@ -36,17 +41,23 @@ None.
   ahead of that line's other mistakes. Line numbers count line feeds alone.
 - Players and foul labels match in any case, and no two players in a game may share a name. Turkish
   I and ı, and İ and i, count as different letters.
-- Appearing means a play, a free throw, a foul that counts or coming on. Going off counts too, if the
-  clock has run since the player fouled out.
+- Appearing means a play, a free throw (even a cancelled one), a foul that counts or coming on. Going
+  off counts too, if the clock has run since the player fouled out.
 - A player's last foul is the one that reaches the limit, even if the file has more after it.
 - A substitution says nothing about other periods, since lineups change between them with no record.
 - An amendment that contradicts an earlier substitution is refused too.
 - Free throws by the team that fouled are all wrongly awarded. Of the other team's, the first ones
   stand, up to the number due. Which of its players shot them isn't judged.
-- The console reports wrong free throws, and never adds, removes or moves one.
+- A reinstated free throw has its old place in that order, so it can make a late one wrongly awarded.
+- A late free throw may be shot by a player whom the substitutions put on the bench, and at any time
+  if the last period has no events yet. Events that are added below it can't have more time left.
+- A late free throw that was mistyped takes an edit of the file, since it stands and can't be cancelled.
+- A late free throw's time is saved as the console shows it, so `01:15.0` becomes `1:15`. Its line ends
+  as the file's last whole line does, and a last line that had no ending is given one first.
 - Charging a void foul restores it, and changing only its kind doesn't.
 - To swap two fouls when each step would be refused, void one first.
-- A commit rewrites that foul's line and no other, and the old line isn't kept.
+- Amending a foul rewrites its line and no other, and the old line isn't kept. Cancelling and
+  reinstating leave the rest of a free throw's line as it was, spacing included.
 - A game file that something else changes is loaded again at the next command. If it changes while the
   question is open, the amendment isn't committed.
 - From a pipe, any answer but y or yes is a no. So are Ctrl-C and the end of the input at a terminal.
