@@ -56,12 +56,15 @@ on writing to the old one, and all that it adds from then on is lost.
     9:41 foul F1 Diaz shooting2
     9:41 free-throw F1 Lee made
     9:41 free-throw F1 Lee missed
+    9:41 free-throw F1 Lee made cancelled
     9:41 sub Novak for Diaz
     7:12 foul F2 Kim personal void
     0:03.4 play Moss anything else that shows a player on the court
 
 A team, a player and a foul's label are one word each. Periods count up from 1, and times count down.
-A free throw names the earlier foul that it was shot for.
+A free throw names the earlier foul that it was shot for. One that's `cancelled` stays linked to that
+foul, and is still an appearance by its shooter. Otherwise it counts as never shot: it's never listed
+as wrong, isn't in the `Shot` column, and fills none of the places due.
 
 A comment needs a line of its own, so a word that's just `#` on a team's line stops the game from
 loading. Names such as `#4` are players. Lines end in LF or CR LF, and one with words on both sides of

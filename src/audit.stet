@@ -27,7 +27,7 @@ pub fn findings(game: Game) -> List<Finding> {
     invariant every done in 0..position { listed_for(found, done) == wrong_for(game, done) }
 
     fouled_team = foul.charge.player.side.opponent()
-    wrong = mistakes(game.log.free_throws_for(position), fouled_team, rulings[position].shots)
+    wrong = mistakes(game.log.uncancelled_for(position), fouled_team, rulings[position].shots)
     added = wrong.map(mistake => Finding { foul: position, mistake })
     proof listing_more(found, added, wrong, position)
     found.append(added)
@@ -58,7 +58,7 @@ spec fn wrong_for(game: Game, position: Int) -> [Mistake] {
   earlier = bonus.earlier_fouls(game.log.fouls(), position)
   due = bonus.shots_due(charge, earlier, game.setup.team_foul_limit)
   team: Side = if charge.player.side == :home { :away } else { :home }
-  shots = game.log.linked_to(position)
+  shots = game.log.linked_to(position).filter(shot => not shot.is_cancelled)
   wrongly_awarded(shots, team, due) + wrongly_missed(shot_by(shots, team), team, due)
 }
 

@@ -56,3 +56,10 @@ test "a free throw is judged with the foul that it names, and not the latest one
 test "a void foul's free throws were wrongly awarded" {
   expect audit(["foul F1 Diaz and-one void", "free-throw F1 Lee made"]) == ["F1 awarded on line 6"]
 }
+
+test "a cancelled free throw is never wrong, and fills none of the places due" {
+  cancelled = "free-throw F1 {each("Lee", "Diaz")} made cancelled"
+  expect audit(["foul F1 Diaz personal", cancelled]).is_empty()
+  expect audit(["foul F1 Diaz and-one", cancelled]) == ["F1 missed away 1"]
+  expect audit(["foul F1 Diaz and-one", cancelled, "free-throw F1 Lee made"]).is_empty()
+}

@@ -15,6 +15,7 @@ test "a player who has fouled out can't appear again" {
   event = each(
     "7:59.9 play Diaz",
     "8:00 free-throw F1 Diaz made",
+    "8:00 free-throw F1 Diaz made cancelled",
     "8:00 foul F3 Diaz technical",
     "7:59 sub Okafor for Diaz",
   )

@@ -39,7 +39,8 @@ pub fn Charge.counts(self) -> Bool { not @is_void and @kind.counts }
 
 pub data Foul { label: Text, at: Stamp, charge: Charge }
 
-pub data FreeThrow { at: Stamp, shooter: Player, is_made: Bool }
+// A cancelled free throw counts as never shot, except that it still shows its shooter on the court.
+pub data FreeThrow { at: Stamp, shooter: Player, is_made: Bool, is_cancelled: Bool = false }
 
 // Anything else that shows a player on the court, such as a shot or a rebound.
 pub data Play { at: Stamp, player: Player }

@@ -80,7 +80,7 @@ pub spec fn FoulLog.linked_to(self, position: Int) -> [FreeThrow] {
     .map(index => @all_free_throws()[index])
 }
 
-// The free throws that were shot for the foul at this position in `fouls`.
+// The free throws that are recorded for the foul at this position in `fouls`.
 pub fn FoulLog.free_throws_for(self, position: Size) -> List<FreeThrow> {
   require position < @fouls().size
 
@@ -101,6 +101,15 @@ pub fn FoulLog.free_throws_for(self, position: Size) -> List<FreeThrow> {
   prove every index in linked { held.has(index) }
   prove held == linked by { same_members_sorted(held, linked, (a, b) => a < b) }
   members.map(id => @free_throws.at(id))
+}
+
+// Those of them that count as shot.
+pub fn FoulLog.uncancelled_for(self, position: Size) -> List<FreeThrow> {
+  require position < @fouls().size
+
+  var shots = @free_throws_for(position)
+  shots.retain(shot => not shot.is_cancelled)
+  shots
 }
 
 pub fn FoulLog.is_same_as(self, other: FoulLog) -> Bool {

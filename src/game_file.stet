@@ -213,7 +213,7 @@ fn add_event(edit game: Game, line: Line, at: Stamp) {
   // A free throw is linked to the foul that its line names, and the earlier ones keep their links.
   spec shots = (old game).log.all_free_throws().size
   claim every index in 0..shots { game.log.foul_of(index) == (old game).log.foul_of(index) }
-  claim if succeeds and line.words[1..] is ["free-throw", label, _, _] {
+  claim if succeeds and line.words[1..] is ["free-throw", label, ..] {
     game.log.find(label) is some(foul) and game.log.foul_of(shots) == game.log.position_of(foul)
   }
 
@@ -230,10 +230,16 @@ fn add_event(edit game: Game, line: Line, at: Stamp) {
         fail line.error("there is already a foul called {label}")
       }
     }
-    ["free-throw", label, name, outcome] if outcome is "made" | "missed" => {
+    ["free-throw", label, name, outcome] | ["free-throw", label, name, outcome, "cancelled"]
+        if outcome is "made" | "missed" => {
       foul = game.log.find(label) else fail line.error("no earlier foul is called {label}")
       shooter = player(game, line, name)
-      game.log.add_free_throw(foul, FreeThrow { at, shooter, is_made: outcome == "made" })
+      game.log.add_free_throw(foul, FreeThrow {
+        at,
+        shooter,
+        is_made: outcome == "made",
+        is_cancelled: line.words.size == 6,
+      })
     }
     ["play", name, ..] => game.plays.push(Play { at, player: player(game, line, name) })
     ["sub", entering, "for", leaving] => {

@@ -84,6 +84,18 @@ test "a free throw has to name exactly one earlier foul" {
     == "5: there is already a foul called f1"
 }
 
+test "only the last word cancelled, after the outcome, cancels a free throw" {
+  events = "1:00 foul cancelled Diaz personal\n1:00 free-throw cancelled Lee missed"
+  ending = each("", " cancelled")
+  shots = parse("{heading}period 1\n{events}{ending}").log.free_throws_for(0)
+  expect shots.map(shot => (shot.is_made, shot.is_cancelled)) == [(false, ending != "")]
+
+  for wrong in [" canceled", " void", " cancelled cancelled"] {
+    expect event_problem(events + wrong)
+      == "5: expected TIME free-throw LABEL PLAYER made, or missed"
+  }
+}
+
 test "a mistake in an event is reported with its line" {
   expect event_problem("1:00 play Wu") == "4: neither team has a player called Wu"
   expect event_problem("1:00 foul F1 Diaz rude")

@@ -34,12 +34,26 @@ pub data Call { player: Name, sort: Sort, is_void: Bool }
 
 // A `u8` picks one of the fouls so far. `sub` brings a player on for her one teammate.
 pub type Action = foul(Call) | free_throw(Name, u8) | play(Name) | sub(Name)
-pub type Step = act(Action) | foul(Name) | tick | buzzer | next_period
+
+pub type Step =
+  | act(Action)
+  | foul(Name)
+  | cancelled_free_throw(Name, u8)
+  | tick
+  | buzzer
+  | next_period
+
 pub type Edit = charge(Name, Sort?) | kind(Sort) | void | restore
 
 // The event at index i is on line i + 1. The heading's lines and the periods' have no action. The
 // clock is in seconds.
-pub data Row { text: Text = "", action: Action? = none, period: Int = 0, clock: Int = 0 }
+pub data Row {
+  text: Text = "",
+  action: Action? = none,
+  period: Int = 0,
+  clock: Int = 0,
+  is_cancelled: Bool = false,
+}
 
 pub fn Row.time(self) -> Text { "{@clock / 60}:{(@clock % 60).zero_pad(2)}" }
 
@@ -94,7 +108,9 @@ pub fn rows_of(steps: [Step]) -> List<Row> {
         period,
         clock,
       })
-      :act(:free_throw(_, _)) if foul_rows(rows).is_empty() => {}
+      :act(:free_throw(_, _)) | :cancelled_free_throw(_, _) if foul_rows(rows).is_empty() => {}
+      :cancelled_free_throw(shooter, pick) =>
+        rows.push(Row { action: :free_throw(shooter, pick), period, clock, is_cancelled: true })
       :act(action) => rows.push(Row { action, period, clock })
     }
   }
@@ -118,7 +134,7 @@ pub fn text_of(rows: [Row]) -> Text {
       some(:sub(player)) => "sub {player.name} for {teammate(player).name}"
     })
 
-    text.add("\n")
+    text.add(if row.is_cancelled { " cancelled\n" } else { "\n" })
   }
 
   text
@@ -154,6 +170,11 @@ pub fn free_throws_for(rows: [Row], i: Int) -> List<(Int, Name)> {
   found
 }
 
+// Those that count as shot.
+pub fn shots_for(rows: [Row], i: Int) -> List<(Int, Name)> {
+  free_throws_for(rows, i).filter(((j, _)) => not rows[j].is_cancelled)
+}
+
 pub type Wrong =
   | awarded(foul: Int, shot: Int, shooter: Name)
   | missed(foul: Int, is_home: Bool, number: Int)
@@ -164,7 +185,7 @@ pub fn wrong_free_throws(rows: [Row]) -> List<Wrong> {
     is_home = not foul_at(rows, i).player.is_home
     due = shots_due(rows, i)
     var owed = due
-    for (j, shooter) in free_throws_for(rows, i) {
+    for (j, shooter) in shots_for(rows, i) {
       if owed > 0 and shooter.is_home == is_home {
         owed -= 1
       } else {

@@ -34,7 +34,7 @@ pub fn fouls(game: Game, period: Size?) -> Text {
       kind_of(foul.charge),
       if foul.charge.counts() { "{ruling.earlier + 1}" } else { "-" },
       "{ruling.shots}",
-      "{game.log.free_throws_for(position).size}",
+      "{game.log.uncancelled_for(position).size}",
     ]
     if outs.get(foul.charge.player) == foul.at { row.push("fouls out") }
     rows.push(row)

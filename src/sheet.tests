@@ -27,6 +27,7 @@ test "a text that differs in any part, or doesn't load, doesn't read as the game
     ("and-one", "and-one void"),
     ("F2", "F3"),
     ("made", "missed"),
+    ("made", "made cancelled"),
     ("free-throw F1", "free-throw F2"),
     ("play Lee", "play Diaz"),
     ("7:00", "6:00"),

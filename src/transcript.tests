@@ -75,7 +75,7 @@ fn fouls(rows: [Row]) -> List<Text> {
     call = model.foul_at(rows, i)
     place = model.team_foul_rows(rows, rows[i].period, call.player.is_home).find(i)
     number = place.map(earlier => "{earlier + 1}") else "-"
-    shots = "{model.shots_due(rows, i)} {model.free_throws_for(rows, i).size}"
+    shots = "{model.shots_due(rows, i)} {model.shots_for(rows, i).size}"
     out = if model.last_foul(rows, call.player) == i { " fouls out" } else { "" }
     lines.push("F{i} {moment(rows[i])} {who(call.player)} {sort(call)} {number} {shots}{out}")
   }
