@@ -6,7 +6,7 @@ import ./amendment { Change }
 import ./events { Foul, Kind, Player }
 import ./game { Game }
 
-pub type Command = amend(Id<Foul>, Change) | status | fouls(period: Size?) | help | quit
+pub type Command = amend(Id<Foul>, Change) | status | fouls(period: Size?) | points | help | quit
 
 pub data BadCommand { message: Text }
 
@@ -17,6 +17,7 @@ table Verb | usage: Str                  | purpose: Str {
   restore  | "restore FOUL"              | "a void foul was a foul after all"
   status   | "status"                    | "show the bonus, the wrong free throws and any contradictions"
   fouls    | "fouls [PERIOD]"            | "list the fouls"
+  points   | "points"                    | "show the points to cancel, those cancelled and the shots owed"
   help     | "help"                      | "show this list"
   quit     | "quit"                      | "leave the console"
 }
@@ -55,6 +56,7 @@ pub fn parse(game: Game, line: Str) -> Command? {
     (:status, []) => :status
     (:fouls, []) => :fouls(none)
     (:fouls, [word]) => :fouls(period(game, word))
+    (:points, []) => :points
     (:help, []) => :help
     (:quit, []) => :quit
     else => fail BadCommand { message: "Usage: {verb.usage}" }

@@ -20,6 +20,7 @@ test "a command may have any spacing and case" {
 test "a mistyped command says what's wrong" {
   expect problem("dunk") == "dunk isn't a command. Try help."
   expect problem("fouls 1 2") == "Usage: fouls [PERIOD]"
+  expect problem("points 1") == "Usage: points"
   period = each("0", "2", "x", "99999999999999999999")
   expect problem("fouls {period}") == "The game has no period {period}."
 }

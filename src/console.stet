@@ -71,6 +71,7 @@ fn run_line(edit sheet: Sheet, line: Str) -> Next {
     :amend(foul, change) => amend(edit sheet, foul, change)
     :status => say(report.status(sheet.game))
     :fouls(period) => say(report.fouls(sheet.game, period))
+    :points => say(report.points_table(sheet.game))
     :help => say(commands.help())
     :quit => return :stop
   }

@@ -175,6 +175,17 @@ pub fn shots_for(rows: [Row], i: Int) -> List<(Int, Name)> {
   free_throws_for(rows, i).filter(((j, _)) => not rows[j].is_cancelled)
 }
 
+// The rows of a team's free throws that scored, including cancelled ones.
+pub fn scoring_rows(rows: [Row], is_home: Bool) -> List<Int> {
+  var found = List<Int>()
+  for j, row in rows {
+    some(:free_throw(shooter, _)) = row.action else continue
+    if shooter.is_home == is_home and is_made(j) { found.push(j) }
+  }
+
+  found
+}
+
 pub type Wrong =
   | awarded(foul: Int, shot: Int, shooter: Name)
   | missed(foul: Int, is_home: Bool, number: Int)

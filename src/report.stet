@@ -5,6 +5,7 @@ import ./bonus { Bonus }
 import ./conflicts { Conflict }
 import ./events { Charge, Player, Side, Stamp }
 import ./game { Game }
+import ./points
 
 // The bonus, the wrong free throws, and any contradictions.
 pub fn status(game: Game) -> Text {
@@ -41,6 +42,22 @@ pub fn fouls(game: Game, period: Size?) -> Text {
   }
 
   if rows.size == 1 { "No fouls.\n" } else { unicode.format_table(rows, []) }
+}
+
+pub fn points_table(game: Game) -> Text {
+  found = audit.findings(game)
+  var rows: List<List<Text>> = [["Team", "Points to cancel", "Points cancelled", "Shots owed"]]
+  for side in Side.all {
+    account = points.account(game, found, side)
+    rows.push([
+      game.setup.team(side),
+      "{account.to_cancel}",
+      "{account.cancelled}",
+      "{account.shots_owed}",
+    ])
+  }
+
+  unicode.format_table(rows, [])
 }
 
 // What amending the foul at `position` does.

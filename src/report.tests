@@ -73,6 +73,28 @@ test "a period's list leaves out the fouls of earlier and later periods" {
     """
 }
 
+test "points go to the shooter's team, and only for free throws that scored" {
+  game = game_file.parse("""
+    away Owls Lee
+    home Hawks Diaz
+    period 1
+    9:00 foul F1 Diaz shooting3
+    9:00 free-throw F1 Diaz made
+    9:00 free-throw F1 Diaz made
+    9:00 free-throw F1 Diaz missed
+    9:00 free-throw F1 Lee made cancelled
+    9:00 free-throw F1 Lee missed cancelled
+    8:00 foul F2 Lee and-one
+    8:00 free-throw F2 Diaz made
+    """)
+  expect points_table(game) == """
+    Team   Points to cancel  Points cancelled  Shots owed
+    Hawks  2                 0                 0
+    Owls   0                 1                 3
+
+    """
+}
+
 test "a preview has what changes in the bonus, the free throws and who fouls out" {
   text = """
     home Hawks Diaz

@@ -15,7 +15,7 @@ pub data Session {
   exit_code: Int = 0,
 }
 
-// The scorer enters each amendment, answers if asked, and then looks at the status and the fouls.
+// The scorer enters each amendment, answers if asked, and then looks at each report.
 pub fn expected(script: Script) -> Session {
   var rows = model.rows_of(script.steps)
   text = model.text_of(rows)
@@ -43,8 +43,8 @@ pub fn expected(script: Script) -> Session {
     }
   }
 
-  session.input.add("status\nfouls\n")
-  session.output.append(status(rows) + fouls(rows))
+  session.input.add("status\nfouls\npoints\n")
+  session.output.append(status(rows) + fouls(rows) + points(rows))
   session.last_file = model.text_of(rows)
   session
 }
@@ -78,6 +78,19 @@ fn fouls(rows: [Row]) -> List<Text> {
     shots = "{model.shots_due(rows, i)} {model.shots_for(rows, i).size}"
     out = if model.last_foul(rows, call.player) == i { " fouls out" } else { "" }
     lines.push("F{i} {moment(rows[i])} {who(call.player)} {sort(call)} {number} {shots}{out}")
+  }
+
+  lines
+}
+
+fn points(rows: [Row]) -> List<Text> {
+  wrong = model.wrong_free_throws(rows)
+  var lines: List<Text> = ["Team Points to cancel Points cancelled Shots owed"]
+  for is_home in [true, false] {
+    scored = model.scoring_rows(rows, is_home)
+    to_cancel = wrong.count(mistake => mistake is :awarded(_, shot, _) and scored.has(shot))
+    owed = wrong.count(mistake => mistake is :missed(_, is_to_home, _) and is_to_home == is_home)
+    lines.push("{team(is_home)} {to_cancel} {scored.count(j => rows[j].is_cancelled)} {owed}")
   }
 
   lines
