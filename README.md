@@ -32,6 +32,8 @@ The console shows the game's status, and then takes commands:
 | `charge FOUL PLAYER [KIND]` | charges a foul to another player, of either team |
 | `kind FOUL KIND` | changes what kind of foul it was |
 | `void FOUL`, `restore FOUL` | says that it was never a foul, or that it was after all |
+| `cancel FOUL` | cancels all that foul's wrongly awarded free throws |
+| `reinstate FOUL` | reinstates all its cancelled ones, even if they're then wrong again |
 | `status` | shows the bonus, the wrong free throws and any contradictions |
 | `fouls [PERIOD]` | lists the fouls, with the free throws due and shot |
 | `points` | shows each team's points from wrongly awarded free throws, its cancelled points and the shots that it's owed |

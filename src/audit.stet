@@ -36,6 +36,14 @@ pub fn findings(game: Game) -> List<Finding> {
   found
 }
 
+// Returns what's wrong with the free throws of the foul at `position`.
+pub fn mistakes_for(game: Game, position: Size) -> List<Mistake> {
+  require position < game.log.fouls().size
+
+  fouled_team = game.log.fouls()[position].charge.player.side.opponent()
+  mistakes(game.log.uncancelled_for(position), fouled_team, game.bonus().rulings[position].shots)
+}
+
 proof fn listing_more(found: [Finding], added: [Finding], wrong: [Mistake], position: Int) {
   require every finding in found { finding.foul < position }
   require added.size == wrong.size

@@ -5,21 +5,31 @@ import extra/term_ui { Completions }
 import ./amendment { Change }
 import ./events { Foul, Kind, Player }
 import ./game { Game }
+import ./remedy { Remedy }
 
-pub type Command = amend(Id<Foul>, Change) | status | fouls(period: Size?) | points | help | quit
+pub type Command =
+  | amend(Id<Foul>, Change)
+  | put_right(Id<Foul>, Remedy)
+  | status
+  | fouls(period: Size?)
+  | points
+  | help
+  | quit
 
 pub data BadCommand { message: Text }
 
-table Verb | usage: Str                  | purpose: Str {
-  charge   | "charge FOUL PLAYER [KIND]" | "charge a foul to another player, of either team"
-  kind     | "kind FOUL KIND"            | "change what kind of foul it was"
-  void     | "void FOUL"                 | "it was never a foul"
-  restore  | "restore FOUL"              | "a void foul was a foul after all"
-  status   | "status"                    | "show the bonus, the wrong free throws and any contradictions"
-  fouls    | "fouls [PERIOD]"            | "list the fouls"
-  points   | "points"                    | "show the points to cancel, those cancelled and the shots owed"
-  help     | "help"                      | "show this list"
-  quit     | "quit"                      | "leave the console"
+table Verb  | usage: Str                  | purpose: Str {
+  charge    | "charge FOUL PLAYER [KIND]" | "charge a foul to another player, of either team"
+  kind      | "kind FOUL KIND"            | "change what kind of foul it was"
+  void      | "void FOUL"                 | "it was never a foul"
+  restore   | "restore FOUL"              | "a void foul was a foul after all"
+  cancel    | "cancel FOUL"               | "cancel a foul's wrongly awarded free throws"
+  reinstate | "reinstate FOUL"            | "reinstate a foul's cancelled free throws"
+  status    | "status"                    | "show the bonus, the wrong free throws and any contradictions"
+  fouls     | "fouls [PERIOD]"            | "list the fouls"
+  points    | "points"                    | "show the points to cancel, those cancelled and the shots owed"
+  help      | "help"                      | "show this list"
+  quit      | "quit"                      | "leave the console"
 }
 
 pub fn help() -> Text {
@@ -53,6 +63,8 @@ pub fn parse(game: Game, line: Str) -> Command? {
     (:kind, [label, word]) => :amend(foul(game, label), :kind(kind(word)))
     (:void, [label]) => :amend(foul(game, label), :void)
     (:restore, [label]) => :amend(foul(game, label), :restore)
+    (:cancel, [label]) => :put_right(foul(game, label), :cancel)
+    (:reinstate, [label]) => :put_right(foul(game, label), :reinstate)
     (:status, []) => :status
     (:fouls, []) => :fouls(none)
     (:fouls, [word]) => :fouls(period(game, word))
@@ -124,7 +136,8 @@ fn next_words(game: Game, words: [Str]) -> List<Text> {
   first = words.first() else return Verb.all.map(verb => copy verb.name)
   verb = Verb.from_name(first.lower_ascii()) else return []
   match (verb, words.size) {
-    (:charge | :kind | :void | :restore, 1) => game.log.fouls().map(foul => foul.label)
+    (:charge | :kind | :void | :restore | :cancel | :reinstate, 1) =>
+      game.log.fouls().map(foul => foul.label)
     (:charge, 2) => game.setup.players.map((_, player) => player.name)
     (:charge, 3) | (:kind, 2) => Kind.words()
     else => []

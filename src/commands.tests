@@ -36,6 +36,19 @@ test "each amendment names a foul and a change" {
   expect parse(game, "restore F2") == :amend(id, :restore)
 }
 
+test "cancelling and reinstating each name one foul" {
+  game = sample()
+  id = game.log.find("F2") else panic("the sample has F2")
+  expect parse(game, "Cancel f2") == :put_right(id, :cancel)
+  expect parse(game, "reinstate F2") == :put_right(id, :reinstate)
+
+  verb = each("cancel", "reinstate")
+  expect problem("{verb} {each("", "F3 F1")}") == "Usage: {verb} FOUL"
+  expect problem("{verb} F3") == "No foul is called F3. Try fouls."
+  expect complete(game, verb[..3]).candidates == [copy verb]
+  expect complete(game, "{verb} ").candidates == ["F1", "F2"]
+}
+
 test "an amendment has to name a real foul, player and kind" {
   expect problem("void F3") == "No foul is called F3. Try fouls."
   expect problem("charge F1 Wu") == "Neither team has a player called Wu."

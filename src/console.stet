@@ -10,12 +10,13 @@ import ./conflicts
 import ./events { Foul }
 import ./game_file { BadLine }
 import ./keyboard { Keyboard }
+import ./remedy { NothingToDo, Remedy }
 import ./report
 import ./sheet { ChangedMeanwhile, Sheet }
 
 // Runs commands until the scorer quits or the input ends. Returns false if any of them failed.
 pub fn run(edit sheet: Sheet) -> Bool {
-  claim never uses files except [files.read, amend]
+  claim never uses files except [files.read, amend, put_right]
 
   // Whatever is saved is the amendment that the last typed line asks for.
   claim before Sheet.commit(shown, amended, foul) {
@@ -43,6 +44,7 @@ pub fn run(edit sheet: Sheet) -> Bool {
         BadLine(bad) =>
           "The game file has changed, and now has a mistake on line {bad.line}: {bad.message}"
         Refusal(refused) => report.refusal(sheet.game, refused.conflicts)
+        NothingToDo(why) => report.nothing_to_do(why)
         ChangedMeanwhile(_) =>
           "Not committed, because the game file changed meanwhile. Enter the amendment again."
         system.FsError(reason) => "Error: {reason}"
@@ -69,6 +71,7 @@ fn run_line(edit sheet: Sheet, line: Str) -> Next {
   command = commands.parse(sheet.game, line) else return :go_on
   match command {
     :amend(foul, change) => amend(edit sheet, foul, change)
+    :put_right(foul, how) => put_right(edit sheet, foul, how)
     :status => say(report.status(sheet.game))
     :fouls(period) => say(report.fouls(sheet.game, period))
     :points => say(report.points_table(sheet.game))
@@ -144,6 +147,20 @@ fn amend(edit sheet: Sheet, foul: Id<Foul>, change: Change) {
   }
 
   sheet.commit(amended, foul)
+  say("Committed.")
+}
+
+fn put_right(edit sheet: Sheet, foul: Id<Foul>, how: Remedy) {
+  require sheet.game.log.has(foul)
+
+  amended = remedy.propose(sheet.game, foul, how)
+  say(report.remedy_preview(sheet.game, amended, sheet.game.log.position_of(foul), how))
+  if not keyboard.confirm("Commit this amendment?") {
+    say("Not committed.")
+    return
+  }
+
+  sheet.commit_free_throws(amended, foul)
   say("Committed.")
 }
 

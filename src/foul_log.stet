@@ -180,3 +180,10 @@ pub fn FoulLog.set_charge(edit self, id: Id<Foul>, take charge: Charge) {
 
   @labeled.at(id).charge = charge
 }
+
+pub fn FoulLog.set_cancelled(edit self, shots: Set<FreeThrow>, is_cancelled: Bool) {
+  for index in 0..@free_throws.size() {
+    edit shot = @free_throws.at(@free_throws.id_at(index))
+    if shots.has(shot) { shot.is_cancelled = is_cancelled }
+  }
+}

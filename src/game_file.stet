@@ -113,6 +113,29 @@ fn foul_line(was: Str, foul: Foul) -> Text {
   "{time} foul {foul.label} {foul.charge.player.name} {foul.charge.kind.word}{void}{ending}"
 }
 
+// Makes each of these free throws' lines say whether it's cancelled, in the text that they were
+// read from. Every other line stays as it is.
+pub fn with_cancellations(text: Str, shots: [FreeThrow]) -> Text {
+  var lines = text.split('\n').map(line => copy line)
+  for shot in shots {
+    edit line = lines[shot.at.line - 1]
+    line = free_throw_line(line, shot.is_cancelled)
+  }
+
+  lines.join("\n")
+}
+
+// Keeps the rest of the old line, with its spacing and its ending.
+fn free_throw_line(was: Str, is_cancelled: Bool) -> Text {
+  words = was.trim_end()
+  ending = was[words.size..]
+  match words.strip_suffix("cancelled") {
+    some(rest) if not is_cancelled => "{rest.trim_end()}{ending}"
+    none if is_cancelled => "{words} cancelled{ending}"
+    else => was
+  }
+}
+
 fn lines_of(text: Str) -> List<Str> { text.trim_prefix("\u{FEFF}").lines() }
 
 fn significant_lines(text: Str) -> List<Line> {

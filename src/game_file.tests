@@ -218,3 +218,15 @@ test "rewriting a foul leaves the other lines and the line endings alone" {
   expect with_foul(text, Foul { ..parse(text).log.fouls()[0], charge })
     == "{start}09:41.0 foul F1 Lee and-one void{last}".replace("\n", ending)
 }
+
+test "cancelling adds a word to a free throw's line, and reinstating gives back the same bytes" {
+  start =
+    "\u{FEFF}{heading}period 1\n9:41 foul  F1 diaz personal\n\t09:41.0  free-throw f1 LEE made"
+  rest = each("", "\r", " \t\u{C}", "\r\n", " \n9:41  free-throw F1 Lee made  cancelled \n")
+  shots = parse(start + rest).log.free_throws_for(0)
+  cancelled =
+    with_cancellations(start + rest, shots.map(shot => FreeThrow { ..shot, is_cancelled: true }))
+  expect cancelled == "{start} cancelled{rest}"
+  expect with_cancellations(cancelled, shots) == start + rest
+  expect with_cancellations("{start}\t cancelled{rest}", shots) == start + rest
+}

@@ -15,5 +15,10 @@ pub fn account(game: Game, found: [Finding], side: Side) -> Account {
   }
 }
 
+// A team's points from free throws. The file has no others.
+pub fn score(game: Game, side: Side) -> Size {
+  game.log.all_free_throws().count(shot => not shot.is_cancelled and scores_for(shot, side))
+}
+
 // A free throw's point belongs to its shooter's team, even if that team fouled.
 fn scores_for(shot: FreeThrow, side: Side) -> Bool { shot.is_made and shot.shooter.side == side }

@@ -6,6 +6,7 @@ import ./conflicts { Conflict }
 import ./events { Charge, Player, Side, Stamp }
 import ./game { Game }
 import ./points
+import ./remedy { NothingToDo, Remedy }
 
 // The bonus, the wrong free throws, and any contradictions.
 pub fn status(game: Game) -> Text {
@@ -70,6 +71,20 @@ pub fn preview(before: Game, after: Game, position: Size) -> Text {
   text + foul_out_changes(before, after, was.charge.player, now.charge.player)
 }
 
+// What a remedy does to the free throws of the foul at `position`.
+pub fn remedy_preview(before: Game, after: Game, position: Size, remedy: Remedy) -> Text {
+  foul = before.log.fouls()[position]
+  count =
+    (after.log.uncancelled_for(position).size - before.log.uncancelled_for(position).size).abs()
+  "{foul.label} at {moment(foul.at)}: {remedy.name} {count.with_noun("free throw", "free throws")}\n"
+    + free_throw_changes(before, after)
+    + score_change(before, after)
+}
+
+pub fn nothing_to_do(why: NothingToDo) -> Text {
+  "{why.label} has no {why.remedy.needs} free throw.\n"
+}
+
 pub fn refusal(game: Game, added: [Conflict]) -> Text {
   "Refused. The amendment would contradict other events:\n"
     + added.map(conflict => "  {contradiction(game, conflict)}\n").join("")
@@ -107,6 +122,15 @@ fn free_throw_changes(before: Game, after: Game) -> Text {
   text = free_throw_summary(now) + indent(unicode.format_table(rows, []))
   if put_right.is_empty() { return text }
   text + "No longer wrong:\n" + indent(unicode.format_table(put_right, []))
+}
+
+fn score_change(before: Game, after: Game) -> Text {
+  changes = Side.all.map(side => {
+    change = points.score(after, side) - points.score(before, side)
+    "{after.setup.team(side)} {if change > 0 { "+" } else { "" }}{change}"
+  })
+
+  "Score change: {changes.join(", ")}\n"
 }
 
 fn foul_out_changes(before: Game, after: Game, old_player: Player, new_player: Player) -> Text {

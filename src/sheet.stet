@@ -35,8 +35,7 @@ pub fn Sheet.refresh(edit self) -> Bool {
 // The file is no longer the one that the scorer was shown.
 pub data ChangedMeanwhile {}
 
-// Saves `amended`, which is this sheet's game with one foul changed. The new text is read back
-// first, so that a slip in the reader or the writer can't damage the only record of the game.
+// Saves `amended`, which is this sheet's game with one foul changed.
 pub fn Sheet.commit(edit self, take amended: Game, foul: Id<Foul>) {
   require amended.log.has(foul)
   proved require amended.is_well_formed()
@@ -58,7 +57,20 @@ pub fn Sheet.commit(edit self, take amended: Game, foul: Id<Foul>) {
 
   claim if succeeds { last replace_text(_, _, now) returned _ and now == @text }
 
-  text = game_file.with_foul(@text, amended.log.foul(foul))
+  @save(game_file.with_foul(@text, amended.log.foul(foul)), amended)
+}
+
+// Saves `amended`, which is this sheet's game with one foul's free throws changed.
+pub fn Sheet.commit_free_throws(edit self, take amended: Game, foul: Id<Foul>) {
+  require amended.log.has(foul)
+
+  shots = amended.log.free_throws_for(amended.log.position_of(foul))
+  @save(game_file.with_cancellations(@text, shots), amended)
+}
+
+// The new text is read back first, so that a slip in the reader or the writer can't damage the only
+// record of the game.
+fn Sheet.save(edit self, take text: Text, take amended: Game) {
   if not reads_as(text, amended) {
     panic("the rewritten game file reads back as the amended game")
   }
