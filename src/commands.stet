@@ -113,7 +113,7 @@ fn kind(word: Str) -> Kind {
 }
 
 fn period(game: Game, word: Str) -> Size {
-  if word.to_int() is some(number) and 1 <= number <= game.periods { return number }
+  if word.to_int() is some(number) and 1 <= number <= game.periods() { return number }
   fail BadCommand { message: "The game has no period {word}." }
 }
 

@@ -13,6 +13,12 @@ pub data Player { name: Text, side: Side }
 // Events have the same `stoppage` if the clock didn't run between them.
 pub data Stamp { line: Size, period: Size, clock: Size, stoppage: Size = 0 }
 
+// The time left, as in 9:41 or 0:03.4.
+pub fn time_text(clock: Size) -> Text {
+  whole = "{clock / 600}:{(clock / 10 % 60).zero_pad(2)}"
+  if clock % 10 == 0 { whole } else { "{whole}.{clock % 10}" }
+}
+
 // `shots` is the free throws that a foul costs, and `bonus_shots` is what it costs once the other
 // team is in the bonus. A foul that `counts` is a team foul, and one of its player's own.
 pub table Kind   | word: Str   | shots: Size | bonus_shots: Size | counts: Bool | needs_court: Bool {

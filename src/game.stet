@@ -3,7 +3,7 @@ import unicode
 import ./bonus { Bonus }
 import ./events { Play, Player, Side, Stamp, Substitution }
 import ./foul_log { FoulLog }
-import ./game_clock
+import ./game_clock { GameClock }
 
 pub type Limit = Int where it >= 1
 
@@ -27,11 +27,13 @@ pub spec fn is_filed_by_name(players: Map<Text, Player>) -> Bool {
 
 pub data Game {
   setup: Setup,
-  periods: Size = 0,
+  clock: GameClock = GameClock.new(),  // as it stands at the end of the file
   log: FoulLog = FoulLog.new(),
   plays: List<Play> = [],
   substitutions: List<Substitution> = [],
 }
+
+pub fn Game.periods(self) -> Size { @clock.period }
 
 // When each of the game's events happened, in no particular order.
 pub spec fn Game.stamps(self) -> [Stamp] {
@@ -60,11 +62,11 @@ spec fn rising(stamps: [Stamp]) -> Bool {
   }
 }
 
-// A game has no `==`, because its log has none.
+// A game has no `==`, because its log and its clock have none.
 pub fn Game.is_same_as(self, other: Game) -> Bool {
-  Game { setup, periods, log, plays, substitutions } = other
+  Game { setup, clock, log, plays, substitutions } = other
   @setup == setup
-    and @periods == periods
+    and @clock.is_same_as(clock)
     and @log.is_same_as(log)
     and @plays == plays
     and @substitutions == substitutions

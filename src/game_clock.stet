@@ -62,6 +62,10 @@ pub type GameClock {
 
 pub fn GameClock.new() -> GameClock { GameClock {} }
 
+pub fn GameClock.is_same_as(self, other: GameClock) -> Bool {
+  (@period, @reading, @stoppage) == (other.period, other.reading, other.stoppage)
+}
+
 pub fn GameClock.start_period(edit self) {
   claim @period == old @period + 1 and @reading is none and @stamps == old @stamps
 

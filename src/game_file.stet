@@ -76,8 +76,7 @@ fn read_game(text: Str) -> Game {
     invariant every at in clock.stamps { done > 0 and at.line <= events[done - 1].number }
 
     if line.words[0] == "period" {
-      start_period(edit game, line)
-      clock.start_period()
+      start_period(edit clock, line)
       continue
     }
 
@@ -89,6 +88,7 @@ fn read_game(text: Str) -> Game {
   }
 
   proof game_clock.order_is_ignored(clock.stamps, game.stamps())
+  game.clock = clock
   game
 }
 
@@ -202,10 +202,10 @@ fn Heading.finish(self, line: Size) -> Setup {
   }
 }
 
-fn start_period(edit game: Game, line: Line) {
-  next = game.periods + 1
+fn start_period(edit clock: GameClock, line: Line) {
+  next = clock.period + 1
   if line.words.size != 2 or line.words[1] != "{next}" { fail line.error("expected period {next}") }
-  game.periods = next
+  clock.start_period()
 }
 
 // Reads 9:41 or 0:03.4 as tenths of a second.
@@ -225,7 +225,7 @@ fn parse_clock(word: Str) -> Size? {
 fn add_event(edit game: Game, line: Line, at: Stamp) {
   proved require game.is_in_order(), every earlier in game.stamps() { earlier.line < at.line }
 
-  claim game.periods == old game.periods and identical(game.setup, old game.setup)
+  claim identical(game.clock, old game.clock) and identical(game.setup, old game.setup)
   claim if succeeds { game.is_in_order() }
   claim if succeeds {
     every other: Stamp {

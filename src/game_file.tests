@@ -27,7 +27,9 @@ test "every kind of line is read" {
   diaz = Player { name: "Diaz", side: :home }
   lee = Player { name: "Lee", side: :away }
   kim = Player { name: "Kim", side: :away }
-  expect game.setup.team_foul_limit == 2 and game.setup.player_foul_limit == 6 and game.periods == 2
+  expect game.setup.team_foul_limit == 2
+    and game.setup.player_foul_limit == 6
+    and game.periods() == 2
   expect game.log.fouls().map(foul => foul.charge) == [
     Charge { player: diaz, kind: :shooting_two },
     Charge { player: kim, kind: :personal, is_void: true },

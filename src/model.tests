@@ -280,7 +280,7 @@ pub fn added_contradictions(before: [Row], after: [Row]) -> List<Contradiction> 
 
 fn expect_same(game: Game, rows: [Row]) {
   state = game.bonus()
-  for period in 1..=game.periods {
+  for period in 1..=game.periods() {
     for is_home in [true, false] {
       tally = state.tally(period, if is_home { :home } else { :away })
       counted = team_foul_rows(rows, period, is_home)

@@ -3,7 +3,7 @@ import unicode
 import ./audit { Finding }
 import ./bonus { Bonus }
 import ./conflicts { Conflict }
-import ./events { Charge, Player, Side, Stamp }
+import ./events { Charge, Player, Side, Stamp, time_text }
 import ./game { Game }
 import ./points
 import ./remedy { NothingToDo, Remedy }
@@ -151,7 +151,7 @@ fn foul_out_changes(before: Game, after: Game, old_player: Player, new_player: P
 fn bonus_table(game: Game) -> Text {
   state = game.bonus()
   var rows: List<List<Text>> = [bonus_heading]
-  for period in 1..=game.periods {
+  for period in 1..=game.periods() {
     for side in Side.all { rows.push(bonus_row(game, state, period, side)) }
   }
 
@@ -165,7 +165,7 @@ fn bonus_row(game: Game, state: Bonus, period: Size, side: Side) -> List<Text> {
   in_bonus = match state.tally(period, side.opponent()).limit_reached_by {
     some(position) => {
       foul = game.log.fouls()[position]
-      "after {foul.label} at {clock(foul.at)}"
+      "after {foul.label} at {time_text(foul.at.clock)}"
     }
     none => "no"
   }
@@ -224,11 +224,6 @@ fn who(game: Game, player: Player) -> Text { "{player.name} ({game.setup.team(pl
 
 fn place(at: Stamp) -> Text { "{moment(at)} (line {at.line})" }
 
-fn moment(at: Stamp) -> Text { "P{at.period} {clock(at)}" }
-
-fn clock(at: Stamp) -> Text {
-  whole = "{at.clock / 600}:{(at.clock / 10 % 60).zero_pad(2)}"
-  if at.clock % 10 == 0 { whole } else { "{whole}.{at.clock % 10}" }
-}
+fn moment(at: Stamp) -> Text { "P{at.period} {time_text(at.clock)}" }
 
 fn indent(text: Str) -> Text { text.lines().map(line => "  {line}\n").join("") }
