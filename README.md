@@ -34,6 +34,7 @@ The console shows the game's status, and then takes commands:
 | `void FOUL`, `restore FOUL` | says that it was never a foul, or that it was after all |
 | `cancel FOUL` | cancels all that foul's wrongly awarded free throws |
 | `reinstate FOUL` | reinstates all its cancelled ones, even if they're then wrong again |
+| `shoot FOUL PLAYER made\|missed TIME` | records one of its wrongly missed ones, shot late, in the game's last period |
 | `status` | shows the bonus, the wrong free throws and any contradictions |
 | `fouls [PERIOD]` | lists the fouls, with the free throws due and shot |
 | `points` | shows each team's points from wrongly awarded free throws, its cancelled points and the shots that it's owed |

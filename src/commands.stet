@@ -5,7 +5,8 @@ import extra/term_ui { Completions }
 import ./amendment { Change }
 import ./events { Foul, Kind, Player }
 import ./game { Game }
-import ./remedy { Remedy }
+import ./game_file
+import ./remedy { LateShot, Remedy }
 
 pub type Command =
   | amend(Id<Foul>, Change)
@@ -18,18 +19,19 @@ pub type Command =
 
 pub data BadCommand { message: Text }
 
-table Verb  | usage: Str                  | purpose: Str {
-  charge    | "charge FOUL PLAYER [KIND]" | "charge a foul to another player, of either team"
-  kind      | "kind FOUL KIND"            | "change what kind of foul it was"
-  void      | "void FOUL"                 | "it was never a foul"
-  restore   | "restore FOUL"              | "a void foul was a foul after all"
-  cancel    | "cancel FOUL"               | "cancel a foul's wrongly awarded free throws"
-  reinstate | "reinstate FOUL"            | "reinstate a foul's cancelled free throws"
-  status    | "status"                    | "show the bonus, the wrong free throws and any contradictions"
-  fouls     | "fouls [PERIOD]"            | "list the fouls"
-  points    | "points"                    | "show the points to cancel, those cancelled and the shots owed"
-  help      | "help"                      | "show this list"
-  quit      | "quit"                      | "leave the console"
+table Verb  | usage: Str                           | purpose: Str {
+  charge    | "charge FOUL PLAYER [KIND]"          | "charge a foul to another player, of either team"
+  kind      | "kind FOUL KIND"                     | "change what kind of foul it was"
+  void      | "void FOUL"                          | "it was never a foul"
+  restore   | "restore FOUL"                       | "a void foul was a foul after all"
+  cancel    | "cancel FOUL"                        | "cancel a foul's wrongly awarded free throws"
+  reinstate | "reinstate FOUL"                     | "reinstate a foul's cancelled free throws"
+  shoot     | "shoot FOUL PLAYER made|missed TIME" | "record a wrongly missed free throw that was shot late"
+  status    | "status"                             | "show the bonus, the wrong free throws and any contradictions"
+  fouls     | "fouls [PERIOD]"                     | "list the fouls"
+  points    | "points"                             | "show the points to cancel, those cancelled and the shots owed"
+  help      | "help"                               | "show this list"
+  quit      | "quit"                               | "leave the console"
 }
 
 pub fn help() -> Text {
@@ -65,6 +67,16 @@ pub fn parse(game: Game, line: Str) -> Command? {
     (:restore, [label]) => :amend(foul(game, label), :restore)
     (:cancel, [label]) => :put_right(foul(game, label), :cancel)
     (:reinstate, [label]) => :put_right(foul(game, label), :reinstate)
+    (:shoot, [label, name, outcome, time])
+      if outcome.lower_ascii() is "made" | "missed"
+        and game_file.parse_clock(time) is some(clock) => :put_right(
+          foul(game, label),
+          :shoot(LateShot {
+            shooter: player(game, name),
+            is_made: outcome.lower_ascii() == "made",
+            clock,
+          }),
+        )
     (:status, []) => :status
     (:fouls, []) => :fouls(none)
     (:fouls, [word]) => :fouls(period(game, word))
@@ -136,10 +148,11 @@ fn next_words(game: Game, words: [Str]) -> List<Text> {
   first = words.first() else return Verb.all.map(verb => copy verb.name)
   verb = Verb.from_name(first.lower_ascii()) else return []
   match (verb, words.size) {
-    (:charge | :kind | :void | :restore | :cancel | :reinstate, 1) =>
+    (:charge | :kind | :void | :restore | :cancel | :reinstate | :shoot, 1) =>
       game.log.fouls().map(foul => foul.label)
-    (:charge, 2) => game.setup.players.map((_, player) => player.name)
+    (:charge | :shoot, 2) => game.setup.players.map((_, player) => player.name)
     (:charge, 3) | (:kind, 2) => Kind.words()
+    (:shoot, 3) => ["made", "missed"]
     else => []
   }
 }

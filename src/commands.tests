@@ -49,6 +49,24 @@ test "cancelling and reinstating each name one foul" {
   expect complete(game, "{verb} ").candidates == ["F1", "F2"]
 }
 
+test "shooting names a foul, a player, an outcome and a time" {
+  game = sample()
+  id = game.log.find("F2") else panic("the sample has F2")
+  shooter = Player { name: "Okafor", side: :home }
+  expect parse(game, "shoot f2 okafor MADE 01:15")
+    == :put_right(id, :shoot(LateShot { shooter, is_made: true, clock: 750 }))
+  expect parse(game, "shoot F2 Okafor missed 0:03.4")
+    == :put_right(id, :shoot(LateShot { shooter, is_made: false, clock: 34 }))
+
+  rest = each("made", "made 1:15 cancelled", "scored 1:15", "made 1:60", "made 75", "1:15 made")
+  expect problem("shoot F3 Wu {rest}") == "Usage: shoot FOUL PLAYER made|missed TIME"
+  expect complete(game, "sh").candidates == ["shoot"]
+  expect complete(game, "shoot ").candidates == ["F1", "F2"]
+  expect complete(game, "shoot F2 o").candidates == ["Okafor"]
+  expect complete(game, "shoot F2 Okafor m").candidates == ["made", "missed"]
+  expect complete(game, "shoot F2 Okafor made ").candidates.is_empty()
+}
+
 test "an amendment has to name a real foul, player and kind" {
   expect problem("void F3") == "No foul is called F3. Try fouls."
   expect problem("charge F1 Wu") == "Neither team has a player called Wu."

@@ -10,7 +10,7 @@ import ./conflicts
 import ./events { Foul }
 import ./game_file { BadLine }
 import ./keyboard { Keyboard }
-import ./remedy { NothingToDo, Remedy }
+import ./remedy { Obstacle, Remedy }
 import ./report
 import ./sheet { ChangedMeanwhile, Sheet }
 
@@ -44,7 +44,7 @@ pub fn run(edit sheet: Sheet) -> Bool {
         BadLine(bad) =>
           "The game file has changed, and now has a mistake on line {bad.line}: {bad.message}"
         Refusal(refused) => report.refusal(sheet.game, refused.conflicts)
-        NothingToDo(why) => report.nothing_to_do(why)
+        Obstacle(why) => report.obstacle(sheet.game, why)
         ChangedMeanwhile(_) =>
           "Not committed, because the game file changed meanwhile. Enter the amendment again."
         system.FsError(reason) => "Error: {reason}"
@@ -153,7 +153,7 @@ fn amend(edit sheet: Sheet, foul: Id<Foul>, change: Change) {
 fn put_right(edit sheet: Sheet, foul: Id<Foul>, how: Remedy) {
   require sheet.game.log.has(foul)
 
-  amended = remedy.propose(sheet.game, foul, how)
+  amended = remedy.propose(sheet.game, foul, how, sheet.next_line())
   say(report.remedy_preview(sheet.game, amended, sheet.game.log.position_of(foul), how))
   if not keyboard.confirm("Commit this amendment?") {
     say("Not committed.")

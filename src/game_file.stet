@@ -1,6 +1,8 @@
 // The game file, whose format is in README.md.
 import unicode
-import ./events { Charge, Foul, FreeThrow, Kind, Play, Player, Side, Stamp, Substitution }
+import ./events {
+  Charge, Foul, FreeThrow, Kind, Play, Player, Side, Stamp, Substitution, time_text,
+}
 import ./game { Game, Limit, Setup, is_filed_by_name }
 import ./game_clock { GameClock }
 
@@ -136,6 +138,18 @@ fn free_throw_line(was: Str, is_cancelled: Bool) -> Text {
   }
 }
 
+// The number that a line would have if it were added at the end.
+pub fn next_line(text: Str) -> Size { lines_of(text).size + 1 }
+
+// Adds a line at the end, for a free throw that was shot for the foul with this label.
+pub fn with_late_shot(text: Str, label: Str, shot: FreeThrow) -> Text {
+  (whole_lines, _) = text.cut_last('\n')
+  ending = if whole_lines.ends_with("\r") { "\r\n" } else { "\n" }
+  gap = if text.ends_with("\n") { "" } else if text.ends_with("\r") { "\n" } else { ending }
+  outcome = if shot.is_made { "made" } else { "missed" }
+  "{text}{gap}{time_text(shot.at.clock)} free-throw {label} {shot.shooter.name} {outcome}{ending}"
+}
+
 fn lines_of(text: Str) -> List<Str> { text.trim_prefix("\u{FEFF}").lines() }
 
 fn significant_lines(text: Str) -> List<Line> {
@@ -209,7 +223,7 @@ fn start_period(edit clock: GameClock, line: Line) {
 }
 
 // Reads 9:41 or 0:03.4 as tenths of a second.
-fn parse_clock(word: Str) -> Size? {
+pub fn parse_clock(word: Str) -> Size? {
   (whole, fraction) = word.cut('.')
   (minutes_text, some(seconds_text)) = whole.cut(':') else return none
   tenths_text = fraction else "0"

@@ -232,3 +232,15 @@ test "cancelling adds a word to a free throw's line, and reinstating gives back 
   expect with_cancellations(cancelled, shots) == start + rest
   expect with_cancellations("{start}\t cancelled{rest}", shots) == start + rest
 }
+
+test "a late free throw gets a line of its own at the end, with the file's line ending" {
+  ending = each("\n", "\r\n")
+  start = "{heading}period 1\n9:41 foul F1 Diaz and-one".replace("\n", ending)
+  (last, gap) =
+    each(("", ending), (ending, ""), ("\r", "\n"), ("{ending}{ending}# The end", ending))
+  at = Stamp { line: next_line(start + last), period: 1, clock: 34, stoppage: 3 }
+  shot = FreeThrow { at, shooter: Player { name: "Lee", side: :away }, is_made: false }
+  text = with_late_shot(start + last, "F1", shot)
+  expect text == "{start}{last}{gap}0:03.4 free-throw F1 Lee missed{ending}"
+  expect parse(text).log.free_throws_for(0) == [shot]
+}

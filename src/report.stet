@@ -3,10 +3,10 @@ import unicode
 import ./audit { Finding }
 import ./bonus { Bonus }
 import ./conflicts { Conflict }
-import ./events { Charge, Player, Side, Stamp, time_text }
+import ./events { Charge, FreeThrow, Player, Side, Stamp, time_text }
 import ./game { Game }
 import ./points
-import ./remedy { NothingToDo, Remedy }
+import ./remedy { Obstacle, Remedy }
 
 // The bonus, the wrong free throws, and any contradictions.
 pub fn status(game: Game) -> Text {
@@ -74,15 +74,30 @@ pub fn preview(before: Game, after: Game, position: Size) -> Text {
 // What a remedy does to the free throws of the foul at `position`.
 pub fn remedy_preview(before: Game, after: Game, position: Size, remedy: Remedy) -> Text {
   foul = before.log.fouls()[position]
-  count =
-    (after.log.uncancelled_for(position).size - before.log.uncancelled_for(position).size).abs()
-  "{foul.label} at {moment(foul.at)}: {remedy.name} {count.with_noun("free throw", "free throws")}\n"
+  gained = after.log.uncancelled_for(position).size - before.log.uncancelled_for(position).size
+  count = gained.abs().with_noun("free throw", "free throws")
+  action = match remedy {
+    :cancel => "cancel {count}"
+    :reinstate => "reinstate {count}"
+    :shoot(_) => {
+      late = after.log.all_free_throws().last() else panic("the late free throw was added")
+      "shoot at {moment(late.at)}, {shooter_and_outcome(after, late)}"
+    }
+  }
+
+  "{foul.label} at {moment(foul.at)}: {action}\n"
     + free_throw_changes(before, after)
     + score_change(before, after)
 }
 
-pub fn nothing_to_do(why: NothingToDo) -> Text {
-  "{why.label} has no {why.remedy.needs} free throw.\n"
+pub fn obstacle(game: Game, why: Obstacle) -> Text {
+  match why {
+    :nothing_to_do(label, :cancel) => "{label} has no wrongly awarded free throw.\n"
+    :nothing_to_do(label, :reinstate) => "{label} has no cancelled free throw.\n"
+    :nothing_to_do(label, :shoot(_)) => "{label} has no wrongly missed free throw.\n"
+    :due_to(side) => "The free throw is due to {game.setup.team(side)}.\n"
+    :clock_is_at(period, clock) => "The clock is already at P{period} {time_text(clock)}.\n"
+  }
 }
 
 pub fn refusal(game: Game, added: [Conflict]) -> Text {
@@ -189,10 +204,12 @@ fn free_throw_summary(found: [Finding]) -> Text {
 fn finding_row(game: Game, finding: Finding) -> List<Text> {
   foul = game.log.fouls()[finding.foul]
   match finding.mistake {
-    :awarded(shot) => {
-      outcome = if shot.is_made { "scored" } else { "didn't score" }
-      [foul.label, moment(shot.at), "wrongly awarded", "{who(game, shot.shooter)}, {outcome}"]
-    }
+    :awarded(shot) => [
+      foul.label,
+      moment(shot.at),
+      "wrongly awarded",
+      shooter_and_outcome(game, shot),
+    ]
     :missed(team, number) => [
       foul.label,
       moment(foul.at),
@@ -200,6 +217,10 @@ fn finding_row(game: Game, finding: Finding) -> List<Text> {
       "{game.setup.team(team)}, shot {number}",
     ]
   }
+}
+
+fn shooter_and_outcome(game: Game, shot: FreeThrow) -> Text {
+  "{who(game, shot.shooter)}, {if shot.is_made { "scored" } else { "didn't score" }}"
 }
 
 fn contradiction(game: Game, conflict: Conflict) -> Text {

@@ -32,6 +32,8 @@ pub fn Sheet.refresh(edit self) -> Bool {
   true
 }
 
+pub fn Sheet.next_line(self) -> Size { game_file.next_line(@text) }
+
 // The file is no longer the one that the scorer was shown.
 pub data ChangedMeanwhile {}
 
@@ -60,12 +62,20 @@ pub fn Sheet.commit(edit self, take amended: Game, foul: Id<Foul>) {
   @save(game_file.with_foul(@text, amended.log.foul(foul)), amended)
 }
 
-// Saves `amended`, which is this sheet's game with one foul's free throws changed.
+// Saves `amended`, which is this sheet's game with one foul's free throws cancelled or reinstated,
+// or with a late one added.
 pub fn Sheet.commit_free_throws(edit self, take amended: Game, foul: Id<Foul>) {
   require amended.log.has(foul)
 
-  shots = amended.log.free_throws_for(amended.log.position_of(foul))
-  @save(game_file.with_cancellations(@text, shots), amended)
+  text = match amended.log.all_free_throws().get(@game.log.all_free_throws().size) {
+    some(late) => game_file.with_late_shot(@text, amended.log.foul(foul).label, late)
+    none => game_file.with_cancellations(
+      @text,
+      amended.log.free_throws_for(amended.log.position_of(foul)),
+    )
+  }
+
+  @save(text, amended)
 }
 
 // The new text is read back first, so that a slip in the reader or the writer can't damage the only
