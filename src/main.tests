@@ -4,7 +4,8 @@ import server/scenarios {
   CommandResult, becomes_true, check_all_or_nothing, read_file, run_command, start_command,
   write_file,
 }
-import ./transcript { Script }
+import ./model { Call, Step }
+import ./transcript { Request, Script }
 
 const final: Str = embed "../examples/final.game"
 
@@ -318,6 +319,35 @@ test "an amendment that changes nothing says so" with scenarios {
 
 test "a generated session prints and saves what the model does" (script: Script) with scenarios {
   set_time_limit(120s)
+  expect_session(script)
+}
+
+// Generated games seldom have a shooter who is still in the game, or two remedies to one foul.
+test "every way to put one foul's free throws right matches the model" with scenarios {
+  set_time_limit(120s)
+  shots: List<List<Step>> = [
+    [],
+    [:act(:free_throw(:cat, 0))],
+    [:act(:free_throw(:ann, 0)), :cancelled_free_throw(:cat, 0)],
+    [
+      :cancelled_free_throw(:dee, 0),
+      :act(:free_throw(:cat, 0)),
+      :act(:free_throw(:cat, 0)),
+      :act(:free_throw(:dee, 0)),
+    ],
+  ]
+  endings: List<List<Step>> = [[], [:buzzer, :foul(:dee), :foul(:dee)], [:next_period]]
+  shoot = Request.fix(:shoot(each(:bea, :dee), each(:same_time, :later, :too_early)))
+  requests = [shoot, :fix(:cancel), shoot, :fix(:reinstate), :amend(:void), :fix(:cancel)]
+  expect_session(Script {
+    steps: [Step.act(:foul(Call { player: :ann, sort: :flagrant, is_void: false }))]
+      + each(shots)
+      + each(endings),
+    requests: requests.map(request => (0, request, :yes)),
+  })
+}
+
+fn expect_session(script: Script) {
   session = transcript.expected(script)
   with_game(session.first_file, () => {
     ran = run_command("game", input: session.input)

@@ -45,6 +45,10 @@ pub type Step =
 
 pub type Edit = charge(Name, Sort?) | kind(Sort) | void | restore
 
+// A late free throw's time is given from the clock's last reading.
+pub type When = same_time | later | too_early
+pub type Fix = cancel | reinstate | shoot(Name, When)
+
 // The event at index i is on line i + 1. The heading's lines and the periods' have no action. The
 // clock is in seconds.
 pub data Row {
@@ -322,6 +326,43 @@ pub fn amend_call(label: Str, call: Call, change: Edit) -> (Text, Call) {
     :void => ("void {label}", Call { ..call, is_void: true })
     :restore => ("restore {label}", Call { ..call, is_void: false })
   }
+}
+
+// The last period, and the time left at its last event.
+pub fn last_reading(rows: [Row]) -> (Int, Int?) {
+  period = rows.count(row => row.text.starts_with("period"))
+  (period, rows.last_where(row => row.period == period)?.clock)
+}
+
+// The row of a late free throw for the foul that `pick` picks.
+pub fn late_row(rows: [Row], pick: u8, shooter: Name, when: When) -> Row {
+  (period, reading) = last_reading(rows)
+  now = reading else period_seconds
+  clock = match when {
+    :same_time => now
+    :later => max(now - 30, 0)
+    :too_early => now + 1
+  }
+
+  Row { action: :free_throw(shooter, pick), period, clock }
+}
+
+// The rows after a fix to the foul that `pick` picks, or none if there's nothing for it to do.
+pub fn fixed(rows: [Row], pick: u8, fix: Fix) -> List<Row>? {
+  i = linked_row(rows, rows.size, pick)
+  wrong = wrong_free_throws(rows)
+  var after = copy rows
+  match fix {
+    :cancel => for mistake in wrong {
+      if mistake is :awarded(foul, j, _) and foul == i { after[j].is_cancelled = true }
+    }
+    :reinstate => for (j, _) in free_throws_for(rows, i) { after[j].is_cancelled = false }
+    :shoot(shooter, when) => if wrong.any(mistake => mistake is :missed(foul, _, _) and foul == i) {
+      after.push(late_row(rows, pick, shooter, when))
+    }
+  }
+
+  if after == rows { none } else { after }
 }
 
 // Generated games seldom have a player who fouls out at the buzzer.

@@ -1,11 +1,13 @@
 // What the console should print for a generated session, worked out from the model alone. Columns
 // are separated by one space, since report.tests covers the layout.
-import ./model { Call, Contradiction, Edit, Name, Row, Step, Wrong }
+import ./model { Call, Contradiction, Edit, Fix, Name, Row, Step, Wrong }
 
 pub type Answer = yes | no
 
-// Each amendment picks one of the game's fouls.
-pub data Script { steps: List<Step>, amendments: List<(u8, Edit, Answer)> }
+pub type Request = amend(Edit) | fix(Fix)
+
+// Each request picks one of the game's fouls.
+pub data Script { steps: List<Step>, requests: List<(u8, Request, Answer)> }
 
 pub data Session {
   first_file: Text,
@@ -15,31 +17,34 @@ pub data Session {
   exit_code: Int = 0,
 }
 
-// The scorer enters each amendment, answers if asked, and then looks at each report.
+type Reply = says(Text) | fails_with(List<Text>) | asks(preview: List<Text>, proposed: List<Row>)
+
+// The scorer enters each request, answers if asked, and then looks at each report.
 pub fn expected(script: Script) -> Session {
   var rows = model.rows_of(script.steps)
   text = model.text_of(rows)
   var session = Session { first_file: text, output: status(rows), last_file: text }
-  for (pick, change, answer) in script.amendments {
+  for (pick, request, answer) in script.requests {
     if model.foul_rows(rows).is_empty() { break }
 
-    i = model.linked_row(rows, rows.size, pick)
-    (line, call) = model.amend_call("F{i}", model.foul_at(rows, i), change)
+    (line, reply) = match request {
+      :amend(change) => amend(rows, pick, change)
+      :fix(fix) => (fix_line(rows, pick, fix), fix_reply(rows, pick, fix))
+    }
+
     session.input.add("{line}\n")
-    var proposed = copy rows
-    proposed[i].action = :foul(call)
-    added = model.added_contradictions(rows, proposed)
-    if proposed == rows {
-      session.output.push("F{i} is already recorded that way.")
-    } else if not added.is_empty() {
-      session.output.push("Refused. The amendment would contradict other events:")
-      session.output.append(added.map(found => contradiction(rows, found)))
-      session.exit_code = 1
-    } else {
-      session.output.append(preview(rows, proposed, i) + ["Commit this amendment? [y/N]"])
-      session.input.add("{answer.name}\n")
-      session.output.push(if answer == :yes { "Committed." } else { "Not committed." })
-      if answer == :yes { rows = proposed }
+    match reply {
+      :says(message) => session.output.push(message)
+      :fails_with(lines) => {
+        session.output.append(lines)
+        session.exit_code = 1
+      }
+      :asks(lines, proposed) => {
+        session.output.append(lines + ["Commit this amendment? [y/N]"])
+        session.input.add("{answer.name}\n")
+        session.output.push(if answer == :yes { "Committed." } else { "Not committed." })
+        if answer == :yes { rows = proposed }
+      }
     }
   }
 
@@ -47,6 +52,77 @@ pub fn expected(script: Script) -> Session {
   session.output.append(status(rows) + fouls(rows) + points(rows))
   session.last_file = model.text_of(rows)
   session
+}
+
+fn amend(rows: [Row], pick: u8, change: Edit) -> (Text, Reply) {
+  i = model.linked_row(rows, rows.size, pick)
+  (line, call) = model.amend_call("F{i}", model.foul_at(rows, i), change)
+  var proposed = copy rows
+  proposed[i].action = :foul(call)
+  if proposed == rows { return (line, :says("F{i} is already recorded that way.")) }
+
+  (line, refusal(rows, proposed) else :asks(preview(rows, proposed, i), proposed))
+}
+
+fn refusal(before: [Row], after: [Row]) -> Reply? {
+  added = model.added_contradictions(before, after).map(found => contradiction(after, found))
+  if added.is_empty() { return none }
+
+  heading: List<Text> = ["Refused. The amendment would contradict other events:"]
+  :fails_with(heading + added)
+}
+
+fn fix_line(rows: [Row], pick: u8, fix: Fix) -> Text {
+  i = model.linked_row(rows, rows.size, pick)
+  match fix {
+    :cancel => "cancel F{i}"
+    :reinstate => "reinstate F{i}"
+    :shoot(shooter, when) => {
+      word = if model.is_made(rows.size) { "made" } else { "missed" }
+      "shoot F{i} {shooter.name} {word} {model.late_row(rows, pick, shooter, when).time()}"
+    }
+  }
+}
+
+fn fix_reply(rows: [Row], pick: u8, fix: Fix) -> Reply {
+  i = model.linked_row(rows, rows.size, pick)
+  needed = match fix {
+    :cancel => "wrongly awarded"
+    :reinstate => "cancelled"
+    :shoot(_, _) => "wrongly missed"
+  }
+
+  after = model.fixed(rows, pick, fix) else return :fails_with(["F{i} has no {needed} free throw."])
+  var count = 0
+  for j, row in rows {
+    if after[j] != row { count += 1 }
+  }
+
+  var action = "{if fix == :cancel { "cancel" } else { "reinstate" }} {count} free throw"
+  if count > 1 { action.add("s") }
+  if fix is :shoot(shooter, _) {
+    if shooter.is_home == model.foul_at(rows, i).player.is_home {
+      return :fails_with(["The free throw is due to {team(not shooter.is_home)}."])
+    }
+
+    late = after[rows.size]
+    if model.last_reading(rows) is (period, some(clock)) and late.clock > clock {
+      return :fails_with(["The clock is already at {moment(Row { period, clock })}."])
+    }
+
+    action = "shoot at {moment(late)}, {who(shooter)}, {outcome(rows.size)}"
+  }
+
+  lines = ["F{i} at {moment(rows[i])}: {action}"]
+    + wrong_changes(rows, after)
+    + ["Score change: H {score_change(rows, after, true)}, A {score_change(rows, after, false)}"]
+  refusal(rows, after) else :asks(lines, after)
+}
+
+fn score_change(before: [Row], after: [Row], is_home: Bool) -> Text {
+  change = model.scoring_rows(after, is_home).count(j => not after[j].is_cancelled)
+    - model.scoring_rows(before, is_home).count(j => not before[j].is_cancelled)
+  if change > 0 { "+{change}" } else { "{change}" }
 }
 
 const bonus_heading = "Period Team Fouls In the bonus"
@@ -112,17 +188,7 @@ fn preview(before: [Row], after: [Row], i: Int) -> List<Text> {
     lines.push("{period} {team(is_home)} {count} {bonus}")
   }
 
-  (was_wrong, is_wrong) = (model.wrong_free_throws(before), model.wrong_free_throws(after))
-  lines.push(summary(is_wrong))
-  for mistake in is_wrong {
-    age = if was_wrong.has(mistake) { "as before" } else { "new" }
-    lines.push("{wrong_row(after, mistake)} ({age})")
-  }
-
-  put_right = was_wrong.filter(mistake => not is_wrong.has(mistake))
-  if not put_right.is_empty() { lines.push("No longer wrong:") }
-  lines.append(put_right.map(mistake => wrong_row(before, mistake)))
-
+  lines.append(wrong_changes(before, after))
   for player in Set.of([was.player, now.player]) {
     last = model.last_foul(after, player)
     if last == model.last_foul(before, player) { continue }
@@ -131,6 +197,21 @@ fn preview(before: [Row], after: [Row], i: Int) -> List<Text> {
       none => "{who(player)} no longer fouls out."
     })
   }
+
+  lines
+}
+
+fn wrong_changes(before: [Row], after: [Row]) -> List<Text> {
+  (was_wrong, is_wrong) = (model.wrong_free_throws(before), model.wrong_free_throws(after))
+  var lines: List<Text> = [summary(is_wrong)]
+  for mistake in is_wrong {
+    age = if was_wrong.has(mistake) { "as before" } else { "new" }
+    lines.push("{wrong_row(after, mistake)} ({age})")
+  }
+
+  put_right = was_wrong.filter(mistake => not is_wrong.has(mistake))
+  if not put_right.is_empty() { lines.push("No longer wrong:") }
+  lines.append(put_right.map(mistake => wrong_row(before, mistake)))
 
   lines
 }
@@ -154,13 +235,15 @@ fn summary(wrong: [Wrong]) -> Text {
 
 fn wrong_row(rows: [Row], mistake: Wrong) -> Text {
   match mistake {
-    :awarded(foul, shot, shooter) => {
-      outcome = if model.is_made(shot) { "scored" } else { "didn't score" }
-      "F{foul} {moment(rows[shot])} wrongly awarded {who(shooter)}, {outcome}"
-    }
+    :awarded(foul, shot, shooter) =>
+      "F{foul} {moment(rows[shot])} wrongly awarded {who(shooter)}, {outcome(shot)}"
     :missed(foul, is_home, number) =>
       "F{foul} {moment(rows[foul])} wrongly missed {team(is_home)}, shot {number}"
   }
+}
+
+fn outcome(shot: Int) -> Str {
+  if model.is_made(shot) { "scored" } else { "didn't score" }
 }
 
 fn contradiction(rows: [Row], found: Contradiction) -> Text {
