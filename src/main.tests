@@ -857,3 +857,74 @@ test "a remedy that fails shows the first reason, asks nothing and changes nothi
     expect read_file("game") == text
   })
 }
+
+// F1's free throw is wrongly awarded, F2's is cancelled, and F3's is wrongly missed.
+const three_wrongs: Str = """
+  home Hawks Diaz
+  away Owls Lee
+  period 1
+  9:00 foul F1 Diaz personal
+  9:00 free-throw F1 Lee made
+  8:00 foul F2 Diaz and-one
+  8:00 free-throw F2 Lee missed cancelled
+  7:00 foul F3 Diaz and-one
+
+  """
+
+const remedies: List<Text> = ["cancel F1", "reinstate F2", "shoot F3 Lee made 1:15"]
+
+test "a remedy isn't saved over a file that changed while the question was open" with scenarios {
+  with_game(three_wrongs, () => {
+    console = start_command("game")
+    enter(console, each(remedies), "[y/N]")
+    write_file("game", three_wrongs + "0:30 play Lee\n")
+    enter(console, "y", "Not committed, because the game file changed meanwhile.")
+    expect read_file("game") == three_wrongs + "0:30 play Lee\n"
+  })
+}
+
+test "points and a late free throw go by the lines that were added since the last command"
+    with scenarios {
+  with_game(three_wrongs, () => {
+    console = start_command("game")
+    enter(console, "fouls", "F3")
+    longer = three_wrongs + "0:30 play Lee\n"
+    write_file("game", longer)
+    enter(console, "shoot F3 Lee made 1:15", "The clock is already at P1 0:30.")
+    write_file("game", longer + "# A break.\n")
+    enter(console, "points", "was loaded again")
+    enter(console, "shoot F3 Lee made 0:30", "[y/N]")
+    enter(console, "y", "Committed.")
+    expect read_file("game") == longer + "# A break.\n0:30 free-throw F3 Lee made\n"
+  })
+}
+
+test "two scorers who record the same late free throw at once add it only once" with scenarios {
+  with_game(three_wrongs, () => {
+    consoles = [start_command("game"), start_command("game")]
+    for console in consoles { enter(console, "shoot F3 Lee made 1:15", "[y/N]") }
+    for console in consoles { console.type_text("y\n") }
+    expect becomes_true(5s, () => consoles.all(console => console.stdout().contains("ommitted")))
+    expect consoles.count(console => console.stdout().contains("changed meanwhile")) == 1
+
+    for console in consoles {
+      enter(console, "shoot F3 Lee made 1:15", "F3 has no wrongly missed")
+    }
+
+    expect read_file("game") == three_wrongs + "1:15 free-throw F3 Lee made\n"
+  })
+}
+
+test "after a crash or a failing disk, the file has all of a remedy or none of it" with scenarios {
+  line = each(remedies)
+  with_game(three_wrongs, () => check_all_or_nothing("game", input: "{line}\ny\n"))
+}
+
+test "help lists the commands that put free throws right" with scenarios {
+  with_game(three_wrongs, () => {
+    help = run_command("game", input: "help").stdout
+    for form in ["cancel FOUL", "reinstate FOUL", "shoot FOUL PLAYER made|missed TIME", "points"] {
+      expect help.contains("\n{form}  ")
+    }
+  })
+}

@@ -20,3 +20,12 @@ printf '%s\n' fouls 'void F0' y 'restore F0' y 'kind F1 shooting2' y 'charge F2 
 test "$(grep -cxF 'Committed.' out)" = 4
 grep -qxF '1:00 foul F2 Lee personal' game
 grep -qE '^1 +Hawks +99999 +no$' out
+
+# F0 gets 100,000 more free throws, none of which was due.
+awk 'BEGIN { for (i = 0; i < 100000; i++) print "1:00 free-throw F0 Lee made" }' >> game
+printf '%s\n' 'cancel F0' y 'reinstate F0' y 'cancel F0' y 'shoot F9 Lee made 0:30' y points |
+  "$PROGRAM" game > out
+test "$(grep -cxF 'Committed.' out)" = 4
+test "$(grep -cxF '1:00 free-throw F0 Lee made cancelled' game)" = 100001
+test "$(tail -n 1 game)" = '0:30 free-throw F9 Lee made'
+grep -qE '^Owls +3 +100001 +99995$' out
