@@ -40,6 +40,8 @@ pub fn findings(game: Game) -> List<Finding> {
 pub fn mistakes_for(game: Game, position: Size) -> List<Mistake> {
   require position < game.log.fouls().size
 
+  claim result == wrong_for(game, position)
+
   fouled_team = game.log.fouls()[position].charge.player.side.opponent()
   mistakes(game.log.uncancelled_for(position), fouled_team, game.bonus().rulings[position].shots)
 }
@@ -59,7 +61,7 @@ spec fn listed_for(found: [Finding], position: Int) -> [Mistake] {
 
 // What's wrong with the free throws that are linked to a foul, given a plain count of earlier
 // fouls.
-spec fn wrong_for(game: Game, position: Int) -> [Mistake] {
+pub spec fn wrong_for(game: Game, position: Int) -> [Mistake] {
   require 0 <= position < game.log.fouls().size
 
   charge = game.log.fouls()[position].charge
@@ -76,6 +78,8 @@ spec fn shot_by(shots: [FreeThrow], team: Side) -> Int {
 
 // A free throw stands if the fouled team shot it, and hadn't yet had all that were due.
 spec fn wrongly_awarded(shots: [FreeThrow], team: Side, due: Int) -> [Mistake] {
+  claim every mistake in result { mistake is :awarded(shot) and shots.has(shot) }
+
   last = shots.last() else return []
   before = shots[..shots.size - 1]
   stands = last.shooter.side == team and shot_by(before, team) < due
@@ -83,6 +87,9 @@ spec fn wrongly_awarded(shots: [FreeThrow], team: Side, due: Int) -> [Mistake] {
 }
 
 spec fn wrongly_missed(given: Int, team: Side, due: Size) -> [Mistake] {
+  claim every mistake in result { mistake is :missed(to, _) and to == team }
+  claim result.size == max(due - max(given, 0), 0)
+
   if due == 0 or due <= given {
     []
   } else {

@@ -54,6 +54,10 @@ pub fn parse(game: Game, line: Str) -> Command? {
     (succeeds and result == :amend(foul, change)) == asks_for(game, line, foul, change)
   }
 
+  claim every foul: Id<Foul>, remedy: Remedy {
+    (succeeds and result == :put_right(foul, remedy)) == asks_for_remedy(game, line, foul, remedy)
+  }
+
   words = line.words().list()
   first = try words.first()
   verb = Verb.from_name(first.lower_ascii())
@@ -101,6 +105,22 @@ pub spec fn asks_for(game: Game, line: Str, foul: Id<Foul>, change: Change) -> B
     :kind(kind) => verb == "kind" and words.size == 3 and kind.word == words[2].lower_ascii()
     :void => verb == "void" and words.size == 2
     :restore => verb == "restore" and words.size == 2
+  }
+}
+
+pub spec fn asks_for_remedy(game: Game, line: Str, foul: Id<Foul>, remedy: Remedy) -> Bool {
+  words = line.words().list()
+  if words.size < 2 or not game.log.has(foul) { return false }
+
+  verb = words[0].lower_ascii()
+  is_same_name(game.log.foul(foul).label, words[1]) and match remedy {
+    :cancel => verb == "cancel" and words.size == 2
+    :reinstate => verb == "reinstate" and words.size == 2
+    :shoot(late) => verb == "shoot"
+      and words.size == 5
+      and names(game, words[2], late.shooter)
+      and words[3].lower_ascii() == (if late.is_made { "made" } else { "missed" })
+      and game_file.parse_clock(words[4]) == late.clock
   }
 }
 

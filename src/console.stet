@@ -32,6 +32,13 @@ pub fn run(edit sheet: Sheet) -> Bool {
     }
   }
 
+  claim before Sheet.commit_free_throws(shown, amended, foul) {
+    last Keyboard.read_command returned some(line) and any how: Remedy {
+      commands.asks_for_remedy(shown.game, line, foul, how)
+        and remedy.is_remedied(shown.game, amended, foul, how)
+    }
+  }
+
   say(report.status(sheet.game))
   if keyboard.is_interactive() { say("Type help for the commands. Tab completes a word.") }
 
@@ -152,6 +159,39 @@ fn amend(edit sheet: Sheet, foul: Id<Foul>, change: Change) {
 
 fn put_right(edit sheet: Sheet, foul: Id<Foul>, how: Remedy) {
   require sheet.game.log.has(foul)
+
+  // Only the remedy that was asked for is saved, as it was previewed, and only after a yes.
+  spec game = (old sheet).game
+  claim never uses files except [Sheet.commit_free_throws]
+  claim before Sheet.commit_free_throws(shown, amended, saved) {
+    identical(shown, old sheet)
+      and saved == foul
+      and remedy.is_remedied(game, amended, foul, how)
+      and last report.remedy_preview(_, previewed, _, _) returned _
+      and identical(previewed, amended)
+      and last keyboard.confirm returned true
+  }
+
+  claim before keyboard.confirm(_) {
+    last report.remedy_preview(was, now, position, action) returned text
+      and identical(was, game)
+      and remedy.is_remedied(game, now, foul, how)
+      and position == game.log.position_of(foul)
+      and action == how
+      and last say(said) returned _
+      and said == text
+  }
+
+  // A yes is always acted on, and nothing changes without one.
+  claim if succeeds {
+    (Sheet.commit_free_throws returned _) == (keyboard.confirm returned true)
+  }
+
+  claim if Sheet.commit_free_throws returned _ {
+    remedy.is_remedied(game, sheet.game, foul, how)
+  } else {
+    identical(sheet, old sheet)
+  }
 
   amended = remedy.propose(sheet.game, foul, how, sheet.next_line())
   say(report.remedy_preview(sheet.game, amended, sheet.game.log.position_of(foul), how))

@@ -107,6 +107,8 @@ pub fn FoulLog.free_throws_for(self, position: Size) -> List<FreeThrow> {
 pub fn FoulLog.uncancelled_for(self, position: Size) -> List<FreeThrow> {
   require position < @fouls().size
 
+  claim result == @linked_to(position).filter(shot => not shot.is_cancelled)
+
   var shots = @free_throws_for(position)
   shots.retain(shot => not shot.is_cancelled)
   shots
@@ -182,7 +184,24 @@ pub fn FoulLog.set_charge(edit self, id: Id<Foul>, take charge: Charge) {
 }
 
 pub fn FoulLog.set_cancelled(edit self, shots: Set<FreeThrow>, is_cancelled: Bool) {
+  // Only those free throws' marks change. None is removed, or linked to another foul.
+  claim @all_free_throws().size == (old self).all_free_throws().size
+  claim every index, was in (old self).all_free_throws() {
+    @all_free_throws()[index]
+      == if shots.has(was) { FreeThrow { ..was, is_cancelled } } else { was }
+  }
+
+  claim identical(@labeled, old @labeled) and identical(@links, old @links)
+  claim every index in 0..@all_free_throws().size { @foul_of(index) == (old self).foul_of(index) }
+
+  spec before = @all_free_throws()
   for index in 0..@free_throws.size() {
+    invariant @all_free_throws().size == before.size
+    invariant every i, was in before {
+      @all_free_throws()[i]
+        == if i < index and shots.has(was) { FreeThrow { ..was, is_cancelled } } else { was }
+    }
+
     edit shot = @free_throws.at(@free_throws.id_at(index))
     if shots.has(shot) { shot.is_cancelled = is_cancelled }
   }

@@ -45,7 +45,10 @@ pub spec fn Game.stamps(self) -> [Stamp] {
 
 // What the rules rely on, and the reader of the game file guarantees.
 pub spec fn Game.is_well_formed(self) -> Bool {
-  game_clock.keeps_time(@stamps()) and @is_in_order() and is_filed_by_name(@setup.players)
+  game_clock.keeps_time(@stamps())
+    and @is_in_order()
+    and is_filed_by_name(@setup.players)
+    and every at: Stamp { @stamps().has(at) == @clock.stamps.has(at) }
 }
 
 // The lists whose order matters follow the lines of the file, and nobody replaces themselves.
@@ -59,6 +62,24 @@ pub spec fn Game.is_in_order(self) -> Bool {
 spec fn rising(stamps: [Stamp]) -> Bool {
   every j in 0..stamps.size {
     every i in 0..j { stamps[i].line < stamps[j].line }
+  }
+}
+
+// No two free throws are equal, so each can be told by its value.
+pub proof fn links_by_value(game: Game, position: Int) {
+  require game.is_in_order()
+
+  claim every index, shot in game.log.all_free_throws() {
+    game.log.linked_to(position).has(shot) == (game.log.foul_of(index) == position)
+  } by {
+    shots = game.log.all_free_throws()
+    prove range_list(0, shots.size)[index] == index
+    prove every other in 0..shots.size {
+      if shots[other] == shot { other == index }
+    } by {
+      prove shots.map(each => each.at)[other] == shots[other].at
+      prove shots.map(each => each.at)[index] == shot.at
+    }
   }
 }
 

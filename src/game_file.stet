@@ -24,6 +24,9 @@ fn Line.error(self, message: Str) -> BadLine { BadLine { line: @number, message 
 
 pub fn parse(text: Str) -> Game {
   claim if succeeds { result.is_well_formed() }
+  claim if succeeds {
+    every at in result.stamps() { at.line < next_line(text) }
+  }
 
   // The harm: an editor shows an event on a line of its own, and it's read as part of another.
   claim if succeeds {
@@ -62,6 +65,9 @@ fn stray_return(text: Str) -> BadLine? {
 
 fn read_game(text: Str) -> Game {
   claim if succeeds { result.is_well_formed() }
+  claim if succeeds {
+    every at in result.stamps() { at.line < next_line(text) }
+  }
 
   lines = significant_lines(text)
   first_period = lines.find_where(line => line.words[0] == "period") else lines.size
@@ -156,6 +162,8 @@ fn significant_lines(text: Str) -> List<Line> {
   claim every j in 0..result.size {
     every i in 0..j { result[i].number < result[j].number }
   }
+
+  claim every line in result { line.number < next_line(text) }
 
   var lines = List<Line>()
   for index, line in lines_of(text) {

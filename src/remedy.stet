@@ -3,8 +3,9 @@ import idmap { Id }
 import ./amendment { Refusal }
 import ./audit
 import ./conflicts
-import ./events { Foul, FreeThrow, Player, Side }
-import ./game { Game }
+import ./events { Foul, FreeThrow, Player, Side, Stamp }
+import ./game { Game, links_by_value }
+import ./game_clock
 
 pub type Remedy = cancel | reinstate | shoot(LateShot)
 
@@ -20,6 +21,11 @@ pub type Obstacle =
 // Returns the game as it would be after the remedy. `next_line` is where a new event would go.
 pub fn propose(game: Game, id: Id<Foul>, remedy: Remedy, next_line: Size) -> Game {
   require game.log.has(id)
+  proved require game.is_well_formed(), every at in game.stamps() { at.line < next_line }
+
+  claim if succeeds {
+    is_remedied(game, result, id, remedy) and result.is_well_formed()
+  }
 
   match remedy {
     :cancel => cancel(game, id)
@@ -28,8 +34,50 @@ pub fn propose(game: Game, id: Id<Foul>, remedy: Remedy, next_line: Size) -> Gam
   }
 }
 
+// True if `after` is `before` with the remedy applied to that foul, and nothing else changed. Every
+// free throw is still there, and linked to the same foul.
+pub spec fn is_remedied(before: Game, after: Game, id: Id<Foul>, remedy: Remedy) -> Bool {
+  if not before.log.has(id) or not after.log.has(id) { return false }
+
+  position = before.log.position_of(id)
+  (was, now) = (before.log.all_free_throws(), after.log.all_free_throws())
+  after.log.position_of(id) == position
+    and identical(after, Game { ..before, log: after.log, clock: after.clock })
+    and after.periods() == before.periods()
+    and after.log.fouls() == before.log.fouls()
+    and match remedy {
+      :shoot(late) => now.size == was.size + 1
+        and after.log.foul_of(was.size) == position
+        and records(now[was.size], late, before.periods())
+      :cancel | :reinstate => now.size == was.size
+    }
+    and every index, shot in was {
+      is_own = before.log.foul_of(index) == position
+      is_cancelled = match remedy {
+        :cancel =>
+          shot.is_cancelled or (is_own and audit.wrong_for(before, position).has(:awarded(shot)))
+        :reinstate => shot.is_cancelled and not is_own
+        :shoot(_) => shot.is_cancelled
+      }
+
+      now[index] == FreeThrow { ..shot, is_cancelled }
+        and after.log.foul_of(index) == before.log.foul_of(index)
+    }
+}
+
+spec fn records(shot: FreeThrow, late: LateShot, period: Size) -> Bool {
+  LateShot { shooter: shot.shooter, is_made: shot.is_made, clock: shot.at.clock } == late
+    and shot.at.period == period
+    and not shot.is_cancelled
+}
+
 fn cancel(game: Game, id: Id<Foul>) -> Game {
   require game.log.has(id)
+  proved require game.is_well_formed()
+
+  claim if succeeds {
+    is_remedied(game, result, id, :cancel) and result.is_well_formed()
+  }
 
   wrong = audit.mistakes_for(game, game.log.position_of(id))
     .filter_map(mistake => if mistake is :awarded(shot) { shot } else { none })
@@ -37,21 +85,53 @@ fn cancel(game: Game, id: Id<Foul>) -> Game {
     fail Obstacle.nothing_to_do(game.log.foul(id).label, :cancel)
   }
 
+  spec position = game.log.position_of(id)
+  proof links_by_value(game, position)
+  prove every shot: FreeThrow {
+    wrong.has(shot) == audit.wrong_for(game, position).has(:awarded(shot))
+  }
+
+  prove every shot in wrong { game.log.linked_to(position).has(shot) }
   with_cancelled(game, wrong, true)
 }
 
 fn reinstate(game: Game, id: Id<Foul>) -> Game {
   require game.log.has(id)
+  proved require game.is_well_formed()
+
+  claim if succeeds {
+    is_remedied(game, result, id, :reinstate) and result.is_well_formed()
+  }
 
   cancelled = game.log.free_throws_for(game.log.position_of(id)).filter(shot => shot.is_cancelled)
   if cancelled.is_empty() {
     fail Obstacle.nothing_to_do(game.log.foul(id).label, :reinstate)
   }
 
+  proof links_by_value(game, game.log.position_of(id))
   with_cancelled(game, cancelled, false)
 }
 
 fn with_cancelled(game: Game, shots: [FreeThrow], is_cancelled: Bool) -> Game {
+  spec was = game.log.all_free_throws()
+  claim identical(result, Game { ..game, log: result.log })
+    and result.log.fouls() == game.log.fouls()
+  claim every id: Id<Foul> {
+    if game.log.has(id) {
+      result.log.has(id) and result.log.position_of(id) == game.log.position_of(id)
+    }
+  }
+
+  claim result.log.all_free_throws().size == was.size
+  claim every index, shot in was {
+    result.log.all_free_throws()[index]
+        == (if shots.has(shot) { FreeThrow { ..shot, is_cancelled } } else { shot })
+      and result.log.foul_of(index) == game.log.foul_of(index)
+  }
+
+  claim result.stamps() == game.stamps()
+  claim if game.is_well_formed() { result.is_well_formed() }
+
   var next = game
   next.log.set_cancelled(Set.of(shots), is_cancelled)
   next
@@ -59,6 +139,11 @@ fn with_cancelled(game: Game, shots: [FreeThrow], is_cancelled: Bool) -> Game {
 
 fn shoot(game: Game, id: Id<Foul>, late: LateShot, line: Size) -> Game {
   require game.log.has(id)
+  proved require game.is_well_formed(), every at in game.stamps() { at.line < line }
+
+  claim if succeeds {
+    is_remedied(game, result, id, :shoot(late)) and result.is_well_formed()
+  }
 
   some(:missed(team, _)) = audit.mistakes_for(game, game.log.position_of(id))
       .first_where(mistake => mistake is :missed(_, _))
@@ -71,6 +156,11 @@ fn shoot(game: Game, id: Id<Foul>, late: LateShot, line: Size) -> Game {
   var next = game
   at = next.clock.stamp(line, late.clock) else panic("the clock hasn't passed that time")
   next.log.add_free_throw(id, FreeThrow { at, shooter: late.shooter, is_made: late.is_made })
+  prove every other: Stamp {
+    next.stamps().has(other) == (other == at or game.stamps().has(other))
+  }
+
+  proof game_clock.order_is_ignored(next.clock.stamps, next.stamps())
 
   added = conflicts.added(game, next)
   if not added.is_empty() { fail Refusal { conflicts: added } }

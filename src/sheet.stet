@@ -8,6 +8,7 @@ import ./game_file
 pub type Sheet { path: Path, text: Text, pub readonly game: Game }
   claim @game.is_well_formed()
   claim game_file.parse(@text).is_same_as(@game)
+  claim every at in @game.stamps() { at.line < game_file.next_line(@text) }
   claim every method { identical(@path, old @path) }
 
 pub fn Sheet.load(path: Path) -> Sheet {
@@ -32,7 +33,11 @@ pub fn Sheet.refresh(edit self) -> Bool {
   true
 }
 
-pub fn Sheet.next_line(self) -> Size { game_file.next_line(@text) }
+pub fn Sheet.next_line(self) -> Size {
+  claim every at in @game.stamps() { at.line < result }
+
+  game_file.next_line(@text)
+}
 
 // The file is no longer the one that the scorer was shown.
 pub data ChangedMeanwhile {}
@@ -66,6 +71,20 @@ pub fn Sheet.commit(edit self, take amended: Game, foul: Id<Foul>) {
 // or with a late one added.
 pub fn Sheet.commit_free_throws(edit self, take amended: Game, foul: Id<Foul>) {
   require amended.log.has(foul)
+  proved require amended.is_well_formed()
+
+  claim if fails { identical(self, old self) }
+  claim if succeeds { identical(@game, old amended) }
+
+  // The one write replaces the text that the scorer was shown with one that reads as `amended`.
+  claim never uses files except [replace_text]
+  claim before replace_text(path, was, now) {
+    identical(path, (old self).path)
+      and was == (old self).text
+      and game_file.parse(now).is_same_as(old amended)
+  }
+
+  claim if succeeds { last replace_text(_, _, now) returned _ and now == @text }
 
   text = match amended.log.all_free_throws().get(@game.log.all_free_throws().size) {
     some(late) => game_file.with_late_shot(@text, amended.log.foul(foul).label, late)
@@ -81,6 +100,8 @@ pub fn Sheet.commit_free_throws(edit self, take amended: Game, foul: Id<Foul>) {
 // The new text is read back first, so that a slip in the reader or the writer can't damage the only
 // record of the game.
 fn Sheet.save(edit self, take text: Text, take amended: Game) {
+  proved require amended.is_well_formed()
+
   if not reads_as(text, amended) {
     panic("the rewritten game file reads back as the amended game")
   }
