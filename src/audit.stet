@@ -1,7 +1,9 @@
 // Compares the free throws that were shot with those that were due.
+part proofs/audit
+
 import ./bonus
 import ./events { FreeThrow, Side }
-import ./game { Game }
+import ./game { Game, links_by_value }
 
 // `missed` is a free throw that was due and never given, and not one that failed to score. Its
 // `number` says which of the foul's free throws it would have been, from 1.
@@ -70,6 +72,42 @@ pub spec fn wrong_for(game: Game, position: Int) -> [Mistake] {
   team: Side = if charge.player.side == :home { :away } else { :home }
   shots = game.log.linked_to(position).filter(shot => not shot.is_cancelled)
   wrongly_awarded(shots, team, due) + wrongly_missed(shot_by(shots, team), team, due)
+}
+
+pub spec fn awarded_for(game: Game, position: Int) -> [Mistake] {
+  require 0 <= position < game.log.fouls().size
+
+  wrong_for(game, position).filter(mistake => mistake is :awarded(_))
+}
+
+pub spec fn missed_for(game: Game, position: Int) -> [Mistake] {
+  require 0 <= position < game.log.fouls().size
+
+  wrong_for(game, position).filter(mistake => mistake is :missed(_, _))
+}
+
+// True if the foul's wrongly awarded free throws are off the list, which is otherwise the same.
+pub spec fn clears_awarded(before: Game, after: Game, position: Size) -> Bool {
+  position < before.log.fouls().size
+    and leaves(before, after, position, missed_for(before, position))
+}
+
+// True if the foul's first wrongly missed free throw is off the list, which is otherwise the same.
+pub spec fn clears_first_missed(before: Game, after: Game, position: Size) -> Bool {
+  position < before.log.fouls().size
+    and missed_for(before, position).size > 0
+    and leaves(
+      before,
+      after,
+      position,
+      awarded_for(before, position) + missed_for(before, position)[1..],
+    )
+}
+
+spec fn leaves(before: Game, after: Game, position: Size, left: [Mistake]) -> Bool {
+  after.log.fouls().size == before.log.fouls().size and every other in 0..before.log.fouls().size {
+    wrong_for(after, other) == if other == position { left } else { wrong_for(before, other) }
+  }
 }
 
 spec fn shot_by(shots: [FreeThrow], team: Side) -> Int {

@@ -27,6 +27,11 @@ pub fn propose(game: Game, id: Id<Foul>, remedy: Remedy, next_line: Size) -> Gam
     is_remedied(game, result, id, remedy) and result.is_well_formed()
   }
 
+  // Cancelling and shooting take just what they put right off the list, and never add to it.
+  spec position = game.log.position_of(id)
+  claim if succeeds and remedy is :cancel { audit.clears_awarded(game, result, position) }
+  claim if succeeds and remedy is :shoot(_) { audit.clears_first_missed(game, result, position) }
+
   match remedy {
     :cancel => cancel(game, id)
     :reinstate => reinstate(game, id)
@@ -79,6 +84,8 @@ fn cancel(game: Game, id: Id<Foul>) -> Game {
     is_remedied(game, result, id, :cancel) and result.is_well_formed()
   }
 
+  claim if succeeds { audit.clears_awarded(game, result, game.log.position_of(id)) }
+
   wrong = audit.mistakes_for(game, game.log.position_of(id))
     .filter_map(mistake => if mistake is :awarded(shot) { shot } else { none })
   if wrong.is_empty() {
@@ -92,7 +99,9 @@ fn cancel(game: Game, id: Id<Foul>) -> Game {
   }
 
   prove every shot in wrong { game.log.linked_to(position).has(shot) }
-  with_cancelled(game, wrong, true)
+  next = with_cancelled(game, wrong, true)
+  proof audit.cancelling_puts_right(game, next, position)
+  next
 }
 
 fn reinstate(game: Game, id: Id<Foul>) -> Game {
@@ -145,6 +154,10 @@ fn shoot(game: Game, id: Id<Foul>, late: LateShot, line: Size) -> Game {
     is_remedied(game, result, id, :shoot(late)) and result.is_well_formed()
   }
 
+  claim if succeeds {
+    audit.clears_first_missed(game, result, game.log.position_of(id))
+  }
+
   some(:missed(team, _)) = audit.mistakes_for(game, game.log.position_of(id))
       .first_where(mistake => mistake is :missed(_, _))
     else fail Obstacle.nothing_to_do(game.log.foul(id).label, :shoot(late))
@@ -161,6 +174,7 @@ fn shoot(game: Game, id: Id<Foul>, late: LateShot, line: Size) -> Game {
   }
 
   proof game_clock.order_is_ignored(next.clock.stamps, next.stamps())
+  proof audit.shooting_puts_right(game, next, game.log.position_of(id))
 
   added = conflicts.added(game, next)
   if not added.is_empty() { fail Refusal { conflicts: added } }
