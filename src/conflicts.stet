@@ -1,7 +1,7 @@
 // Finds the events that contradict the fouls.
 part proofs/conflicts
 
-import ./events { Charge, Foul, Play, Player, Stamp, Substitution }
+import ./events { Charge, Foul, FreeThrow, Play, Player, Stamp, Substitution }
 import ./game { Game }
 import ./game_clock { stood_still }
 

@@ -193,6 +193,9 @@ fn put_right(edit sheet: Sheet, foul: Id<Foul>, how: Remedy) {
     identical(sheet, old sheet)
   }
 
+  // The scorer is asked whenever the remedy can be applied.
+  claim (keyboard.confirm called) == remedy.is_possible(game, game.log.position_of(foul), how)
+
   amended = remedy.propose(sheet.game, foul, how, sheet.next_line())
   say(report.remedy_preview(sheet.game, amended, sheet.game.log.position_of(foul), how))
   if not keyboard.confirm("Commit this amendment?") {

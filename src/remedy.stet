@@ -27,8 +27,11 @@ pub fn propose(game: Game, id: Id<Foul>, remedy: Remedy, next_line: Size) -> Gam
     is_remedied(game, result, id, remedy) and result.is_well_formed()
   }
 
-  // Cancelling and shooting take just what they put right off the list, and never add to it.
   spec position = game.log.position_of(id)
+  claim succeeds == is_possible(game, position, remedy)
+  claim if succeeds { conflicts.adds_none(game, result) }
+
+  // Cancelling and shooting take just what they put right off the list, and never add to it.
   claim if succeeds and remedy is :cancel { audit.clears_awarded(game, result, position) }
   claim if succeeds and remedy is :shoot(_) { audit.clears_first_missed(game, result, position) }
 
@@ -36,6 +39,19 @@ pub fn propose(game: Game, id: Id<Foul>, remedy: Remedy, next_line: Size) -> Gam
     :cancel => cancel(game, id)
     :reinstate => reinstate(game, id)
     :shoot(late) => shoot(game, id, late, next_line)
+  }
+}
+
+pub spec fn is_possible(game: Game, position: Size, remedy: Remedy) -> Bool {
+  position < game.log.fouls().size and match remedy {
+    :cancel => any mistake in audit.wrong_for(game, position) { mistake is :awarded(_) }
+    :reinstate => any shot in game.log.linked_to(position) { shot.is_cancelled }
+    :shoot(late) => audit.missed_for(game, position).size > 0
+      and late.shooter.side != game.log.fouls()[position].charge.player.side
+      and conflicts.own_fouls(game.log.fouls(), late.shooter) < game.setup.player_foul_limit
+      and every at in game.stamps() {
+        if at.period == game.periods() { late.clock <= at.clock }
+      }
   }
 }
 
@@ -81,10 +97,14 @@ fn cancel(game: Game, id: Id<Foul>) -> Game {
   proved require game.is_well_formed()
 
   claim if succeeds {
-    is_remedied(game, result, id, :cancel) and result.is_well_formed()
+    is_remedied(game, result, id, :cancel)
+      and result.is_well_formed()
+      and conflicts.adds_none(game, result)
   }
 
-  claim if succeeds { audit.clears_awarded(game, result, game.log.position_of(id)) }
+  spec position = game.log.position_of(id)
+  claim succeeds == is_possible(game, position, :cancel)
+  claim if succeeds { audit.clears_awarded(game, result, position) }
 
   wrong = audit.mistakes_for(game, game.log.position_of(id))
     .filter_map(mistake => if mistake is :awarded(shot) { shot } else { none })
@@ -92,7 +112,6 @@ fn cancel(game: Game, id: Id<Foul>) -> Game {
     fail Obstacle.nothing_to_do(game.log.foul(id).label, :cancel)
   }
 
-  spec position = game.log.position_of(id)
   proof links_by_value(game, position)
   prove every shot: FreeThrow {
     wrong.has(shot) == audit.wrong_for(game, position).has(:awarded(shot))
@@ -109,8 +128,12 @@ fn reinstate(game: Game, id: Id<Foul>) -> Game {
   proved require game.is_well_formed()
 
   claim if succeeds {
-    is_remedied(game, result, id, :reinstate) and result.is_well_formed()
+    is_remedied(game, result, id, :reinstate)
+      and result.is_well_formed()
+      and conflicts.adds_none(game, result)
   }
+
+  claim succeeds == is_possible(game, game.log.position_of(id), :reinstate)
 
   cancelled = game.log.free_throws_for(game.log.position_of(id)).filter(shot => shot.is_cancelled)
   if cancelled.is_empty() {
@@ -138,11 +161,12 @@ fn with_cancelled(game: Game, shots: [FreeThrow], is_cancelled: Bool) -> Game {
       and result.log.foul_of(index) == game.log.foul_of(index)
   }
 
-  claim result.stamps() == game.stamps()
+  claim result.stamps() == game.stamps() and conflicts.adds_none(game, result)
   claim if game.is_well_formed() { result.is_well_formed() }
 
   var next = game
   next.log.set_cancelled(Set.of(shots), is_cancelled)
+  proof conflicts.marking_adds_none(game, next)
   next
 }
 
@@ -151,12 +175,14 @@ fn shoot(game: Game, id: Id<Foul>, late: LateShot, line: Size) -> Game {
   proved require game.is_well_formed(), every at in game.stamps() { at.line < line }
 
   claim if succeeds {
-    is_remedied(game, result, id, :shoot(late)) and result.is_well_formed()
+    is_remedied(game, result, id, :shoot(late))
+      and result.is_well_formed()
+      and conflicts.adds_none(game, result)
   }
 
-  claim if succeeds {
-    audit.clears_first_missed(game, result, game.log.position_of(id))
-  }
+  spec position = game.log.position_of(id)
+  claim succeeds == is_possible(game, position, :shoot(late))
+  claim if succeeds { audit.clears_first_missed(game, result, position) }
 
   some(:missed(team, _)) = audit.mistakes_for(game, game.log.position_of(id))
       .first_where(mistake => mistake is :missed(_, _))
@@ -174,7 +200,12 @@ fn shoot(game: Game, id: Id<Foul>, late: LateShot, line: Size) -> Game {
   }
 
   proof game_clock.order_is_ignored(next.clock.stamps, next.stamps())
-  proof audit.shooting_puts_right(game, next, game.log.position_of(id))
+  proof audit.shooting_puts_right(game, next, position)
+  proof conflicts.late_shot_adds(
+    game,
+    next,
+    next.log.all_free_throws()[game.log.all_free_throws().size],
+  )
 
   added = conflicts.added(game, next)
   if not added.is_empty() { fail Refusal { conflicts: added } }
