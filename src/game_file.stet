@@ -124,13 +124,30 @@ fn foul_line(was: Str, foul: Foul) -> Text {
 // Makes each of these free throws' lines say whether it's cancelled, in the text that they were
 // read from. Every other line stays as it is.
 pub fn with_cancellations(text: Str, shots: [FreeThrow]) -> Text {
+  claim changes_only(text, result, shots)
+
   var lines = text.split('\n').map(line => copy line)
   for shot in shots {
+    invariant keeps_other_lines(text, lines, shots)
+
     edit line = lines[shot.at.line - 1]
     line = free_throw_line(line, shot.is_cancelled)
   }
 
   lines.join("\n")
+}
+
+// True if the two texts differ only in these free throws' lines.
+pub spec fn changes_only(was: Str, now: Str, shots: [FreeThrow]) -> Bool {
+  any lines: List<Text> {
+    now == lines.join("\n") and keeps_other_lines(was, lines, shots)
+  }
+}
+
+spec fn keeps_other_lines(was: Str, lines: [Text], shots: [FreeThrow]) -> Bool {
+  lines.size == was.parts('\n').size and every index, line in was.parts('\n') {
+    lines[index] == line or any shot in shots { shot.at.line == index + 1 }
+  }
 }
 
 // Keeps the rest of the old line, with its spacing and its ending.
@@ -149,6 +166,8 @@ pub fn next_line(text: Str) -> Size { lines_of(text).size + 1 }
 
 // Adds a line at the end, for a free throw that was shot for the foul with this label.
 pub fn with_late_shot(text: Str, label: Str, shot: FreeThrow) -> Text {
+  claim result.starts_with(text)
+
   (whole_lines, _) = text.cut_last('\n')
   ending = if whole_lines.ends_with("\r") { "\r\n" } else { "\n" }
   gap = if text.ends_with("\n") { "" } else if text.ends_with("\r") { "\n" } else { ending }

@@ -86,6 +86,16 @@ pub fn Sheet.commit_free_throws(edit self, take amended: Game, foul: Id<Foul>) {
 
   claim if succeeds { last replace_text(_, _, now) returned _ and now == @text }
 
+  // Either a line is added at the end, or only the lines of that foul's free throws change.
+  spec log = (old amended).log
+  claim if succeeds {
+    if log.all_free_throws().size > (old self).game.log.all_free_throws().size {
+      @text.starts_with(old @text)
+    } else {
+      game_file.changes_only(old @text, @text, log.linked_to(log.position_of(foul)))
+    }
+  }
+
   text = match amended.log.all_free_throws().get(@game.log.all_free_throws().size) {
     some(late) => game_file.with_late_shot(@text, amended.log.foul(foul).label, late)
     none => game_file.with_cancellations(
