@@ -1,5 +1,6 @@
 import unicode
 import ./events { Charge, Kind, Player }
+import ./remedy { LateShot, Remedy }
 
 const game_text = """
   home Hawks Diaz Okafor
@@ -71,4 +72,34 @@ test "a rewritten foul reads back, whatever its words, spacing and line endings"
   id = game.log.find(game.log.fouls()[0].label) else panic("the game has that foul")
   game.log.set_charge(id, Charge { player: Player { name, side: :away }, kind, is_void })
   expect reads_as(game_file.with_foul(text, game.log.foul(id)), game)
+}
+
+// A commit panics if this doesn't hold, too.
+test "cancelled, late and reinstated free throws read back, whatever the words and line endings" {
+  start = each("", "\u{FEFF}\u{FEFF}")
+  ending = each("\n", "\r\n", " \r\r\n", "\n\n", "\n\r")
+  last = each("", "\r", "\n", "\n\r", " \r\t", "\n\n ", "\n# The end", "\nperiod 2")
+  word = each("cancelled", "#4")
+  var text = [
+    "{start}home H Diaz",
+    "away A {word}",
+    "period 1",
+    "0:03.4 foul {word} Diaz shooting2",
+    "00:03.4\tfree-throw {word} diaz\u{C}made",
+  ].join(ending) + last
+  var game = game_file.parse(text)
+  id = game.log.find(word) else panic("the game has that foul")
+  shooter = Player { name: word, side: :away }
+  shoot = Remedy.shoot(LateShot { shooter, is_made: true, clock: each(34, 0) })
+  for how in [:cancel, shoot, :reinstate, shoot, :cancel] {
+    game = remedy.propose(game, id, how, game_file.next_line(text))
+    shots = game.log.free_throws_for(0)
+    text = if how is :shoot(_) {
+      game_file.with_late_shot(text, word, shots[shots.size - 1])
+    } else {
+      game_file.with_cancellations(text, shots)
+    }
+
+    expect reads_as(text, game)
+  }
 }
