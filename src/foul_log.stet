@@ -196,7 +196,6 @@ pub fn FoulLog.set_cancelled(edit self, shots: Set<FreeThrow>, is_cancelled: Boo
 
   spec before = @all_free_throws()
   for index in 0..@free_throws.size() {
-    invariant @all_free_throws().size == before.size
     invariant every i, was in before {
       @all_free_throws()[i]
         == if i < index and shots.has(was) { FreeThrow { ..was, is_cancelled } } else { was }

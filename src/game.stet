@@ -73,12 +73,8 @@ pub proof fn links_by_value(game: Game, position: Int) {
     game.log.linked_to(position).has(shot) == (game.log.foul_of(index) == position)
   } by {
     shots = game.log.all_free_throws()
-    prove range_list(0, shots.size)[index] == index
     prove every other in 0..shots.size {
       if shots[other] == shot { other == index }
-    } by {
-      prove shots.map(each => each.at)[other] == shots[other].at
-      prove shots.map(each => each.at)[index] == shot.at
     }
   }
 }

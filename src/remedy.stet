@@ -166,7 +166,6 @@ fn with_cancelled(game: Game, shots: [FreeThrow], is_cancelled: Bool) -> Game {
 
   var next = game
   next.log.set_cancelled(Set.of(shots), is_cancelled)
-  proof conflicts.marking_adds_none(game, next)
   next
 }
 

@@ -70,10 +70,7 @@ proof fn shots_are_distinct(game: Game, position: Int, end: Int) {
   if end > 0 {
     shots_are_distinct(game, position, end - 1)
     shots = game.log.all_free_throws()
-    prove every index in 0..end - 1 { shots[index] != shots[end - 1] } by {
-      prove shots.map(shot => shot.at)[index] == shots[index].at
-      prove shots.map(shot => shot.at)[end - 1] == shots[end - 1].at
-    }
+    prove every index in 0..end - 1 { shots[index] != shots[end - 1] }
   }
 }
 
@@ -98,7 +95,6 @@ proof fn the_rest_stand(shots: [FreeThrow], team: Side, due: Size) {
     }
 
     stands = last.shooter.side == team and shot_by(before, team) < due
-    prove shots == before + [last]
     prove without(shots, wrong) == without(before, earlier) + if stands { [last] } else { [] }
   }
 }
@@ -134,12 +130,7 @@ proof fn sorting_out(awarded: [Mistake], missed: [Mistake]) {
   claim (awarded + missed).filter(mistake => mistake is :awarded(_)) == awarded
   claim (awarded + missed).filter(mistake => mistake is :missed(_, _)) == missed
 
-  filter_join(awarded, missed, mistake => mistake is :awarded(_))
-  filter_join(awarded, missed, mistake => mistake is :missed(_, _))
   filter_all(awarded, mistake => mistake is :awarded(_))
-  filter_none(missed, mistake => mistake is :awarded(_))
-  filter_none(awarded, mistake => mistake is :missed(_, _))
-  filter_all(missed, mistake => mistake is :missed(_, _))
 }
 
 pub proof fn cancelling_puts_right(before: Game, after: Game, position: Size) {
@@ -169,7 +160,6 @@ proof fn after_cancelling(before: Game, after: Game, position: Int, other: Int) 
   size = before.log.all_free_throws().size
   dropped = wrong_for(before, position)
   shots = all_shots(before, other)
-  in_parts(before, position)
   in_parts(before, other)
   in_parts(after, other)
   dropping(before, after, dropped, other, size)

@@ -121,32 +121,11 @@ spec fn last_foul(fouls: [Foul], end: Int, player: Player, limit: Int) -> Int {
   }
 }
 
-// `after` has the same events by the same players, and may have more free throws at the end.
-spec fn keeps_events(before: Game, after: Game) -> Bool {
-  now = after.log.all_free_throws()
-  identical(after, Game { ..before, log: after.log, clock: after.clock })
-    and after.log.fouls() == before.log.fouls()
-    and now.size >= before.log.all_free_throws().size
-    and every index, shot in before.log.all_free_throws() {
-      now[index].at == shot.at and now[index].shooter == shot.shooter
-    }
-}
-
-// A free throw is an appearance whether or not it's cancelled.
-pub proof fn marking_adds_none(before: Game, after: Game) {
-  require keeps_events(before, after), after.stamps() == before.stamps()
-  require after.log.all_free_throws().size == before.log.all_free_throws().size
-
-  claim adds_none(before, after)
-
-  prove every conflict: Conflict {
-    if is_conflict(after, conflict) { is_conflict(before, conflict) }
-  }
-}
-
 // The only contradiction that a late free throw can add is its own, by a shooter who is out.
 pub proof fn late_shot_adds(before: Game, after: Game, late: FreeThrow) {
-  require before.is_well_formed(), after.is_well_formed(), keeps_events(before, after)
+  require before.is_well_formed(), after.is_well_formed()
+  require identical(after, Game { ..before, log: after.log, clock: after.clock })
+  require after.log.fouls() == before.log.fouls()
   require after.log.all_free_throws() == before.log.all_free_throws() + [late]
   require every at in before.stamps() { at.line < late.at.line }
   require every at: Stamp {
@@ -162,40 +141,26 @@ pub proof fn late_shot_adds(before: Game, after: Game, late: FreeThrow) {
     evidence = fouls[last_foul(fouls, fouls.size, late.shooter, limit)].at
     conflict = Conflict { at: late.at, player: late.shooter, reason: :fouled_out, evidence }
     prove before.stamps().has(evidence)
-    prove is_conflict(after, conflict)
     prove every other: Stamp {
       not is_conflict(before, Conflict { ..conflict, evidence: other })
     } by {
       is_an_event(before, Conflict { ..conflict, evidence: other })
     }
-
-    prove is_added(before, after, conflict)
   } else {
     prove every i, foul in fouls {
       if fouls_out(fouls, i, limit) { foul.charge.player != late.shooter }
     } by {
-      prove own_fouls(fouls[..i + 1], late.shooter) <= own_fouls(fouls, late.shooter) by {
-        prove fouls == fouls[..i + 1] + fouls[i + 1..]
-      }
+      prove own_fouls(fouls[..i + 1], late.shooter) <= own_fouls(fouls, late.shooter)
     }
 
     prove every conflict: Conflict {
       if is_conflict(after, conflict) { is_conflict(before, conflict) }
     } by {
-      if conflict.reason == :fouled_out {
-        prove conflict.player != late.shooter
-        prove if shoots_fouls_or_comes_on(after, conflict.player, conflict.at) {
-          shoots_fouls_or_comes_on(before, conflict.player, conflict.at)
-        }
-
-        prove if goes_off(before.substitutions, conflict.player, conflict.at)
-            and stood_still(before.stamps(), conflict.evidence, conflict.at) {
-          stood_still(after.stamps(), conflict.evidence, conflict.at)
-        } by {
-          prove before.stamps().has(conflict.at) and before.stamps().has(conflict.evidence)
-          prove after.stamps().has(conflict.at) and after.stamps().has(conflict.evidence)
-          prove conflict.at.stoppage == conflict.evidence.stoppage
-        }
+      // The late free throw can't change when a period started, and so make a substitution late.
+      prove if goes_off(before.substitutions, conflict.player, conflict.at)
+          and conflict.reason == :fouled_out
+          and stood_still(before.stamps(), conflict.evidence, conflict.at) {
+        stood_still(after.stamps(), conflict.evidence, conflict.at)
       }
     }
   }
