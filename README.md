@@ -3,7 +3,8 @@
 A console for a basketball scorer who learns that a foul was charged to the wrong player or team, or
 was never a foul. Each amendment recounts the team fouls and the bonus, lists the free throws that
 were wrongly awarded or wrongly missed (due, but never given), and asks before it's saved to the game
-file. An amendment that would contradict a later event is refused.
+file. An amendment that would contradict a later event is refused. The scorer can then cancel the
+wrongly awarded free throws, and record the missed ones when they're shot.
 
 ## Running it
 
@@ -26,6 +27,15 @@ The console shows the game's status, and then takes commands:
     > charge F10 Diaz
     Refused. The amendment would contradict other events:
       Diaz (Hawks) fouls out at P2 3:57 (line 27), yet appears at P2 1:15 (line 29)
+    > cancel F6
+    F6 at P1 4:10: cancel 2 free throws
+    No free throw was wrongly awarded or missed.
+    No longer wrong:
+      F6  P1 4:10  wrongly awarded  Moss (Owls), scored
+      F6  P1 4:10  wrongly awarded  Moss (Owls), scored
+    Score change: Hawks 0, Owls -2
+    Commit this amendment? [y/N] y
+    Committed.
 
 | Command | What it does |
 |-|-|
@@ -40,7 +50,12 @@ The console shows the game's status, and then takes commands:
 | `points` | shows each team's points from wrongly awarded free throws, its cancelled points and the shots that it's owed |
 | `help`, `quit` | |
 
-At a terminal, Tab completes commands, fouls, players and kinds, and Up recalls earlier lines.
+`cancel`, `reinstate` and `shoot` ask and save as amendments do. Amending a foul never cancels or
+reinstates anything. A late free throw goes at the file's end, with a TIME such as `1:15`. It's refused
+if its shooter's team fouled, if it has more time left than the last period's last event, or if its
+shooter has fouled out. A free throw's point belongs to its shooter's team.
+
+At a terminal, Tab completes commands, fouls, players, kinds and outcomes, and Up recalls earlier lines.
 Commands can also be piped in, with each answer on a line of its own. The exit code is then 1 if a
 command failed or was refused. It's 2 if the game can't be loaded.
 
@@ -102,10 +117,10 @@ Proved, for any game that loads:
 - **The bonus.** The team fouls, the foul that starts the bonus and each foul's free throws are those
   of a plain count over the fouls. No bonus state is stored, so each amendment counts again from
   scratch. What a foul costs depends only on that foul and the earlier fouls of its period.
-- **Links.** Every recorded free throw is linked to exactly one foul, and no amendment changes which.
-  Reading a free throw's line links it to the foul that the line names.
+- **Links.** Every recorded free throw is linked to exactly one foul, and no command removes one or
+  changes its link. Reading a free throw's line links it to the foul that the line names.
 - **Wrong free throws.** The list has, foul by foul, just those that were wrongly awarded and those
-  that were wrongly missed, each once.
+  that were wrongly missed, each once. A cancelled one counts as never shot.
 - **Contradictions.** Every one of the two kinds is found, and nothing else is. A play at the very
   time of a player's last foul is never one. Whether the clock ran before a substitution follows from
   the events' periods and times. A period is taken to start at its first event, if that's on a whole
@@ -114,9 +129,17 @@ Proved, for any game that loads:
   didn't already have. Voiding a foul is never refused.
 - **Amendments.** What's committed is the change that the last command line asks for, to the foul that
   it names, and nothing else in the game changes. The preview is made from that same change.
-- **Saving.** No file is written except to commit an amendment that wasn't refused, after a yes. It's
-  the game file, with only that foul's line rewritten, and only if it still holds the text that the
-  amendment was judged on. From a pipe, only y or yes is a yes.
+- **Putting free throws right.** `cancel` cancels just that foul's wrongly awarded free throws,
+  `reinstate` reinstates just its cancelled ones, and `shoot` adds just the one that was typed. No foul
+  or other event changes, and no contradiction is added. The preview is made from that same change.
+  Cancelling takes the foul's wrongly awarded free throws off the list, shooting takes off its first
+  wrongly missed one, and the rest of the list stays as it was. When one of the three is judged,
+  the question is asked unless there's nothing to do, or the shooter's team fouled, or the clock has
+  passed that time, or the shooter is out.
+- **Saving.** No file is written except to commit a change that wasn't refused, after a yes. It's the
+  game file, and only if it still holds the text that the change was judged on. An amendment rewrites
+  only that foul's line, `cancel` and `reinstate` only the lines of its free throws, and `shoot` only
+  adds to the end. From a pipe, only y or yes is a yes.
 
 Checked on every commit: the new text is read back, and has to give the amended game. It's proved that
 no save skips this check. If it ever failed, the console would stop and leave the file as it was. The
@@ -124,14 +147,17 @@ comparison itself, and that the check always passes, are only tested.
 
 Where the proofs stop, and so what's only tested:
 - **Reading the game file.** The proofs are about the game as it was read. Its events are proved to be
-  in order. It isn't proved that no line is skipped, that the teams, limits, players, kinds and times
-  are those that the lines give, or that every valid file loads. Refusing a `#` on a team's line is
-  only tested, and so are each mistake's message and line number.
-- **That a typed amendment gets its turn.** It's proved that no other amendment is saved in its place,
+  in order. It isn't proved that no line is skipped, that the teams, limits, players, kinds, times,
+  outcomes and cancellations are those that the lines give, or that every valid file loads. Refusing a
+  `#` on a team's line is only tested, and so are each mistake's message and line number, and reading
+  the TIME that's typed for `shoot`.
+- **That a typed change gets its turn.** It's proved that no other change is saved in its place,
   but not that every one that's typed goes on to be judged.
 - **Printing.** The proofs are about the counts and lists, and not the reports that show them. That
-  includes "Committed.", the preview's marks of what's new, and the order and number of times that
-  contradictions are listed.
+  includes "Committed.", the preview's marks of what's new, which reason a failed command gives, and
+  the order and number of times that contradictions are listed.
+- **Points.** The numbers in `points`, and a preview's change in the score.
+- **The layout of a free throw's line,** such as its spacing and its line ending.
 - **The terminal,** including the keys that answer the question, as well as `status`, `fouls`, `help`
   and `quit`, the exit codes, and when the file is loaded again.
 - **Two consoles on one file,** and crashes during a save. Consoles take turns, but an editor doesn't,
@@ -141,4 +167,5 @@ The proofs are about calls that return, so they don't rule out a panic. They tak
 right, including how names are matched in any case.
 
 Generated games and amendments are compared with a slow model of the rules, and so is all that a
-generated session prints and saves. A script runs the built program on a game of 100,000 fouls.
+generated session prints and saves, including the commands that put free throws right. A script runs
+the built program on a game of 100,000 fouls, one of which has 100,000 free throws to cancel.
