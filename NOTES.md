@@ -1,7 +1,11 @@
 # Notes
 
 ## Open questions
-None.
+- **Should a foul that has free throws ever be deleted?** The ticket for `delete` takes out any foul and
+  keeps every other line, which would leave those free throws with no foul, in a file that no longer
+  loads. Rule 5 forbids that, and forbids removing or relinking them too. So `delete` fails for such a
+  foul, even if it's void and they're all cancelled. It can still be voided. If a foul was typed twice
+  and both copies have free throws, taking one out needs an edit of the file.
 
 ## Rules that must always hold
 1. After any amendment, the team fouls and the bonus are what I'd get by counting the amended events
@@ -12,20 +16,26 @@ None.
 4. An amendment is refused just when it adds a contradiction, such as a player who fouls out and yet
    appears later. A play at the very time of a player's last foul is never one.
 5. Every recorded free throw stays linked to exactly one foul. None is ever removed, or linked to
-   another.
+   another. So a foul that has one, even a cancelled one, can't be deleted.
 6. Nothing changes until I say yes. An amendment then changes only the foul that I amended. `cancel`,
    `reinstate` and `shoot` change only that foul's free throws, and the score as previewed, and never a
    foul, a team foul count or the bonus.
 7. If a game loads, no carriage return has hidden one of its events.
 8. Cancelling and shooting take off the list of wrong free throws just those that they put right, and
    never add one. A rightly awarded free throw is never cancelled.
+9. After a delete, the team fouls and the bonus are what they'd be if I had never typed that foul.
+10. Nothing is deleted until I say yes, and then only the foul that I named. Its line goes, with its
+    line ending, and every other line stays as it was, byte for byte.
 
 ## Other rules
 - The counts are FIBA's: a team may commit four fouls in a period before a personal foul costs two
   free throws, and a player is out at five. A game file can change both numbers. There's no
   one-and-one, no last-two-minutes rule, and no ejection for two technical fouls.
 - Overtime's team fouls start at zero, like any period's, though FIBA carries the fourth period's on.
-- A void foul stays in the list. Its free throws stay linked to it, and are listed as wrongly awarded.
+- A void foul stays in the list until it's deleted. Its free throws stay linked to it, and are listed
+  as wrongly awarded.
+- A deleted foul's time goes with it, as a void foul's doesn't. Its period may then start at a later
+  event, and a late free throw may have as much time left as the last event that remains.
 - A game that contradicts itself loads, with a warning, since a wrongly charged foul can cause that.
 - A period starts at its first event, if that has one or more whole minutes left. A player who fouls
   out at the buzzer may be replaced then. README.md gives the limit of this.
