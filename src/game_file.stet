@@ -121,6 +121,17 @@ fn foul_line(was: Str, foul: Foul) -> Text {
   "{time} foul {foul.label} {foul.charge.player.name} {foul.charge.kind.word}{void}{ending}"
 }
 
+// Takes one foul's line, with its ending, out of the text that it was read from. Every other line
+// stays as it is.
+pub fn without_foul(text: Str, foul: Foul) -> Text {
+  var lines = text.split('\n').map(line => copy line)
+  _ = lines.remove(foul.at.line - 1)
+
+  // A last line has no ending of its own, and the line above it has to keep the one that it has.
+  if foul.at.line > lines.size { lines.push("") }
+  lines.join("\n")
+}
+
 // Makes each of these free throws' lines say whether it's cancelled, in the text that they were
 // read from. Every other line stays as it is.
 pub fn with_cancellations(text: Str, shots: [FreeThrow]) -> Text {

@@ -221,6 +221,24 @@ test "rewriting a foul leaves the other lines and the line endings alone" {
     == "{start}09:41.0 foul F1 Lee and-one void{last}".replace("\n", ending)
 }
 
+test "taking a foul out removes its line and that line's ending, and no other byte" {
+  above =
+    "\u{FEFF}{heading}\n# 9:41 foul F1 Diaz personal\nperiod 1{each("\n", "\r\n", " \r\r\n\n")}"
+  line = "{each("", "\r\t")}09:41.0  foul F1 diaz personal"
+  (ending, below) = each(
+    ("", ""),
+    ("\r", ""),
+    ("\n", ""),
+    ("\r\n", ""),
+    ("\n", "\n"),
+    ("\n", "\r"),
+    (" \r\r\n", "9:41 foul F2 Diaz personal"),
+    ("\r\n", "# The  end\n"),
+  )
+  text = above + line + ending + below
+  expect without_foul(text, parse(text).log.fouls()[0]) == above + below
+}
+
 test "cancelling adds a word to a free throw's line, and reinstating gives back the same bytes" {
   start =
     "\u{FEFF}{heading}period 1\n9:41 foul  F1 diaz personal\n\t09:41.0  free-throw f1 LEE made"
