@@ -42,6 +42,7 @@ The console shows the game's status, and then takes commands:
 | `charge FOUL PLAYER [KIND]` | charges a foul to another player, of either team |
 | `kind FOUL KIND` | changes what kind of foul it was |
 | `void FOUL`, `restore FOUL` | says that it was never a foul, or that it was after all |
+| `delete FOUL` | takes a foul that was typed by mistake out of the game and its file, unless it has free throws |
 | `cancel FOUL` | cancels all that foul's wrongly awarded free throws |
 | `reinstate FOUL` | reinstates all its cancelled ones, even if they're then wrong again |
 | `shoot FOUL PLAYER made\|missed TIME` | records one of its wrongly missed ones, shot late, in the game's last period |

@@ -11,6 +11,7 @@ import ./remedy { LateShot, Remedy }
 pub type Command =
   | amend(Id<Foul>, Change)
   | put_right(Id<Foul>, Remedy)
+  | delete(Id<Foul>)
   | status
   | fouls(period: Size?)
   | points
@@ -24,6 +25,7 @@ table Verb  | usage: Str                           | purpose: Str {
   kind      | "kind FOUL KIND"                     | "change what kind of foul it was"
   void      | "void FOUL"                          | "it was never a foul"
   restore   | "restore FOUL"                       | "a void foul was a foul after all"
+  delete    | "delete FOUL"                        | "take out a foul that was typed by mistake"
   cancel    | "cancel FOUL"                        | "cancel a foul's wrongly awarded free throws"
   reinstate | "reinstate FOUL"                     | "reinstate a foul's cancelled free throws"
   shoot     | "shoot FOUL PLAYER made|missed TIME" | "record a wrongly missed free throw that was shot late"
@@ -69,6 +71,7 @@ pub fn parse(game: Game, line: Str) -> Command? {
     (:kind, [label, word]) => :amend(foul(game, label), :kind(kind(word)))
     (:void, [label]) => :amend(foul(game, label), :void)
     (:restore, [label]) => :amend(foul(game, label), :restore)
+    (:delete, [label]) => :delete(foul(game, label))
     (:cancel, [label]) => :put_right(foul(game, label), :cancel)
     (:reinstate, [label]) => :put_right(foul(game, label), :reinstate)
     (:shoot, [label, name, outcome, time])
@@ -168,7 +171,7 @@ fn next_words(game: Game, words: [Str]) -> List<Text> {
   first = words.first() else return Verb.all.map(verb => copy verb.name)
   verb = Verb.from_name(first.lower_ascii()) else return []
   match (verb, words.size) {
-    (:charge | :kind | :void | :restore | :cancel | :reinstate | :shoot, 1) =>
+    (:charge | :kind | :void | :restore | :delete | :cancel | :reinstate | :shoot, 1) =>
       game.log.fouls().map(foul => foul.label)
     (:charge | :shoot, 2) => game.setup.players.map((_, player) => player.name)
     (:charge, 3) | (:kind, 2) => Kind.words()

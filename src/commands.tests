@@ -49,6 +49,16 @@ test "cancelling and reinstating each name one foul" {
   expect complete(game, "{verb} ").candidates == ["F1", "F2"]
 }
 
+test "deleting names one foul" {
+  game = sample()
+  id = game.log.find("F2") else panic("the sample has F2")
+  expect parse(game, "Delete f2") == :delete(id)
+  expect problem("delete {each("", "F3 F1")}") == "Usage: delete FOUL"
+  expect complete(game, "d").candidates == ["delete"]
+  expect complete(game, "delete ").candidates == ["F1", "F2"]
+  expect complete(game, "delete F1 ").candidates.is_empty()
+}
+
 test "shooting names a foul, a player, an outcome and a time" {
   game = sample()
   id = game.log.find("F2") else panic("the sample has F2")

@@ -7,6 +7,7 @@ import system
 import ./amendment { Change, Refusal }
 import ./commands { BadCommand }
 import ./conflicts
+import ./deletion { HasFreeThrows }
 import ./events { Foul }
 import ./game_file { BadLine }
 import ./keyboard { Keyboard }
@@ -16,7 +17,7 @@ import ./sheet { ChangedMeanwhile, Sheet }
 
 // Runs commands until the scorer quits or the input ends. Returns false if any of them failed.
 pub fn run(edit sheet: Sheet) -> Bool {
-  claim never uses files except [files.read, amend, put_right]
+  claim never uses files except [files.read, amend, put_right, delete]
 
   // Whatever is saved is the amendment that the last typed line asks for.
   claim before Sheet.commit(shown, amended, foul) {
@@ -52,6 +53,7 @@ pub fn run(edit sheet: Sheet) -> Bool {
           "The game file has changed, and now has a mistake on line {bad.line}: {bad.message}"
         Refusal(refused) => report.refusal(sheet.game, refused.conflicts)
         Obstacle(why) => report.obstacle(sheet.game, why)
+        HasFreeThrows(foul) => report.undeletable(foul)
         ChangedMeanwhile(_) =>
           "Not committed, because the game file changed meanwhile. Enter the amendment again."
         system.FsError(reason) => "Error: {reason}"
@@ -79,6 +81,7 @@ fn run_line(edit sheet: Sheet, line: Str) -> Next {
   match command {
     :amend(foul, change) => amend(edit sheet, foul, change)
     :put_right(foul, how) => put_right(edit sheet, foul, how)
+    :delete(foul) => delete(edit sheet, foul)
     :status => say(report.status(sheet.game))
     :fouls(period) => say(report.fouls(sheet.game, period))
     :points => say(report.points_table(sheet.game))
@@ -204,6 +207,20 @@ fn put_right(edit sheet: Sheet, foul: Id<Foul>, how: Remedy) {
   }
 
   sheet.commit_free_throws(amended, foul)
+  say("Committed.")
+}
+
+fn delete(edit sheet: Sheet, foul: Id<Foul>) {
+  require sheet.game.log.has(foul)
+
+  voided = deletion.propose(sheet.game, foul)
+  say(report.deletion_preview(sheet.game, voided, sheet.game.log.position_of(foul)))
+  if not keyboard.confirm("Commit this amendment?") {
+    say("Not committed.")
+    return
+  }
+
+  sheet.commit_deletion(foul)
   say("Committed.")
 }
 

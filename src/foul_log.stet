@@ -125,7 +125,8 @@ pub fn FoulLog.is_same_as(self, other: FoulLog) -> Bool {
     and @linked_positions() == other.linked_positions()
 }
 
-fn FoulLog.linked_positions(self) -> List<Size> {
+// The position in `fouls` of each free throw's foul.
+pub fn FoulLog.linked_positions(self) -> List<Size> {
   claim result.size == @all_free_throws().size
   claim every index, position in result { position == @foul_of(index) }
 

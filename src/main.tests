@@ -928,3 +928,39 @@ test "help lists the commands that put free throws right" with scenarios {
     }
   })
 }
+
+test "help lists delete" with scenarios {
+  with_game(final, () => {
+    expect run_command("game", input: "help").stdout.contains("\ndelete FOUL  ")
+  })
+}
+
+test "a deleted foul's line is gone from the file, and the others stay" with scenarios {
+  with_game(final, () => {
+    expect run_command("game", input: "delete F3\ny\n").stdout.ends_with("Committed.\n")
+    expect read_file("game") == final.replace("7:12 foul F3 Novak personal\n", "")
+  })
+}
+
+test "a foul that has a free throw isn't deleted, even if it's void and that's cancelled or late"
+    with scenarios {
+  (shots, count) = each(
+    ("9:00 free-throw F1 Lee made", "1 recorded free throw"),
+    ("9:00 free-throw F1 Lee made cancelled", "1 recorded free throw"),
+    ("period 2\n9:00 free-throw f1 Lee missed", "1 recorded free throw"),
+    (
+      "9:00 free-throw F1 Lee made\n9:00 free-throw F1 Lee made cancelled",
+      "2 recorded free throws",
+    ),
+  )
+  text = short_game(["9:00 foul F1 Diaz and-one{each("", " void")}", shots])
+  with_game(text, () => {
+    status = run_command("game").stdout
+    expect run_command("game", input: "delete f1\nstatus\n") == CommandResult {
+      exit_code: 1,
+      stdout: "{status}F1 can't be deleted, because it has {count}.\n{status}",
+    }
+
+    expect read_file("game") == text
+  })
+}

@@ -3,7 +3,8 @@ import unicode
 import ./audit { Finding }
 import ./bonus { Bonus }
 import ./conflicts { Conflict }
-import ./events { Charge, FreeThrow, Player, Side, Stamp, time_text }
+import ./deletion { HasFreeThrows }
+import ./events { Charge, Foul, FreeThrow, Player, Side, Stamp, time_text }
 import ./game { Game }
 import ./points
 import ./remedy { Obstacle, Remedy }
@@ -65,10 +66,15 @@ pub fn points_table(game: Game) -> Text {
 pub fn preview(before: Game, after: Game, position: Size) -> Text {
   was = before.log.fouls()[position]
   now = after.log.fouls()[position]
-  var text = "{now.label} at {moment(now.at)}: {charged(before, was.charge)} -> {charged(after, now.charge)}\n"
-  text.add(bonus_changes(before, after, now.at.period))
-  text.add(free_throw_changes(before, after))
-  text + foul_out_changes(before, after, was.charge.player, now.charge.player)
+  "{now.label} at {moment(now.at)}: {charged(before, was.charge)} -> {charged(after, now.charge)}\n"
+    + consequences(before, after, was, now)
+}
+
+// What deleting the foul at `position` does. `voided` is the game with that foul void.
+pub fn deletion_preview(before: Game, voided: Game, position: Size) -> Text {
+  foul = before.log.fouls()[position]
+  "{foul.label} at {moment(foul.at)}: delete {charged(before, foul.charge)}\n"
+    + consequences(before, voided, foul, voided.log.fouls()[position])
 }
 
 // What a remedy does to the free throws of the foul at `position`.
@@ -100,9 +106,20 @@ pub fn obstacle(game: Game, why: Obstacle) -> Text {
   }
 }
 
+pub fn undeletable(foul: HasFreeThrows) -> Text {
+  count = foul.count.with_noun("recorded free throw", "recorded free throws")
+  "{foul.label} can't be deleted, because it has {count}.\n"
+}
+
 pub fn refusal(game: Game, added: [Conflict]) -> Text {
   "Refused. The amendment would contradict other events:\n"
     + added.map(conflict => "  {contradiction(game, conflict)}\n").join("")
+}
+
+fn consequences(before: Game, after: Game, was: Foul, now: Foul) -> Text {
+  bonus_changes(before, after, now.at.period)
+    + free_throw_changes(before, after)
+    + foul_out_changes(before, after, was.charge.player, now.charge.player)
 }
 
 fn bonus_changes(before: Game, after: Game, period: Size) -> Text {

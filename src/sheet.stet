@@ -1,6 +1,7 @@
 // The game as it stands in its file.
 import idmap { Id }
 import io
+import ./deletion
 import ./events { Foul }
 import ./game { Game }
 import ./game_file
@@ -105,6 +106,22 @@ pub fn Sheet.commit_free_throws(edit self, take amended: Game, foul: Id<Foul>) {
   }
 
   @save(text, amended)
+}
+
+// Saves this sheet's game without one foul. The lines below it move up, so the game is read again
+// from the new text, and has to be the same in all else.
+pub fn Sheet.commit_deletion(edit self, foul: Id<Foul>) {
+  require @game.log.has(foul)
+
+  text = game_file.without_foul(@text, @game.log.foul(foul))
+  rest = game_file.parse(text) catch _ { panic("the game file loads without the deleted foul") }
+  if not deletion.lacks_only(@game, rest, @game.log.position_of(foul)) {
+    panic("the rewritten game file lacks only the deleted foul")
+  }
+
+  replace_text(@path, @text, text)
+  @text = text
+  @game = rest
 }
 
 // The new text is read back first, so that a slip in the reader or the writer can't damage the only

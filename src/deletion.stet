@@ -1,0 +1,54 @@
+// Takes a foul out of the game, as if it had never been typed.
+import idmap { Id }
+import ./amendment
+import ./events { Charge, Foul, FreeThrow, Play, Stamp, Substitution }
+import ./game { Game }
+
+// Deleting the foul would leave its free throws with no foul to be linked to.
+pub data HasFreeThrows { label: Text, count: Size }
+
+// Returns the game with the foul void, which is what a deletion's preview is made from.
+pub fn propose(game: Game, id: Id<Foul>) -> Game {
+  require game.log.has(id)
+  proved require game.is_well_formed()
+
+  foul = game.log.foul(id)
+  count = game.log.free_throws_for(game.log.position_of(id)).size
+  if count > 0 { fail HasFreeThrows { label: foul.label, count } }
+  amendment.propose(game, id, Charge { ..foul.charge, is_void: true })
+}
+
+// True if `after` has all of `before` but the foul at `position`, with the lines below it moved up.
+pub fn lacks_only(before: Game, after: Game, position: Size) -> Bool {
+  require position < before.log.fouls().size
+
+  var fouls = copy before.log.fouls()
+  gone = fouls.remove(position).at.line
+  links = before.log.linked_positions()
+  after.setup == before.setup
+    and after.periods() == before.periods()
+    and pairs_up(fouls, after.log.fouls(), (was, now) => {
+      now == Foul { ..was, at: moved_up(was.at, gone, now.at.stoppage) }
+    })
+    and pairs_up(before.log.all_free_throws(), after.log.all_free_throws(), (was, now) => {
+      now == FreeThrow { ..was, at: moved_up(was.at, gone, now.at.stoppage) }
+    })
+    and pairs_up(before.plays, after.plays, (was, now) => {
+      now == Play { ..was, at: moved_up(was.at, gone, now.at.stoppage) }
+    })
+    and pairs_up(before.substitutions, after.substitutions, (was, now) => {
+      now == Substitution { ..was, at: moved_up(was.at, gone, now.at.stoppage) }
+    })
+    and pairs_up(links, after.log.linked_positions(), (was, now) => {
+      was != position and now == if was > position { was - 1 } else { was }
+    })
+}
+
+fn pairs_up<T>(these: [T], those: [T], is_pair: fn(T, T) -> Bool) -> Bool {
+  these.size == those.size and every i in 0..these.size { is_pair(these[i], those[i]) }
+}
+
+// Stoppages are numbered again from the times that remain, so the old number says nothing.
+fn moved_up(at: Stamp, gone: Size, stoppage: Size) -> Stamp {
+  Stamp { ..at, line: if at.line > gone { at.line - 1 } else { at.line }, stoppage }
+}
