@@ -347,6 +347,30 @@ test "every way to put one foul's free throws right matches the model" with scen
   })
 }
 
+// Generated games seldom have a foul whose time says when a period started, or how far it has got.
+test "every way to delete a foul near a buzzer matches the model" with scenarios {
+  set_time_limit(120s)
+  waits: List<List<Step>> = [[], [:tick], [:tick, :tick]]
+  first_period: List<Step> = [
+    :foul(:ann),
+    :act(:free_throw(:cat, 0)),
+    :buzzer,
+    :foul(:ann),
+    :foul(:ann),
+  ]
+  steps = first_period
+    + [:next_period, :foul(:cat)]
+    + each(waits)
+    + [:act(:sub(:bea)), :act(:play(:ann))]
+    + each(waits)
+    + [:foul(:dee)]
+  shoot = Request.fix(:shoot(:dee, :same_time))
+  expect_session(Script {
+    steps,
+    requests: [(u8(each(0..5)), :delete, :yes), (1, shoot, :yes), (2, :delete, :yes)],
+  })
+}
+
 fn expect_session(script: Script) {
   session = transcript.expected(script)
   with_game(session.first_file, () => {

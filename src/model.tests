@@ -49,15 +49,18 @@ pub type Edit = charge(Name, Sort?) | kind(Sort) | void | restore
 pub type When = same_time | later | too_early
 pub type Fix = cancel | reinstate | shoot(Name, When)
 
-// The event at index i is on line i + 1. The heading's lines and the periods' have no action. The
-// clock is in seconds.
+// Each row is a line. The heading's lines and the periods' have no action. The clock is in seconds.
+// A deleted foul leaves an empty row that has no line, so that the other fouls keep their labels.
 pub data Row {
   text: Text = "",
   action: Action? = none,
   period: Int = 0,
   clock: Int = 0,
   is_cancelled: Bool = false,
+  is_deleted: Bool = false,
 }
+
+pub fn line_of(rows: [Row], i: Int) -> Int { rows[..i].count(row => not row.is_deleted) + 1 }
 
 pub fn Row.time(self) -> Text { "{@clock / 60}:{(@clock % 60).zero_pad(2)}" }
 
@@ -128,6 +131,7 @@ pub fn is_made(i: Int) -> Bool { i % 2 == 0 }
 pub fn text_of(rows: [Row]) -> Text {
   var text = ""
   for i, row in rows {
+    if row.is_deleted { continue }
     if row.action is not none { text.add("{row.time()} ") }
     text.add(match row.action {
       none => row.text
@@ -363,6 +367,19 @@ pub fn fixed(rows: [Row], pick: u8, fix: Fix) -> List<Row>? {
   }
 
   if after == rows { none } else { after }
+}
+
+// The rows as if the foul in row `i`, which has no free throws, had never been typed.
+pub fn deleted(rows: [Row], i: Int) -> List<Row> {
+  var after = copy rows
+  after[i] = Row { is_deleted: true }
+  for j, row in rows {
+    some(:free_throw(shooter, pick)) = row.action else continue
+    new_pick = foul_rows(after).find(linked_row(rows, j, pick)) else panic("its foul remains")
+    after[j].action = :free_throw(shooter, u8(new_pick))
+  }
+
+  after
 }
 
 // Generated games seldom have a player who fouls out at the buzzer.

@@ -4,7 +4,7 @@ import ./model { Call, Contradiction, Edit, Fix, Name, Row, Step, Wrong }
 
 pub type Answer = yes | no
 
-pub type Request = amend(Edit) | fix(Fix)
+pub type Request = amend(Edit) | fix(Fix) | delete
 
 // Each request picks one of the game's fouls.
 pub data Script { steps: List<Step>, requests: List<(u8, Request, Answer)> }
@@ -30,6 +30,7 @@ pub fn expected(script: Script) -> Session {
     (line, reply) = match request {
       :amend(change) => amend(rows, pick, change)
       :fix(fix) => (fix_line(rows, pick, fix), fix_reply(rows, pick, fix))
+      :delete => delete(rows, pick)
     }
 
     session.input.add("{line}\n")
@@ -62,6 +63,24 @@ fn amend(rows: [Row], pick: u8, change: Edit) -> (Text, Reply) {
   if proposed == rows { return (line, :says("F{i} is already recorded that way.")) }
 
   (line, refusal(rows, proposed) else :asks(preview(rows, proposed, i), proposed))
+}
+
+// The preview is worked out from the game without the foul, and so has to be what then happens. The
+// console never refuses a deletion for a contradiction, so it differs from this if one can add any.
+fn delete(rows: [Row], pick: u8) -> (Text, Reply) {
+  i = model.linked_row(rows, rows.size, pick)
+  line = "delete F{i}"
+  shots = model.free_throws_for(rows, i).size
+  if shots > 0 {
+    count = "{shots} recorded free throw{if shots > 1 { "s" } else { "" }}"
+    return (line, :fails_with(["F{i} can't be deleted, because it has {count}."]))
+  }
+
+  call = model.foul_at(rows, i)
+  after = model.deleted(rows, i)
+  lines = ["F{i} at {moment(rows[i])}: delete {who(call.player)}, {sort(call)}"]
+    + consequences(rows, after, rows[i].period, [call.player])
+  (line, refusal(rows, after) else :asks(lines, after))
 }
 
 fn refusal(before: [Row], after: [Row]) -> Reply? {
@@ -174,11 +193,12 @@ fn points(rows: [Row]) -> List<Text> {
 
 fn preview(before: [Row], after: [Row], i: Int) -> List<Text> {
   (was, now) = (model.foul_at(before, i), model.foul_at(after, i))
-  var lines: List<Text> = [
-    "F{i} at {moment(after[i])}: {who(was.player)}, {sort(was)} -> {who(now.player)}, {sort(now)}",
-    bonus_heading,
-  ]
-  period = after[i].period
+  ["F{i} at {moment(after[i])}: {who(was.player)}, {sort(was)} -> {who(now.player)}, {sort(now)}"]
+    + consequences(before, after, after[i].period, [was.player, now.player])
+}
+
+fn consequences(before: [Row], after: [Row], period: Int, players: [Name]) -> List<Text> {
+  var lines: List<Text> = [bonus_heading]
   for is_home in [true, false] {
     count = changed(
       "{model.team_foul_rows(before, period, is_home).size}",
@@ -189,7 +209,7 @@ fn preview(before: [Row], after: [Row], i: Int) -> List<Text> {
   }
 
   lines.append(wrong_changes(before, after))
-  for player in Set.of([was.player, now.player]) {
+  for player in Set.of(players) {
     last = model.last_foul(after, player)
     if last == model.last_foul(before, player) { continue }
     lines.push(match last {
@@ -247,8 +267,8 @@ fn outcome(shot: Int) -> Str {
 }
 
 fn contradiction(rows: [Row], found: Contradiction) -> Text {
-  at = "{moment(rows[found.row])} (line {found.row + 1})"
-  evidence = "{moment(rows[found.evidence])} (line {found.evidence + 1})"
+  at = "{moment(rows[found.row])} (line {model.line_of(rows, found.row)})"
+  evidence = "{moment(rows[found.evidence])} (line {model.line_of(rows, found.evidence)})"
   if not found.is_on_bench {
     return "{who(found.player)} fouls out at {evidence}, yet appears at {at}"
   }
