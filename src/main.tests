@@ -1348,3 +1348,45 @@ test "a delete that's mistyped or unanswered changes nothing" with scenarios {
     expect read_file("game") == text
   })
 }
+
+test "a deletion isn't saved over a file that changed while the question was open" with scenarios {
+  with_game(three_wrongs, () => {
+    console = start_command("game")
+    enter(console, "delete F3", "[y/N]")
+    longer = three_wrongs + "7:00 free-throw F3 Lee made\n"
+    write_file("game", longer)
+    enter(console, "y", "Not committed, because the game file changed meanwhile.")
+    enter(console, "delete F3", "was loaded again.\nF3 can't be deleted")
+    expect read_file("game") == longer
+  })
+}
+
+test "a deletion finds a foul's line that has moved since the last command" with scenarios {
+  with_game(final, () => {
+    console = start_command("game")
+    enter(console, "fouls", "F13")
+    moved = "# The final.\n" + final
+    write_file("game", moved)
+    enter(console, "delete F3", "[y/N]")
+    enter(console, "y", "Committed.")
+    expect read_file("game") == moved.replace("7:12 foul F3 Novak personal\n", "")
+  })
+}
+
+test "two scorers who delete the same foul at once take out only its line" with scenarios {
+  with_game(final, () => {
+    consoles = [start_command("game"), start_command("game")]
+    for console in consoles { enter(console, "delete F3", "[y/N]") }
+    for console in consoles { console.type_text("y\n") }
+    expect becomes_true(5s, () => consoles.all(console => console.stdout().contains("ommitted")))
+    expect consoles.count(console => console.stdout().contains("changed meanwhile")) == 1
+
+    for console in consoles { enter(console, "delete F3", "No foul is called F3.") }
+    expect read_file("game") == final.replace("7:12 foul F3 Novak personal\n", "")
+  })
+}
+
+test "after a crash or a failing disk, the file has the old game or lacks just the deleted foul"
+    with scenarios {
+  with_game(final, () => check_all_or_nothing("game", input: "delete F3\ny\n"))
+}

@@ -103,3 +103,25 @@ test "cancelled, late and reinstated free throws read back, whatever the words a
     expect reads_as(text, game)
   }
 }
+
+// Deleting panics if this doesn't hold.
+test "a game reads back without a deleted foul, whatever the line endings" {
+  start = each("", "\u{FEFF}\u{FEFF}")
+  ending = each("\n", "\r\n", " \r\r\n", "\n\n", "\n\r")
+  last = each("", "\r", "\n", "\n\r", " \r\t", "\n# The end", "\nperiod 3")
+  text = [
+    "{start}home H Diaz",
+    "away A Lee",
+    "period 1",
+    "0:00 foul F1 Diaz personal",
+    "period 2",
+    "10:00\tfoul F2 Lee personal void",
+    "9:00 foul F3 Diaz and-one",
+    "9:00 free-throw F3 Lee made",
+    "0:03.4 foul F4 Lee personal",
+  ].join(ending) + last
+  game = game_file.parse(text)
+  position = each(0, 1, 3)
+  rest = game_file.parse(game_file.without_foul(text, game.log.fouls()[position]))
+  expect deletion.lacks_only(game, rest, position)
+}

@@ -29,3 +29,12 @@ test "$(grep -cxF 'Committed.' out)" = 4
 test "$(grep -cxF '1:00 free-throw F0 Lee made cancelled' game)" = 100001
 test "$(tail -n 1 game)" = '0:30 free-throw F9 Lee made'
 grep -qE '^Owls +3 +100001 +99995$' out
+
+# Every other event moves up a line when the first is deleted.
+cp game expected
+awk '{ print } /^period 1$/ { print "1:00 foul Extra h0 personal" }' expected > game
+code=0
+printf '%s\n' 'delete Extra' y 'delete F0' | "$PROGRAM" game > out || code=$?
+test "$code" = 1
+cmp game expected
+test "$(tail -n 1 out)" = "F0 can't be deleted, because it has 100,001 recorded free throws."
