@@ -60,6 +60,10 @@ pub fn parse(game: Game, line: Str) -> Command? {
     (succeeds and result == :put_right(foul, remedy)) == asks_for_remedy(game, line, foul, remedy)
   }
 
+  claim every foul: Id<Foul> {
+    (succeeds and result == :delete(foul)) == asks_to_delete(game, line, foul)
+  }
+
   words = line.words().list()
   first = try words.first()
   verb = Verb.from_name(first.lower_ascii())
@@ -125,6 +129,14 @@ pub spec fn asks_for_remedy(game: Game, line: Str, foul: Id<Foul>, remedy: Remed
       and words[3].lower_ascii() == (if late.is_made { "made" } else { "missed" })
       and game_file.parse_clock(words[4]) == late.clock
   }
+}
+
+pub spec fn asks_to_delete(game: Game, line: Str, foul: Id<Foul>) -> Bool {
+  words = line.words().list()
+  words.size == 2
+    and words[0].lower_ascii() == "delete"
+    and game.log.has(foul)
+    and is_same_name(game.log.foul(foul).label, words[1])
 }
 
 spec fn names(game: Game, word: Str, player: Player) -> Bool {

@@ -40,6 +40,11 @@ pub fn run(edit sheet: Sheet) -> Bool {
     }
   }
 
+  claim before Sheet.commit_deletion(shown, foul) {
+    last Keyboard.read_command returned some(line)
+      and commands.asks_to_delete(shown.game, line, foul)
+  }
+
   say(report.status(sheet.game))
   if keyboard.is_interactive() { say("Type help for the commands. Tab completes a word.") }
 
@@ -212,6 +217,40 @@ fn put_right(edit sheet: Sheet, foul: Id<Foul>, how: Remedy) {
 
 fn delete(edit sheet: Sheet, foul: Id<Foul>) {
   require sheet.game.log.has(foul)
+
+  // Only the foul that was named is deleted, after a yes, and never one that has a free throw.
+  spec game = (old sheet).game
+  spec position = game.log.position_of(foul)
+  claim never uses files except [Sheet.commit_deletion]
+  claim before Sheet.commit_deletion(shown, deleted) {
+    identical(shown, old sheet)
+      and deleted == foul
+      and game.log.linked_to(position).is_empty()
+      and last keyboard.confirm returned true
+  }
+
+  claim before keyboard.confirm(_) {
+    last report.deletion_preview(was, now, previewed) returned text
+      and identical(was, game)
+      and amendment.is_amended(game, now, foul, Change.void.applied_to(game.log.foul(foul).charge))
+      and previewed == position
+      and last say(said) returned _
+      and said == text
+  }
+
+  // A yes is always acted on, and nothing changes without one.
+  claim if succeeds {
+    (Sheet.commit_deletion returned _) == (keyboard.confirm returned true)
+  }
+
+  claim if Sheet.commit_deletion returned _ {
+    deletion.lacks_only(game, sheet.game, position)
+  } else {
+    identical(sheet, old sheet)
+  }
+
+  // The scorer is asked whenever the foul has no free throws.
+  claim (keyboard.confirm called) == game.log.linked_to(position).is_empty()
 
   voided = deletion.propose(sheet.game, foul)
   say(report.deletion_preview(sheet.game, voided, sheet.game.log.position_of(foul)))

@@ -12,6 +12,12 @@ pub fn propose(game: Game, id: Id<Foul>) -> Game {
   require game.log.has(id)
   proved require game.is_well_formed()
 
+  // A foul can be deleted just when no free throw, cancelled or not, is linked to it.
+  claim succeeds == game.log.linked_to(game.log.position_of(id)).is_empty()
+  claim if succeeds {
+    amendment.is_amended(game, result, id, Charge { ..game.log.foul(id).charge, is_void: true })
+  }
+
   foul = game.log.foul(id)
   count = game.log.free_throws_for(game.log.position_of(id)).size
   if count > 0 { fail HasFreeThrows { label: foul.label, count } }

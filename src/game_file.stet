@@ -124,6 +124,16 @@ fn foul_line(was: Str, foul: Foul) -> Text {
 // Takes one foul's line, with its ending, out of the text that it was read from. Every other line
 // stays as it is.
 pub fn without_foul(text: Str, foul: Foul) -> Text {
+  spec before = text.parts('\n')
+  spec index = foul.at.line - 1
+  claim 0 <= index < before.size
+  claim result
+    == if index + 1 < before.size {
+      (before[..index] + before[index + 1..]).join("\n")
+    } else {
+      before.with_item_at(index, "").join("\n")
+    }
+
   var lines = text.split('\n').map(line => copy line)
   _ = lines.remove(foul.at.line - 1)
 

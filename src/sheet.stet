@@ -113,6 +113,21 @@ pub fn Sheet.commit_free_throws(edit self, take amended: Game, foul: Id<Foul>) {
 pub fn Sheet.commit_deletion(edit self, foul: Id<Foul>) {
   require @game.log.has(foul)
 
+  spec game = (old self).game
+  claim if fails { identical(self, old self) }
+  claim if succeeds { deletion.lacks_only(game, @game, game.log.position_of(foul)) }
+
+  // The one write replaces the text that the scorer was shown with that text less the foul's line.
+  claim never uses files except [replace_text]
+  claim before replace_text(path, was, now) {
+    identical(path, (old self).path)
+      and was == (old self).text
+      and now == game_file.without_foul(was, game.log.foul(foul))
+      and deletion.lacks_only(game, game_file.parse(now), game.log.position_of(foul))
+  }
+
+  claim if succeeds { last replace_text(_, _, now) returned _ and now == @text }
+
   text = game_file.without_foul(@text, @game.log.foul(foul))
   rest = game_file.parse(text) catch _ { panic("the game file loads without the deleted foul") }
   if not deletion.lacks_only(@game, rest, @game.log.position_of(foul)) {
