@@ -1,7 +1,8 @@
 // Takes a foul out of the game, as if it had never been typed.
 import idmap { Id }
 import ./amendment
-import ./events { Charge, Foul, FreeThrow, Play, Stamp, Substitution }
+import ./bonus
+import ./events { Charge, Foul, FreeThrow, Play, Side, Stamp, Substitution }
 import ./game { Game }
 
 // Deleting the foul would leave its free throws with no foul to be linked to.
@@ -27,6 +28,20 @@ pub fn propose(game: Game, id: Id<Foul>) -> Game {
 // True if `after` has all of `before` but the foul at `position`, with the lines below it moved up.
 pub fn lacks_only(before: Game, after: Game, position: Size) -> Bool {
   require position < before.log.fouls().size
+
+  claim if result {
+    after.setup == before.setup and are_alike(after.log.fouls(), other_fouls(before, position))
+  }
+
+  // The harm: a free throw is lost, or passes to another foul.
+  claim if result {
+    after.log.all_free_throws().size == before.log.all_free_throws().size
+      and every index in 0..before.log.all_free_throws().size {
+        before.log.foul_of(index) != position
+          and after.log.fouls()[after.log.foul_of(index)].label
+            == before.log.fouls()[before.log.foul_of(index)].label
+      }
+  }
 
   var fouls = copy before.log.fouls()
   gone = fouls.remove(position).at.line
@@ -57,4 +72,50 @@ fn pairs_up<T>(these: [T], those: [T], is_pair: fn(T, T) -> Bool) -> Bool {
 // Stoppages are numbered again from the times that remain, so the old number says nothing.
 fn moved_up(at: Stamp, gone: Size, stoppage: Size) -> Stamp {
   Stamp { ..at, line: if at.line > gone { at.line - 1 } else { at.line }, stoppage }
+}
+
+spec fn other_fouls(game: Game, position: Size) -> [Foul] {
+  require position < game.log.fouls().size
+
+  game.log.fouls()[..position] + game.log.fouls()[position + 1..]
+}
+
+// True if these are the same fouls in the same order, whichever lines they're on.
+spec fn are_alike(these: [Foul], those: [Foul]) -> Bool {
+  these.size == those.size and every i, foul in these {
+    (foul.label, foul.charge, foul.at.period, foul.at.clock)
+      == (those[i].label, those[i].charge, those[i].at.period, those[i].at.clock)
+  }
+}
+
+// After a deletion, the team fouls, the foul that starts the bonus and what each foul costs are
+// what the other fouls give by themselves.
+pub proof fn counts_as_never_typed(before: Game, after: Game, position: Size) {
+  require position < before.log.fouls().size, lacks_only(before, after, position)
+
+  spec others = other_fouls(before, position)
+  spec limit = before.setup.team_foul_limit
+  claim after.bonus().rulings == bonus.count(others, limit).rulings
+  claim every period: Size, side: Side {
+    after.bonus().tally(period, side) == bonus.count(others, limit).tally(period, side)
+  }
+
+  prove every end in 0..=others.size {
+    every period: Size, side: Side {
+      bonus.team_fouls(after.log.fouls()[..end], period, side)
+        == bonus.team_fouls(others[..end], period, side)
+    }
+  } by {
+    count_alike(after.log.fouls(), others, end)
+  }
+}
+
+proof fn count_alike(these: [Foul], those: [Foul], end: Int) {
+  require are_alike(these, those), 0 <= end <= these.size
+
+  claim every period: Size, side: Side {
+    bonus.team_fouls(these[..end], period, side) == bonus.team_fouls(those[..end], period, side)
+  }
+
+  if end > 0 { count_alike(these, those, end - 1) }
 }
