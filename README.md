@@ -4,7 +4,8 @@ A console for a basketball scorer who learns that a foul was charged to the wron
 was never a foul. Each amendment recounts the team fouls and the bonus, lists the free throws that
 were wrongly awarded or wrongly missed (due, but never given), and asks before it's saved to the game
 file. An amendment that would contradict a later event is refused. The scorer can then cancel the
-wrongly awarded free throws, and record the missed ones when they're shot.
+wrongly awarded free throws, and record the missed ones when they're shot. A foul that was typed by
+mistake can be deleted.
 
 ## Running it
 
@@ -50,6 +51,10 @@ The console shows the game's status, and then takes commands:
 | `fouls [PERIOD]` | lists the fouls, with the free throws due and shot |
 | `points` | shows each team's points from wrongly awarded free throws, its cancelled points and the shots that it's owed |
 | `help`, `quit` | |
+
+`delete` asks and saves as amendments do, and previews what voiding the foul would. Its line then goes
+from the file, and the other fouls keep their labels. It fails for a foul that has any free throw
+recorded, even a cancelled one, since that would be left with no foul. Such a foul can still be voided.
 
 `cancel`, `reinstate` and `shoot` ask and save as amendments do. Amending a foul never cancels or
 reinstates anything. A late free throw goes at the file's end, with a TIME such as `1:15`. It's refused
@@ -137,14 +142,21 @@ Proved, for any game that loads:
   wrongly missed one, and the rest of the list stays as it was. When one of the three is judged,
   the question is asked unless there's nothing to do, or the shooter's team fouled, or the clock has
   passed that time, or the shooter is out.
+- **Deleting.** What's deleted is the foul that the last command line names. When a deletion is judged,
+  the question is asked unless that foul has a free throw. The preview is made from voiding that foul.
 - **Saving.** No file is written except to commit a change that wasn't refused, after a yes. It's the
   game file, and only if it still holds the text that the change was judged on. An amendment rewrites
   only that foul's line, `cancel` and `reinstate` only the lines of its free throws, and `shoot` only
-  adds to the end. From a pipe, only y or yes is a yes.
+  adds to the end. `delete` takes out just that foul's line and its ending. From a pipe, only y or yes
+  is a yes.
 
 Checked on every commit: the new text is read back, and has to give the amended game. It's proved that
 no save skips this check. If it ever failed, the console would stop and leave the file as it was. The
 comparison itself, and that the check always passes, are only tested.
+
+For `delete`, the check is that the game lacks just that foul. It's proved that a game that passes has
+the team fouls, the bonus and the free throws due that the other fouls give by themselves, and that
+every free throw keeps its foul. The rest of that comparison is only tested.
 
 Where the proofs stop, and so what's only tested:
 - **Reading the game file.** The proofs are about the game as it was read. Its events are proved to be
@@ -157,6 +169,8 @@ Where the proofs stop, and so what's only tested:
 - **Printing.** The proofs are about the counts and lists, and not the reports that show them. That
   includes "Committed.", the preview's marks of what's new, which reason a failed command gives, and
   the order and number of times that contradictions are listed.
+- **That a deletion never adds a contradiction,** and that its preview, which is of a void foul, shows
+  what the game is without it.
 - **Points.** The numbers in `points`, and a preview's change in the score.
 - **The layout of a free throw's line,** such as its spacing and its line ending.
 - **The terminal,** including the keys that answer the question, as well as `status`, `fouls`, `help`
@@ -168,5 +182,5 @@ The proofs are about calls that return, so they don't rule out a panic. They tak
 right, including how names are matched in any case.
 
 Generated games and amendments are compared with a slow model of the rules, and so is all that a
-generated session prints and saves, including the commands that put free throws right. A script runs
-the built program on a game of 100,000 fouls, one of which has 100,000 free throws to cancel.
+generated session prints and saves, including deletions and the commands that put free throws right. A
+script runs the built program on a game of 100,000 fouls, one of which has 100,000 free throws to cancel.
