@@ -124,7 +124,8 @@ Proved, for any game that loads:
   of a plain count over the fouls. No bonus state is stored, so each amendment counts again from
   scratch. What a foul costs depends only on that foul and the earlier fouls of its period.
 - **Links.** Every recorded free throw is linked to exactly one foul, and no command removes one or
-  changes its link. Reading a free throw's line links it to the foul that the line names.
+  changes its link, which for `delete` rests on the check below. Reading a free throw's line links it
+  to the foul that the line names.
 - **Wrong free throws.** The list has, foul by foul, just those that were wrongly awarded and those
   that were wrongly missed, each once. A cancelled one counts as never shot.
 - **Contradictions.** Every one of the two kinds is found, and nothing else is. A play at the very
