@@ -118,66 +118,67 @@ nothing recorded earlier in the period, is therefore not seen as a contradiction
 
 ## What's proved, and what's tested
 
+Here an amendment is a `charge`, `kind`, `void` or `restore`, and a change is any command that alters
+the game.
+
 Proved, for any game that loads:
-- **Line endings.** No line has words on both sides of a carriage return, so none hides an event.
-- **The bonus.** The team fouls, the foul that starts the bonus and each foul's free throws are those
-  of a plain count over the fouls. No bonus state is stored, so each amendment counts again from
-  scratch. What a foul costs depends only on that foul and the earlier fouls of its period.
-- **Links.** Every recorded free throw is linked to exactly one foul, and no command removes one or
-  changes its link, which for `delete` rests on the check below. Reading a free throw's line links it
-  to the foul that the line names.
-- **Wrong free throws.** The list has, foul by foul, just those that were wrongly awarded and those
-  that were wrongly missed, each once. A cancelled one counts as never shot.
-- **Contradictions.** Every one of the two kinds is found, and nothing else is. A play at the very
-  time of a player's last foul is never one. Whether the clock ran before a substitution follows from
-  the events' periods and times. A period is taken to start at its first event, if that's on a whole
-  minute.
+- **Line endings.** No line has words on both sides of a carriage return, so no carriage return hides
+  an event.
+- **The bonus.** The team fouls, the foul that starts the bonus and the free throws due are what you'd
+  get by counting the fouls from scratch. What a foul costs depends only on that foul and the earlier
+  fouls of its period.
+- **Links.** Every recorded free throw is linked to exactly one foul, the one that its line names. No
+  command removes a free throw or changes its link. For `delete`, that rests on the check below.
+- **Wrong free throws.** The list has just those that were wrongly awarded or wrongly missed, each once.
+  A cancelled one counts as never shot. Which of the fouled team's players shot isn't judged.
+- **Contradictions.** The two kinds that are described above are always found, and nothing else is. As
+  it says there, a late substitution can pass if nothing earlier in its period is recorded.
 - **Refusals.** An amendment is refused if, and only if, it would add a contradiction that the game
   didn't already have. Voiding a foul is never refused.
-- **Amendments.** What's committed is the change that the last command line asks for, to the foul that
-  it names, and nothing else in the game changes. The preview is made from that same change.
-- **Putting free throws right.** `cancel` cancels just that foul's wrongly awarded free throws,
-  `reinstate` reinstates just its cancelled ones, and `shoot` adds just the one that was typed. No foul
-  or other event changes, and no contradiction is added. The preview is made from that same change.
-  Cancelling takes the foul's wrongly awarded free throws off the list, shooting takes off its first
-  wrongly missed one, and the rest of the list stays as it was. When one of the three is judged,
-  the question is asked unless there's nothing to do, or the shooter's team fouled, or the clock has
-  passed that time, or the shooter is out.
-- **Deleting.** What's deleted is the foul that the last command line names. When a deletion is judged,
-  the question is asked unless that foul has a free throw. The preview is made from voiding that foul.
-- **Saving.** No file is written except to commit a change that wasn't refused, after a yes. It's the
-  game file, and only if it still holds the text that the change was judged on. An amendment rewrites
-  only that foul's line, `cancel` and `reinstate` only the lines of its free throws, and `shoot` only
-  adds to the end. `delete` takes out just that foul's line and its ending. From a pipe, only y or yes
-  is a yes.
+- **Amendments.** The one that's committed is the one that you just typed, and nothing else in the game
+  changes.
+- **Putting free throws right.** `cancel` cancels just that foul's wrongly awarded free throws, and
+  `reinstate` reinstates just its cancelled ones. `shoot` adds just the one that you typed, in place of
+  the foul's first wrongly missed one. None of them changes a foul or another event, or adds a
+  contradiction. `cancel` and `shoot` take what they put right off the list, and leave the rest of it.
+- **Deleting.** The foul that's deleted is the one that you just named.
+- **Being asked.** `cancel`, `reinstate` and `shoot` ask for a yes unless there's nothing to do, or the
+  shooter's team fouled, or the clock has passed that time, or the shooter is out. `delete` asks unless
+  the foul has a free throw.
+- **Previews.** A preview is made from the same change that a yes commits. For `delete`, it's made from
+  voiding that foul.
+- **Saving.** Only the game file is saved, and only after a yes to a change that wasn't refused. From a
+  pipe, only y or yes is a yes. Just before saving, the file is checked to be as it was for the preview.
+- **The file's other lines.** An amendment rewrites only the foul's line, and `delete` takes out only
+  that line and its ending. `cancel` and `reinstate` rewrite only the lines of the foul's free throws.
+  `shoot` only adds to the end. That the right line was found rests on the check below.
 
-Checked on every commit: the new text is read back, and has to give the amended game. It's proved that
-no save skips this check. If it ever failed, the console would stop and leave the file as it was. The
-comparison itself, and that the check always passes, are only tested.
-
-For `delete`, the check is that the game lacks just that foul. It's proved that a game that passes has
-the team fouls, the bonus and the free throws due that the other fouls give by themselves, and that
-every free throw keeps its foul. The rest of that comparison is only tested.
+Checked on every commit: before the new text is saved, it's read back, and has to give the game with
+just that change. If it didn't, the console would stop and leave the file as it was. It's proved that no
+save skips this check. For `delete`, it's also proved that passing it means that the team fouls, the
+bonus and the free throws due are as if the foul had never been typed, and that every free throw keeps
+its foul. The rest of the check, and that it always passes, are only tested.
 
 Where the proofs stop, and so what's only tested:
 - **Reading the game file.** The proofs are about the game as it was read. Its events are proved to be
-  in order. It isn't proved that no line is skipped, that the teams, limits, players, kinds, times,
-  outcomes and cancellations are those that the lines give, or that every valid file loads. Refusing a
-  `#` on a team's line is only tested, and so are each mistake's message and line number, and reading
-  the TIME that's typed for `shoot`.
-- **That a typed change gets its turn.** It's proved that no other change is saved in its place,
-  but not that every one that's typed goes on to be judged.
-- **Printing.** The proofs are about the counts and lists, and not the reports that show them. That
-  includes "Committed.", the preview's marks of what's new, which reason a failed command gives, and
-  the order and number of times that contradictions are listed.
-- **That a deletion never adds a contradiction,** and that its preview, which is of a void foul, shows
-  what the game is without it.
+  in order. It isn't proved that no line is skipped, or that every valid file loads. Nor is it proved
+  that the teams, limits, players, periods, times, labels, kinds, outcomes, `void` and `cancelled` are
+  read as they're written, or that line numbers are right. Refusing a `#` on a team's line, and each
+  mistake's message, are only tested too.
+- **Reading what you type.** The proofs start from a line that has been read. Getting that line from the
+  terminal or a pipe is only tested, and so are Tab, the keys that answer the question, and reading the
+  TIME for `shoot`.
+- **That no command is ignored.** It's proved that no other change is saved in place of yours, but not
+  that the console takes up every one that you type.
+- **Printing.** The proofs are about the counts and lists, and not the text that shows them in `status`,
+  `fouls` and the previews. Nor do they cover "Committed.", the marks of what's new, which reason a
+  failed command gives, or the order of the contradictions and whether one is listed twice.
+- **That a deletion never adds a contradiction,** and that the game afterwards is as its preview showed.
 - **Points.** The numbers in `points`, and a preview's change in the score.
 - **The layout of a free throw's line,** such as its spacing and its line ending.
-- **The terminal,** including the keys that answer the question, as well as `status`, `fouls`, `help`
-  and `quit`, the exit codes, and when the file is loaded again.
-- **Two consoles on one file,** and crashes during a save. Consoles take turns, but an editor doesn't,
-  so what it saves in the instant before a commit replaces the file can be lost.
+- **`help`, `quit` and the exit codes,** and when a changed file is loaded again.
+- **Two consoles on one file,** and crashes during a save. Consoles take turns, but an editor or a feed
+  doesn't, so what it writes in the instant before a commit replaces the file can be lost.
 
 The proofs are about calls that return, so they don't rule out a panic. They take Stet's libraries as
 right, including how names are matched in any case.
