@@ -55,3 +55,51 @@ Each was seen, and could hurt a scorer. README.md or NOTES.md names all but the 
 - Four consoles deleting different fouls at once, 100 times. A foul went just when its console said so.
 - At a terminal: Tab, Up, Ctrl-C, typing ahead, pasting, a command typed at the question, and redirects.
 - Games of 200,000 fouls, in one period and in 200,000. Five commands took under 8 s in all.
+
+## 2027-01-07, a second look, where the review above didn't
+
+No new bug was found. The code hasn't changed since that review, so its bug and its list still stand.
+
+### For the owner to decide
+Each was seen. The numbers go on from the list above.
+
+11. **A foul that's joined to a play's line vanishes, with no warning.** Take the last line feed off
+    examples/final.game, as some editors do, and run `echo '1:00 foul F14 Lee personal' >> game`. The
+    line becomes `1:15 play Diaz jump shot1:00 foul F14 Lee personal`, which is a valid play. The Owls
+    then have 4 fouls and not 5, and the two free throws that the Hawks are owed aren't listed.
+12. **A flagrant foul always costs two free throws,** as README.md says, though FIBA gives three on a
+    missed three-point shot, and one on a basket. After `kind F1 flagrant` on a `shooting3`, the third
+    free throw is listed as wrongly awarded, and `cancel F1` takes its point away.
+13. **A play doesn't show that a player is back on the court.** With `6:00 sub b for a`, `5:00 play a`
+    and no record of a's return, `status` shows no contradiction. Yet charging a foul at 4:00 to a is
+    refused, because a "went off at P1 6:00". README.md says that a play shows a player on the court.
+14. **A piped command can be taken as an answer.** With `void F1` and `void F3` on two lines and no `y`,
+    the second is read as a no, as NOTES.md says. It's never run or mentioned, and the exit code is 0.
+15. **A change can be saved though the console reports a failure.** When the disk failed at a save's last
+    step (the folder's sync), `shoot` said `Error: … the system reported an error`, but the free throw
+    was in the file. Typing it again recorded the foul's second one. That preview did say that the file
+    had changed, and named shot 2. With piped commands and `> /dev/full`, `void F1` and `y` were saved,
+    and the exit code was 101, which README.md doesn't list.
+16. **A name with an invisible mark can't be typed as it's shown.** If the file has `Tran` followed by
+    U+200E, as text pasted from the web can, `charge F13 Tran` says that neither team has that player.
+17. **Tab doesn't offer a foul that was just added to the file** until another command has loaded it.
+18. **With `TERM=dumb`, Ctrl-C at the question ends the console.** Nothing is saved. There's no prompt
+    or Tab either, though the greeting says that Tab completes a word.
+
+### What was tried
+- The words of what's printed, which aren't proved: 50,000 commands in 2,000 random sessions, against a
+  new model. Every line of `status`, `fouls`, the previews and the refusals agreed, apart from spacing,
+  which wasn't compared. That takes in the marks of what's new, who fouls out, the change in the score,
+  and the contradictions' order and line numbers. The file was replaced by another game 3,885 times,
+  between commands or during the question, and was right after every command. None of 2,076 proposed
+  deletions added a contradiction.
+- 950 runs of `void` and `delete` with an I/O error, a full disk, SIGKILL, SIGINT or SIGHUP at one of the
+  system calls that load and save. The file was always the old game or the new one, and the new one
+  whenever "Committed." was printed. A hidden file that was left behind went at the next commit.
+- The file's owner, group, read and write permissions and extended attributes, which a commit keeps. File
+  names of 255 bytes, with a leading dash, or not in UTF-8. Closed input and output, and junk as commands.
+- At a terminal: Tab on Greek, Chinese, German and Turkish names and on 100,000 labels, Ctrl-R, resizing,
+  and Ctrl-Z with an edit of the file during the question. Four signals and a closed terminal, at the
+  prompt and at the question, each ended the console at once and saved nothing.
+- 200,000 substitutions of one player, a refusal of 100,000 lines, a line of 10 MB, a name with 200,000
+  accents, and 4,000 commits in a row. Each took under 3 s.
