@@ -89,6 +89,37 @@ test "a foul behind a carriage return stops the game from loading" with scenario
   })
 }
 
+// The events of a game that starts with this are on line 5 and below.
+const low_limit_heading: Str = """
+  home Hawks Diaz Novak Tran
+  away Owls Lee Kim Moss
+  team-foul-limit 2
+  period 1
+
+  """
+
+test "an event that's joined to a play stops the game from loading" with scenarios {
+  fouls = "9:30 foul F1 Lee personal\n9:00 foul F2 Kim personal\n"
+  and_one = "0:09 foul F1 Lee and-one\n"
+  (events, ending, line) = each(
+    ("{fouls}1:15 play Diaz jump shot1:00 foul F3 Lee personal\n", "\n", 7),
+    ("{and_one}0:09 play Diaz layup 0:03.4 free-throw F1 Diaz made\n", "\r\n", 6),
+  )
+  with_game((low_limit_heading + events).replace("\n", ending), () => {
+    expect run_command("game", input: "fouls\npoints\n")
+      == CommandResult { exit_code: 2, stderr: "fouls: line {line}: two events on one line\n" }
+  })
+}
+
+test "a foul that's joined to the last play during a session is reported" with scenarios {
+  with_game(final.trim_end(), () => {
+    console = start_command("game")
+    enter(console, "fouls", "F13")
+    write_file("game", final.trim_end() + "1:00 foul F14 Lee personal\n")
+    enter(console, "status", "a mistake on line 29: two events on one line\n")
+  })
+}
+
 test "control characters in a name don't reach the terminal" with scenarios {
   text = "home H A\u{1B}\naway O B\nplayer-foul-limit 1\nperiod 1\n1:00 foul F1 A\u{1B} double\n0:59 play A\u{1B}"
   with_game(text, () => {
