@@ -33,6 +33,11 @@ pub fn parse(text: Str) -> Game {
     every line in text.trim_prefix("\u{FEFF}").lines() { shows_as_one_line(line.bytes) }
   }
 
+  // The harm: an event is added to the end of a play's line, and is read as its description.
+  claim if succeeds {
+    every line in text.trim_prefix("\u{FEFF}").lines() { not swallows_event(line.words().list()) }
+  }
+
   // The earliest mistake is reported. A carriage return wins a tie, since it may cause the other.
   stray = stray_return(text)
   game = read_game(text) catch e {
@@ -51,6 +56,14 @@ spec fn shows_as_one_line(line: [u8]) -> Bool {
         every between in first..last { line[between] != '\r' }
       }
     }
+  }
+}
+
+// True if these are a play's words, and an event starts somewhere in its description.
+spec fn swallows_event(words: [Str]) -> Bool {
+  words is [time, "play", ..] and parse_clock(time) is not none and any index in 4..words.size {
+    words[index] is "foul" | "free-throw" | "sub" | "play"
+      and any size: Int { parse_clock(words[index - 1].last_bytes(size)) is not none }
   }
 }
 

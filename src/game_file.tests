@@ -200,6 +200,39 @@ test "a carriage return is reported ahead of the mistakes that it causes, and af
     == "4: neither team has a player called Wu"
 }
 
+test "a play never swallows the next event, whatever its description and that event's time" (
+  description: Text,
+) {
+  time = each("8:00", "08:00", "0:03.4", "00:03.4")
+  event = each("foul F2 Lee personal", "free-throw F1 Lee made", "sub Kim for Lee", "play Diaz")
+  words = description.chars.filter(c => not c.is_space() or c == ' ').map(c => "{c}").join("")
+  play = "9:00 play Kim {words}{each("", " ", "\t")}"
+  expect event_problem("9:41 foul F1 Diaz and-one\n{play}{time} {event}\n")
+    == "5: two events on one line"
+}
+
+test "a description is refused just when a word that ends in a time comes before an event's word" {
+  times: List<Str> = ["1:00", "shot1:00", "0:03.4", "é10:00.5", "100:00", "9:60:30", "#1:00"]
+  others: List<Str> = ["shot", "1:0", "1:60", "1:00.", "1:00.45", "1:00,", "é:00", "100"]
+  events: List<Str> = ["foul", "free-throw", "sub", "play"]
+  first = each(times + others)
+  second = each(events + ["Foul", "fouled", "period", "a foul"])
+  words = "{each("", "a jump ")}{first} {second}{each("", " F1")}"
+  expect event_problem("9:00 play Kim {words}")
+    == if times.has(first) and events.has(second) {
+      "4: two events on one line"
+    } else {
+      "it loads"
+    }
+
+  expect event_problem("# 9:00 play Kim {words}") == "it loads"
+}
+
+test "a player or a foul can be called by a time" {
+  expect problem("home play 1:00 2:00 foul\naway A b\nperiod 1\n9:00 play 1:00 foul") == "it loads"
+  expect problem("home H play\naway A b\nperiod 1\n9:00 foul 1:00 play double") == "it loads"
+}
+
 test "a damaged file loads or is refused, and never panics" (position: u16, new_byte: u8?) {
   var bytes = concat([
     heading,
