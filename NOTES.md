@@ -20,7 +20,8 @@
 6. Nothing changes until I say yes. An amendment then changes only the foul that I amended. `cancel`,
    `reinstate` and `shoot` change only that foul's free throws, and the score as previewed, and never a
    foul, a team foul count or the bonus.
-7. If a game loads, no carriage return has hidden one of its events.
+7. If a game loads, no carriage return has hidden one of its events, and no play has swallowed a whole
+   event.
 8. Cancelling and shooting take off the list of wrong free throws just those that they put right, and
    never add one. A rightly awarded free throw is never cancelled.
 9. After a delete, the team fouls and the bonus are what they'd be if I had never typed that foul.
@@ -49,6 +50,8 @@
 - Events at the same time are in the order of their lines.
 - Only a game file's earliest mistake is reported. A carriage return in the middle of a line comes
   ahead of that line's other mistakes. Line numbers count line feeds alone.
+- "two events on one line" comes after any mistake in that play's own time or player. The word after
+  the time has to be in lower case, as an event's is.
 - Players and foul labels match in any case, and no two players in a game may share a name. Turkish
   I and ı, and İ and i, count as different letters.
 - Appearing means a play, a free throw (even a cancelled one), a foul that counts or coming on. Going

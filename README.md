@@ -95,6 +95,13 @@ A comment needs a line of its own, so a word that's just `#` on a team's line st
 loading. Names such as `#4` are players. Lines end in LF or CR LF, and one with words on both sides of
 a carriage return stops the game from loading too, even if it's a comment.
 
+An event that's appended to a file with no last line ending joins that line, as in
+`1:15 play Diaz jump shot1:00 foul F14 Lee personal`. So a game doesn't load if, after a play's player,
+a word that ends in a time comes just before the word `foul`, `free-throw`, `sub` or `play`. That has
+two limits. An innocent description like that, such as `layup on a 0:03 play`, needs rewording. And
+whatever else is joined to a play or a comment isn't noticed, such as `period 2` after a play, or a foul
+after a comment.
+
 A team is in the bonus once its opponent has `team-foul-limit` fouls in the period. A player is out
 at `player-foul-limit` fouls in the game. Every kind but `bench` counts toward both.
 
@@ -124,6 +131,8 @@ the game.
 Proved, for any game that loads:
 - **Line endings.** No line has words on both sides of a carriage return, so no carriage return hides
   an event.
+- **Joined events.** No play's description has a word that ends in a time just before `foul`,
+  `free-throw`, `sub` or `play`, so none holds a whole event. Reading a time is only tested.
 - **The bonus.** The team fouls, the foul that starts the bonus and the free throws due are what you'd
   get by counting the fouls from scratch. What a foul costs depends only on that foul and the earlier
   fouls of its period.

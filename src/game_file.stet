@@ -82,11 +82,19 @@ fn read_game(text: Str) -> Game {
     every at in result.stamps() { at.line < next_line(text) }
   }
 
+  claim if succeeds {
+    every line in lines_of(text) { not swallows_event(line.words().list()) }
+  }
+
   lines = significant_lines(text)
   first_period = lines.find_where(line => line.words[0] == "period") else lines.size
 
   var heading = Heading {}
-  for line in lines[..first_period] { heading.read(line) }
+  for done, line in lines[..first_period] {
+    invariant every earlier in lines[..done] { not swallows_event(earlier.words) }
+
+    heading.read(line)
+  }
 
   heading_end = lines.get(first_period)?.number else max(text.lines().size, 1)
   var game = Game { setup: heading.finish(heading_end) }, clock = GameClock.new()
@@ -95,6 +103,7 @@ fn read_game(text: Str) -> Game {
     invariant game.is_in_order() and is_filed_by_name(game.setup.players)
     invariant every at: Stamp { game.stamps().has(at) == clock.stamps.has(at) }
     invariant every at in clock.stamps { done > 0 and at.line <= events[done - 1].number }
+    invariant every earlier in lines[..first_period + done] { not swallows_event(earlier.words) }
 
     if line.words[0] == "period" {
       start_period(edit clock, line)
@@ -217,6 +226,10 @@ fn significant_lines(text: Str) -> List<Line> {
   }
 
   claim every line in result { line.number < next_line(text) }
+  claim every line in lines_of(text) {
+    words = line.words().list()
+    words.is_empty() or words[0].starts_with("#") or any kept in result { kept.words == words }
+  }
 
   var lines = List<Line>()
   for index, line in lines_of(text) {
@@ -232,6 +245,8 @@ fn significant_lines(text: Str) -> List<Line> {
 }
 
 fn Heading.read(edit self, line: Line) {
+  claim if succeeds { not swallows_event(line.words) }
+
   match line.words {
     ["home" | "away", ..] if line.words.has("#") =>
       fail line.error("a comment needs a line of its own")
@@ -308,6 +323,8 @@ fn add_event(edit game: Game, line: Line, at: Stamp) {
     }
   }
 
+  claim if succeeds { not swallows_event(line.words) }
+
   // A free throw is linked to the foul that its line names, and the earlier ones keep their links.
   spec shots = (old game).log.all_free_throws().size
   claim every index in 0..shots { game.log.foul_of(index) == (old game).log.foul_of(index) }
@@ -339,7 +356,11 @@ fn add_event(edit game: Game, line: Line, at: Stamp) {
         is_cancelled: line.words.size == 6,
       })
     }
-    ["play", name, ..] => game.plays.push(Play { at, player: player(game, line, name) })
+    ["play", name, ..] => {
+      play = Play { at, player: player(game, line, name) }
+      if has_event(line.words[3..]) { fail line.error("two events on one line") }
+      game.plays.push(play)
+    }
     ["sub", entering, "for", leaving] => {
       enters = player(game, line, entering)
       leaves = player(game, line, leaving)
@@ -355,6 +376,28 @@ fn add_event(edit game: Game, line: Line, at: Stamp) {
     ["sub", ..] => fail line.error("expected TIME sub PLAYER for PLAYER")
     else => fail line.error("expected foul, free-throw, play or sub after the time")
   }
+}
+
+// An event that's added to a file with no last line ending joins its time to the word before it.
+fn has_event(description: [Str]) -> Bool {
+  for index in 1..description.size {
+    if description[index] is "foul" | "free-throw" | "sub" | "play"
+        and ends_in_time(description[index - 1]) {
+      return true
+    }
+  }
+
+  false
+}
+
+fn ends_in_time(word: Str) -> Bool {
+  claim result == any size: Int { parse_clock(word.last_bytes(size)) is not none }
+
+  for size in 1..="10:00.0".size {
+    if parse_clock(word.last_bytes(size)) is not none { return true }
+  }
+
+  false
 }
 
 fn player(game: Game, line: Line, name: Str) -> Player {
