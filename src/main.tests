@@ -120,6 +120,45 @@ test "a foul that's joined to the last play during a session is reported" with s
   })
 }
 
+test "a foul behind an unusual line break stops the game from loading" with scenarios {
+  gap = each("\u{2028}", "\u{2029}", "\u{85}", "\u{B}", "\u{C}")
+  (events, line) = each(
+    ("9:10 play Diaz layup{gap}9:00 foul F1 Diaz personal\n", 5),
+    ("9:30 foul F1 Lee personal\n# timeout{gap}9:00 foul F2 Diaz personal\n", 6),
+  )
+  with_game(low_limit_heading + events, () => {
+    expect run_command("game", input: "fouls\n") == CommandResult {
+      exit_code: 2,
+      stderr: "fouls: line {line}: an unusual line break in the middle of a line\n",
+    }
+  })
+}
+
+test "a game loads with a time in a description, and line breaks that hide nothing" with scenarios {
+  events = """
+    # 9:40 foul F0 Diaz personal
+    9:30 play Diaz draws a foul at 9:30 on a set play
+    9:30 foul F1 Lee personal
+    \u{C}
+    9:10 play Kim layup\u{2028}
+    9:00 foul F2 Kim personal
+
+    """
+  printed = """
+    Period  Team   Fouls  In the bonus
+    1       Hawks  0      after F2 at 9:00
+    1       Owls   2      no
+    No free throw was wrongly awarded or missed.
+    Foul  Time     Player      Kind      Team foul  Due  Shot
+    F1    P1 9:30  Lee (Owls)  personal  1          0    0
+    F2    P1 9:00  Kim (Owls)  personal  2          0    0
+
+    """
+  with_game(low_limit_heading + events, () => {
+    expect run_command("game", input: "fouls\n") == CommandResult { stdout: printed }
+  })
+}
+
 test "control characters in a name don't reach the terminal" with scenarios {
   text = "home H A\u{1B}\naway O B\nplayer-foul-limit 1\nperiod 1\n1:00 foul F1 A\u{1B} double\n0:59 play A\u{1B}"
   with_game(text, () => {
