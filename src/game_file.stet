@@ -30,7 +30,9 @@ pub fn parse(text: Str) -> Game {
 
   // The harm: an editor shows an event on a line of its own, and it's read as part of another.
   claim if succeeds {
-    every line in text.trim_prefix("\u{FEFF}").lines() { shows_as_one_line(line.bytes) }
+    every line in text.trim_prefix("\u{FEFF}").lines() {
+      shows_as_one_line(line.bytes) and is_unbroken(line.char_list())
+    }
   }
 
   // The harm: an event is added to the end of a play's line, and is read as its description.
@@ -57,6 +59,23 @@ spec fn shows_as_one_line(line: [u8]) -> Bool {
       }
     }
   }
+}
+
+// The same, in an editor that breaks lines wherever else Unicode does.
+spec fn is_unbroken(line: [Char]) -> Bool {
+  every last in 0..line.size {
+    every first in 0..last {
+      if is_in_a_word(line[first]) and is_in_a_word(line[last]) {
+        every between in first..last {
+          line[between] is not '\u{B}' | '\u{C}' | '\u{85}' | '\u{2028}' | '\u{2029}'
+        }
+      }
+    }
+  }
+}
+
+spec fn is_in_a_word(c: Char) -> Bool {
+  c is not ' ' | '\t'..='\r' | '\u{85}' | '\u{2028}' | '\u{2029}'
 }
 
 // True if these are a play's words, and an event starts somewhere in its description.

@@ -200,6 +200,39 @@ test "a carriage return is reported ahead of the mistakes that it causes, and af
     == "4: neither team has a player called Wu"
 }
 
+const unusual_breaks: List<Text> = ["\u{B}", "\u{C}", "\u{85}", "\u{2028}", "\u{2029}"]
+
+const broken = "an unusual line break in the middle of a line"
+
+test "no unusual line break hides a line, whatever is above it" {
+  gap = each("", " ", "\u{2029}") + each(unusual_breaks) + each("", "\t")
+  lines = sample.filter(line => not line.is_empty())
+  for below in 1..lines.size {
+    text = lines[..below].join("\n") + gap + lines[below..].join("\n")
+    expect problem(text) == "{below}: {broken}"
+  }
+}
+
+test "a comment is refused just when it has a word after an unusual line break" (picks: List<u8>) {
+  pieces = unusual_breaks + [" ", "\t", "a", "é", "\u{2026}", "\u{145}"]
+  chosen = picks.map(pick => Int(pick) % pieces.size)
+  first_break = chosen.find_where(index => index < 5) else chosen.size
+  is_refused = chosen[first_break..].any(index => index > 6)
+  comment = "{each("", "\u{C} ")}#" + chosen.map(index => copy pieces[index]).join("")
+  expect problem("\u{FEFF}{comment}\r\n{heading}")
+    == if is_refused { "1: {broken}" } else { "it loads" }
+}
+
+test "an unusual line break is reported after a carriage return, and ahead of its line's mistakes" {
+  gap = each(unusual_breaks)
+  stray = "a carriage return in the middle of a line"
+  expect event_problem(each("# a{gap}b\rc", "# a\rb{gap}c", "# a{gap}\rb")) == "4: {stray}"
+  expect event_problem("# a{gap}b\n# c\rd") == "4: {broken}"
+  expect event_problem("# a\rb\n# c{gap}d") == "4: {stray}"
+  expect event_problem("1:00 play Wu{gap}1:00 play Kim") == "4: {broken}"
+  expect event_problem("1:00 play Wu\n# a{gap}b") == "4: neither team has a player called Wu"
+}
+
 test "a play never swallows the next event, whatever its description and that event's time" (
   description: Text,
 ) {
