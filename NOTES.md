@@ -20,8 +20,8 @@
 6. Nothing changes until I say yes. An amendment then changes only the foul that I amended. `cancel`,
    `reinstate` and `shoot` change only that foul's free throws, and the score as previewed, and never a
    foul, a team foul count or the bonus.
-7. If a game loads, no carriage return has hidden one of its events, and no play has swallowed a whole
-   event.
+7. If a game loads, no line break has hidden one of its events, and no play has swallowed a whole event.
+   A line break is a carriage return, a vertical tab, a form feed, U+0085, U+2028 or U+2029.
 8. Cancelling and shooting take off the list of wrong free throws just those that they put right, and
    never add one. A rightly awarded free throw is never cancelled.
 9. After a delete, the team fouls and the bonus are what they'd be if I had never typed that foul.
@@ -49,7 +49,10 @@
   asked on the screen. `| tee file` shows both.
 - Events at the same time are in the order of their lines.
 - Only a game file's earliest mistake is reported. A carriage return in the middle of a line comes
-  ahead of that line's other mistakes. Line numbers count line feeds alone.
+  first, then an unusual line break, and then that line's other mistakes. Line numbers count line feeds
+  alone. A no-break space counts as a word.
+- If a team's line ends in an unusual line break, its last player's name is saved without that. A name
+  that's nothing else is saved as a no-break space, which matches it.
 - "two events on one line" comes after any mistake in that play's own time or player. The word after
   the time has to be in lower case, as an event's is.
 - Players and foul labels match in any case, and no two players in a game may share a name. Turkish

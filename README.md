@@ -92,8 +92,9 @@ foul, and is still an appearance by its shooter. Otherwise it counts as never sh
 as wrong, isn't in the `Shot` column, and fills none of the places due.
 
 A comment needs a line of its own, so a word that's just `#` on a team's line stops the game from
-loading. Names such as `#4` are players. Lines end in LF or CR LF, and one with words on both sides of
-a carriage return stops the game from loading too, even if it's a comment.
+loading. Names such as `#4` are players. Lines end in LF or CR LF. One with words on both sides of
+another line break stops the game from loading too, even if it's a comment. Those breaks are a carriage
+return, a vertical tab, a form feed, U+0085, U+2028 and U+2029.
 
 An event that's appended to a file with no last line ending joins that line, as in
 `1:15 play Diaz jump shot1:00 foul F14 Lee personal`. So a game doesn't load if, after a play's player,
@@ -129,8 +130,8 @@ Here an amendment is a `charge`, `kind`, `void` or `restore`, and a change is an
 the game.
 
 Proved, for any game that loads:
-- **Line endings.** No line has words on both sides of a carriage return, so no carriage return hides
-  an event.
+- **Line endings.** No line has words on both sides of any of the six line breaks above, so none of them
+  hides an event.
 - **Joined events.** No play's description has a word that ends in a time just before `foul`,
   `free-throw`, `sub` or `play`, so none holds a whole event. Reading a time is only tested.
 - **The bonus.** The team fouls, the foul that starts the bonus and the free throws due are what you'd

@@ -40,8 +40,8 @@ pub fn parse(text: Str) -> Game {
     every line in text.trim_prefix("\u{FEFF}").lines() { not swallows_event(line.words().list()) }
   }
 
-  // The earliest mistake is reported. A carriage return wins a tie, since it may cause the other.
-  stray = stray_return(text)
+  // The earliest mistake is reported. A line break wins a tie, since it may cause the other.
+  stray = stray_break(text)
   game = read_game(text) catch e {
     fail if stray is some(bad) and bad.line <= e.line { bad } else { e }
   }
@@ -86,14 +86,38 @@ spec fn swallows_event(words: [Str]) -> Bool {
   }
 }
 
-// Finds the first line that has words on both sides of a carriage return.
-fn stray_return(text: Str) -> BadLine? {
-  claim (result is none)
-    == every line in text.trim_prefix("\u{FEFF}").lines() { shows_as_one_line(line.bytes) }
+// Finds the first line that has words on both sides of a line break.
+fn stray_break(text: Str) -> BadLine? {
+  claim (result is none) == every line in text.trim_prefix("\u{FEFF}").lines() {
+    shows_as_one_line(line.bytes) and is_unbroken(line.char_list())
+  }
 
-  index = try lines_of(text).find_where(line => line.trim().has('\r'))
-  BadLine { line: index + 1, message: "a carriage return in the middle of a line" }
+  lines = lines_of(text)
+  index = try lines.find_where(line => has_stray_return(line) or has_unusual_break(line))
+  what = if has_stray_return(lines[index]) { "a carriage return" } else { "an unusual line break" }
+  BadLine { line: index + 1, message: "{what} in the middle of a line" }
 }
+
+fn has_stray_return(line: Str) -> Bool {
+  claim result == not shows_as_one_line(line.bytes)
+
+  line.trim().has('\r')
+}
+
+fn has_unusual_break(line: Str) -> Bool {
+  claim result == not is_unbroken(line.char_list())
+
+  if not line.chars.any(is_unusual_break) { return false }  // Most lines need no list.
+
+  chars = line.char_list()
+  first = chars.find_where(c => not is_blank(c)) else return false
+  last = chars.find_last_where(c => not is_blank(c)) else panic("the line has a word")
+  chars[first..last].any(is_unusual_break)
+}
+
+fn is_blank(c: Char) -> Bool { c is ' ' | '\t' | '\n' | '\r' or is_unusual_break(c) }
+
+fn is_unusual_break(c: Char) -> Bool { c is '\u{B}' | '\u{C}' | '\u{85}' | '\u{2028}' | '\u{2029}' }
 
 fn read_game(text: Str) -> Game {
   claim if succeeds { result.is_well_formed() }
@@ -159,7 +183,14 @@ fn foul_line(was: Str, foul: Foul) -> Text {
   time = was.words().first() else panic("a foul's line starts with its time")
   void = if foul.charge.is_void { " void" } else { "" }
   ending = if was.ends_with("\r") { "\r" } else { "" }
-  "{time} foul {foul.label} {foul.charge.player.name} {foul.charge.kind.word}{void}{ending}"
+  "{time} foul {foul.label} {written(foul.charge.player)} {foul.charge.kind.word}{void}{ending}"
+}
+
+// The last name on a team's line may end in line breaks, which can't go in the middle of a line.
+// Names match without them, and one that has nothing else matches a no-break space.
+fn written(player: Player) -> Str {
+  name = unicode.trim_where(player.name, is_unusual_break)
+  if name.is_empty() { "\u{A0}" } else { name }
 }
 
 // Takes one foul's line, with its ending, out of the text that it was read from. Every other line
@@ -234,7 +265,7 @@ pub fn with_late_shot(text: Str, label: Str, shot: FreeThrow) -> Text {
   ending = if whole_lines.ends_with("\r") { "\r\n" } else { "\n" }
   gap = if text.ends_with("\n") { "" } else if text.ends_with("\r") { "\n" } else { ending }
   outcome = if shot.is_made { "made" } else { "missed" }
-  "{text}{gap}{time_text(shot.at.clock)} free-throw {label} {shot.shooter.name} {outcome}{ending}"
+  "{text}{gap}{time_text(shot.at.clock)} free-throw {label} {written(shot.shooter)} {outcome}{ending}"
 }
 
 fn lines_of(text: Str) -> List<Str> { text.trim_prefix("\u{FEFF}").lines() }

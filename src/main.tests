@@ -159,6 +159,18 @@ test "a game loads with a time in a description, and line breaks that hide nothi
   })
 }
 
+test "a player whose name ends in a line break can be charged, and can shoot" with scenarios {
+  gap = each("\u{2028}", "\u{B}\u{85}")
+  (listed, typed, saved) = each(("Lee{gap}", "lee", "Lee"), (copy gap, gap, "\u{A0}"))
+  heading = "home Hawks Diaz\naway Owls Kim {listed}\nperiod 1\n9:00 foul F1 Diaz and-one\n"
+  with_game("{heading}8:00 foul F2 Kim personal\n", () => {
+    input = "charge F2 {typed}\ny\nshoot F1 {typed} made 7:00\ny\n"
+    expect run_command("game", input: input).exit_code == 0
+    expect read_file("game")
+      == "{heading}8:00 foul F2 {saved} personal\n7:00 free-throw F1 {saved} made\n"
+  })
+}
+
 test "control characters in a name don't reach the terminal" with scenarios {
   text = "home H A\u{1B}\naway O B\nplayer-foul-limit 1\nperiod 1\n1:00 foul F1 A\u{1B} double\n0:59 play A\u{1B}"
   with_game(text, () => {

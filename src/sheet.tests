@@ -40,6 +40,10 @@ test "a text that differs in any part, or doesn't load, doesn't read as the game
 // The first word of `text`, or else one that the format gives a meaning of its own.
 fn odd_word(text: Str, other: Str) -> Text { text.words().first() else other }
 
+fn is_unusual_break(c: Char) -> Bool { Int(c) is 0xB | 0xC | 0x85 | 0x2028 | 0x2029 }
+
+fn has_break(text: Str) -> Bool { text.chars.any(is_unusual_break) }
+
 // A commit panics if this doesn't hold, so no file that loads may break it.
 test "a rewritten foul reads back, whatever its words, spacing and line endings" (
   label_text: Text,
@@ -52,23 +56,28 @@ test "a rewritten foul reads back, whatever its words, spacing and line endings"
   gap = [" ", "\t", " \r ", "\u{C}"][layout.1 % 4]
   ending = ["\n", "\r\n", " \r\r\n", "\n\n", "\n\r"][layout.2 % 5]
   last = ["", "\r", "\n", "\n0:00 play Diaz"][layout.3 % 4]
-  name = odd_word(name_text, "void")
+  name = odd_word(name_text, "void") + each("", "\u{2028}")
+  label = odd_word(label_text, "#")
   text = "{start}home H Diaz{ending}away A {name}{ending}period 1{ending}"
-    + ["", "00:03.4", "foul", odd_word(label_text, "#"), "diaz", "personal", "void"].join(gap)
+    + ["", "00:03.4", "foul", label, "diaz", "personal", "void"].join(gap)
     + last
   var game = game_file.parse(text) catch e {
-    if name == "#" {
+    if has_break(unicode.trim_where("A {name}", is_unusual_break)) {
+      expect e.message == "an unusual line break in the middle of a line"
+    } else if name == "#" {
       expect e.message == "a comment needs a line of its own"
     } else if unicode.name_key(name) == "diaz" {
       expect e.message.starts_with("there are two players called")
+    } else if gap.has('\r') {
+      expect e.message == "a carriage return in the middle of a line"
     } else {
-      expect gap.has('\r') and e.message == "a carriage return in the middle of a line"
+      expect has_break(gap + label) and e.message == "an unusual line break in the middle of a line"
     }
 
     return
   }
 
-  expect not gap.has('\r')
+  expect not gap.has('\r') and not has_break(gap + label)
   id = game.log.find(game.log.fouls()[0].label) else panic("the game has that foul")
   game.log.set_charge(id, Charge { player: Player { name, side: :away }, kind, is_void })
   expect reads_as(game_file.with_foul(text, game.log.foul(id)), game)
@@ -85,7 +94,7 @@ test "cancelled, late and reinstated free throws read back, whatever the words a
     "away A {word}",
     "period 1",
     "0:03.4 foul {word} Diaz shooting2",
-    "00:03.4\tfree-throw {word} diaz\u{C}made",
+    "\u{C}00:03.4\tfree-throw {word} diaz made\u{C}",
   ].join(ending) + last
   var game = game_file.parse(text)
   id = game.log.find(word) else panic("the game has that foul")
