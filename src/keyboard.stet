@@ -41,6 +41,13 @@ pub fn confirm(question: Str) -> Bool {
     confirm_plainly returned true or prompt.confirm returned true
   }
 
+  // The harm: a piped command is used up as the answer, and the question ends as if all were well.
+  claim if succeeds {
+    every read_plain_line returned line {
+      (line else "").trim().lower_ascii() is "y" | "yes" | "n" | "no" | ""
+    }
+  }
+
   if not is_interactive() { return confirm_plainly(question) }
 
   terminal.prompt(screen => with ScreenIo = screen {

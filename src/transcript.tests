@@ -2,7 +2,8 @@
 // are separated by one space, since report.tests covers the layout.
 import ./model { Call, Contradiction, Edit, Fix, Name, Row, Step, Wrong }
 
-pub type Answer = yes | no
+// A scorer who forgets to answer goes on to another command.
+pub type Answer = yes | no | forgotten
 
 pub type Request = amend(Edit) | fix(Fix) | delete
 
@@ -42,9 +43,15 @@ pub fn expected(script: Script) -> Session {
       }
       :asks(lines, proposed) => {
         session.output.append(lines + ["Commit this amendment? [y/N]"])
-        session.input.add("{answer.name}\n")
-        session.output.push(if answer == :yes { "Committed." } else { "Not committed." })
+        session.input.add("{if answer == :forgotten { line } else { answer.name }}\n")
+        session.output.push(match answer {
+          :yes => "Committed."
+          :no => "Not committed."
+          :forgotten => "Not committed, because \"{line}\" isn't y or n. That line wasn't run."
+        })
+
         if answer == :yes { rows = proposed }
+        if answer == :forgotten { session.exit_code = 1 }
       }
     }
   }
