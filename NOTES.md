@@ -27,6 +27,7 @@
 9. After a delete, the team fouls and the bonus are what they'd be if I had never typed that foul.
 10. Nothing is deleted until I say yes, and then only the foul that I named. Its line goes, with its
     line ending, and every other line stays as it was, byte for byte.
+11. No piped command is dropped as an answer without my being told.
 
 ## Other rules
 - The counts are FIBA's: a team may commit four fouls in a period before a personal foul costs two
@@ -76,5 +77,6 @@
   reinstating leave the rest of a free throw's line as it was, spacing included.
 - A game file that something else changes is loaded again at the next command. If it changes while the
   question is open, the amendment isn't committed.
-- From a pipe, any answer but y or yes is a no. So are Ctrl-C and the end of the input at a terminal.
+- At a terminal, Ctrl-C and the end of the input are a no. One that can't draw (`TERM=dumb`) reads
+  answers as from a pipe.
 - The history of typed lines lasts for one session.

@@ -62,8 +62,10 @@ if its shooter's team fouled, if it has more time left than the last period's la
 shooter has fouled out. A free throw's point belongs to its shooter's team.
 
 At a terminal, Tab completes commands, fouls, players, kinds and outcomes, and Up recalls earlier lines.
-Commands can also be piped in, with each answer on a line of its own. The exit code is then 1 if a
-command failed or was refused. It's 2 if the game can't be loaded.
+Commands can also be piped in, with each answer on a line of its own. There y or yes commits, and n, no,
+a blank line or the input's end is a no, in any case and with any spaces around it. Any other line is
+quoted back, isn't run, and counts as a failed command. With piped commands, the exit code is 1 if one
+failed or was refused. It's 2 if the game can't be loaded.
 
 A commit replaces the game file with a new one, so an event that another program adds during the
 commit can be lost, with no warning. A program that holds the file open, as `feed >> game` does, goes
@@ -159,6 +161,8 @@ Proved, for any game that loads:
   voiding that foul.
 - **Saving.** Only the game file is saved, and only after a yes to a change that wasn't refused. From a
   pipe, only y or yes is a yes. Just before saving, the file is checked to be as it was for the preview.
+- **Piped answers.** A line that comes where an answer is due, and isn't a yes, a no or blank, always
+  makes the command fail. The message that quotes it is only tested.
 - **The file's other lines.** An amendment rewrites only the foul's line, and `delete` takes out only
   that line and its ending. `cancel` and `reinstate` rewrite only the lines of the foul's free throws.
   `shoot` only adds to the end. That the right line was found rests on the check below.

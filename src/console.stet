@@ -10,7 +10,7 @@ import ./conflicts
 import ./deletion { HasFreeThrows }
 import ./events { Foul }
 import ./game_file { BadLine }
-import ./keyboard { Keyboard }
+import ./keyboard { Keyboard, NotAnAnswer }
 import ./remedy { Obstacle, Remedy }
 import ./report
 import ./sheet { ChangedMeanwhile, Sheet }
@@ -45,11 +45,16 @@ pub fn run(edit sheet: Sheet) -> Bool {
       and commands.asks_to_delete(shown.game, line, foul)
   }
 
+  // A line that was used up as an answer, and wasn't one, counts as a failed command.
+  claim if succeeds and result { keyboard.confirm never failed _ }
+
   say(report.status(sheet.game))
   if keyboard.is_interactive() { say("Type help for the commands. Tab completes a word.") }
 
   var keys = Keyboard.new(), is_clean = true
   while keys.read_command(typed => commands.complete(sheet.game, typed)) is some(line) {
+    invariant if is_clean { keyboard.confirm never failed _ }
+
     next = run_line(edit sheet, line) catch e {
       is_clean = false
       say(match e {
@@ -59,6 +64,8 @@ pub fn run(edit sheet: Sheet) -> Bool {
         Refusal(refused) => report.refusal(sheet.game, refused.conflicts)
         Obstacle(why) => report.obstacle(sheet.game, why)
         HasFreeThrows(foul) => report.undeletable(foul)
+        NotAnAnswer(other) =>
+          "Not committed, because \"{other.line}\" isn't y or n. That line wasn't run."
         ChangedMeanwhile(_) =>
           "Not committed, because the game file changed meanwhile. Enter the amendment again."
         system.FsError(reason) => "Error: {reason}"
@@ -78,6 +85,8 @@ pub fn run(edit sheet: Sheet) -> Bool {
 type Next = go_on | stop
 
 fn run_line(edit sheet: Sheet, line: Str) -> Next {
+  claim if succeeds { keyboard.confirm never failed _ }
+
   if commands.needs_game(line) and sheet.refresh() {
     say("The game file has changed, and was loaded again.")
   }
@@ -126,6 +135,8 @@ fn amend(edit sheet: Sheet, foul: Id<Foul>, change: Change) {
       and last say(said) returned _
       and said == text
   }
+
+  claim if succeeds { keyboard.confirm never failed _ }
 
   // A yes is always acted on, and nothing changes without one.
   claim if succeeds {
@@ -190,6 +201,8 @@ fn put_right(edit sheet: Sheet, foul: Id<Foul>, how: Remedy) {
       and said == text
   }
 
+  claim if succeeds { keyboard.confirm never failed _ }
+
   // A yes is always acted on, and nothing changes without one.
   claim if succeeds {
     (Sheet.commit_free_throws returned _) == (keyboard.confirm returned true)
@@ -237,6 +250,8 @@ fn delete(edit sheet: Sheet, foul: Id<Foul>) {
       and last say(said) returned _
       and said == text
   }
+
+  claim if succeeds { keyboard.confirm never failed _ }
 
   // A yes is always acted on, and nothing changes without one.
   claim if succeeds {

@@ -32,6 +32,9 @@ pub fn Keyboard.read_command(edit self, complete: fn(Str) -> Completions) -> Tex
   }
 }
 
+// A plain line that came where a yes or a no was due, without the spaces around it.
+pub data NotAnAnswer { line: Text }
+
 // Ctrl-C and the end of the input are a no. Fails with Interrupted if a signal is ending the
 // program.
 pub fn confirm(question: Str) -> Bool {
@@ -69,7 +72,17 @@ fn confirm_plainly(question: Str) -> Bool {
       == (last read_plain_line returned some(answer) and answer.trim().lower_ascii() is "y" | "yes")
   }
 
+  claim if fails NotAnAnswer(other) {
+    last read_plain_line returned some(answer)
+      and other.line == answer.trim()
+      and other.line.lower_ascii() is not "y" | "yes" | "n" | "no" | ""
+  }
+
   Console.print("{question} [y/N]")
   answer = read_plain_line() else return false
-  answer.trim().lower_ascii() is "y" | "yes"
+  match answer.trim().lower_ascii() {
+    "y" | "yes" => true
+    "n" | "no" | "" => false
+    else => fail NotAnAnswer { line: answer.trim() }
+  }
 }

@@ -255,9 +255,15 @@ test "an amendment is shown, confirmed and saved" with scenarios {
 
 test "without a yes, nothing changes" with scenarios {
   with_game(final, () => {
-    answer = each("n", "", "yep", "void F1")
+    (answer, said) = each(
+      ("n", "Not committed."),
+      ("", "Not committed."),
+      ("yep", "Not committed, because \"yep\" isn't y or n. That line wasn't run."),
+      ("void F1", "Not committed, because \"void F1\" isn't y or n. That line wasn't run."),
+      ("\tVoid  F1 \r", "Not committed, because \"Void  F1\" isn't y or n. That line wasn't run."),
+    )
     expect run_command("game", input: "void F3\n{answer}\nstatus\n").stdout
-      .ends_with("Not committed.\n{opening}")
+      .ends_with("{said}\n{opening}")
     expect run_command("game", input: "void F3\n").stdout.ends_with("Not committed.\n")
     expect read_file("game") == final
   })
@@ -586,6 +592,8 @@ test "a signal ends a console that's waiting for a command" with scenarios {
 test "a terminal that can't draw gets plain lines" with scenarios {
   with_game(final, () => {
     console = start_command("TERM=dumb game", has_terminal: true)
+    enter(console, "void F3", "[y/N]")
+    enter(console, "void F4", "That line wasn't run.")
     enter(console, "void F3", "[y/N]")
     enter(console, "y", "Committed.")
   })
