@@ -1636,3 +1636,18 @@ test "n, no, a blank line and the input's end are a plain no" with scenarios {
     expect read_file("game") == text.replace("F1 Diaz personal", "F1 Diaz personal void")
   })
 }
+
+const unsynced = "Committed, but the disk reported an error, so a power cut could undo it."
+
+test "a free throw that's saved though the folder's sync fails is reported as committed"
+    with scenarios {
+  with_game(three_wrongs, () => {
+    console = start_command("game")
+    enter(console, "shoot F3 Lee made 1:15", "[y/N]")
+    scenarios.set_disk_fault(:error_after(1), checks_next_run: false)
+    enter(console, "y", unsynced)
+    enter(console, "shoot F3 Lee made 1:15", "F3 has no wrongly missed free throw.")
+    expect console.stdout().ends_with("[y/N]\n{unsynced}\nF3 has no wrongly missed free throw.\n")
+    expect read_file("game") == three_wrongs + "1:15 free-throw F3 Lee made\n"
+  })
+}
