@@ -1651,3 +1651,84 @@ test "a free throw that's saved though the folder's sync fails is reported as co
     expect read_file("game") == three_wrongs + "1:15 free-throw F3 Lee made\n"
   })
 }
+
+// One command for each way of saving, with the file that it makes of `three_wrongs`.
+const changes: List<(Text, Text)> = [
+  ("void F3", three_wrongs.replace("F3 Diaz and-one", "F3 Diaz and-one void")),
+  ("cancel F1", three_wrongs.replace("Lee made", "Lee made cancelled")),
+  ("reinstate F2", three_wrongs.replace(" cancelled", "")),
+  ("shoot F3 Lee made 1:15", three_wrongs + "1:15 free-throw F3 Lee made\n"),
+  ("delete F3", three_wrongs.replace("7:00 foul F3 Diaz and-one\n", "")),
+]
+
+// More than a save makes, as the first test below checks.
+const disk_calls = 32
+
+// Says yes while the disk fails one call, after letting some through, and returns the reply.
+fn reply_with_failed_call(console: scenarios.HostProcess, passed: Int) -> Text {
+  scenarios.main_host().edit_disk(disk => { disk.failing_calls = [passed] })
+  printed = console.stdout().size
+  enter(console, "y", "\n")
+  is_unmet = scenarios.main_host().edit_disk(disk => replace(edit disk.failing_calls, []).size > 0)
+  expect is_unmet or passed < disk_calls
+  console.stdout()[printed..].trim_end()
+}
+
+test "whichever call of a save fails, the console says Committed just when the file has the change"
+    with scenarios {
+  set_time_limit(120s)
+  (line, changed) = each(changes)
+  passed = each(0..=disk_calls)
+  with_game(three_wrongs, () => {
+    console = start_command("game")
+    enter(console, line, "[y/N]")
+    reply = reply_with_failed_call(console, passed)
+    if read_file("game") == changed {
+      expect reply == "Committed." or reply == unsynced
+    } else {
+      expect reply.starts_with("Error: ") and read_file("game") == three_wrongs
+    }
+
+    // The next command goes on from what the file holds.
+    console.type_text("status\nquit\n")
+    expect console.wait_for_exit(1s) == if reply == "Committed." { 0 } else { 1 }
+    expect console.stdout().ends_with("{reply}\n{run_command("game").stdout}")
+  })
+}
+
+test "a failed save doesn't take another scorer's same change for its own" with scenarios {
+  set_time_limit(120s)
+  (line, changed) = each(changes)
+  passed = each(0..=disk_calls)
+  with_game(three_wrongs, () => {
+    console = start_command("game")
+    enter(console, line, "[y/N]")
+    expect run_command("game", input: "{line}\ny\n").exit_code == 0
+    reply = reply_with_failed_call(console, passed)
+    expect reply.starts_with("Error: ") or reply.contains("changed meanwhile")
+    expect read_file("game") == changed
+  })
+}
+
+test "a save that's slow to fail is reported rightly, though the file changes again meanwhile"
+    with scenarios {
+  (line, changed) = each(changes)
+  is_saved = each(true, false)
+  with_game(three_wrongs, () => {
+    console = start_command("game")
+    enter(console, line, "[y/N]")
+    scenarios.set_disk_fault(:slow(5s), checks_next_run: false)
+    scenarios.main_host().edit_disk(disk => {
+      disk.syncs_before_failure = if is_saved { 1 } else { 0 }
+    })
+
+    console.type_text("y\n")
+    scenarios.wait(if is_saved { 7s } else { 2s })
+    text = if is_saved { changed } else { three_wrongs }
+    expect read_file("game") == text and console.stdout().ends_with("[y/N]\n")
+
+    write_file("game", each(text + "0:30 play Lee\n", text.replace("F1 Diaz", "F1 Lee")))
+    reply = if is_saved { unsynced } else { "Error: \"game\": the system reported an error" }
+    expect becomes_true(10s, () => console.stdout().ends_with("[y/N]\n{reply}\n"))
+  })
+}
