@@ -6,6 +6,10 @@
   loads. Rule 5 forbids that, and forbids removing or relinking them too. So `delete` fails for such a
   foul, even if it's void and they're all cancelled. It can still be voided. If a foul was typed twice
   and both copies have free throws, taking one out needs an edit of the file.
+- **What should the console say if a save fails and the file can't be read either?** Reading it is the
+  only way that it has to tell whether the change was made. So it says "Error", as for any other failed
+  save, though the change may be there, against rule 12. The next command that can read the file says
+  that it has changed.
 
 ## Rules that must always hold
 1. After any amendment, the team fouls and the bonus are what I'd get by counting the amended events
@@ -28,6 +32,7 @@
 10. Nothing is deleted until I say yes, and then only the foul that I named. Its line goes, with its
     line ending, and every other line stays as it was, byte for byte.
 11. No piped command is dropped as an answer without my being told.
+12. After a yes, the console says "Committed" just when it has put the change in the file.
 
 ## Other rules
 - The counts are FIBA's: a team may commit four fouls in a period before a personal foul costs two
@@ -43,6 +48,8 @@
   out at the buzzer may be replaced then. README.md gives the limit of this.
 - A commit replaces the file, so that a crash can't leave half a game. What another program adds can
   be lost, as README.md says.
+- After a failed save, the file holds the change if it has gained and lost the lines that the change
+  would, whatever else has changed in it. The same change by someone else, before the yes, doesn't count.
 - A free throw's time isn't judged, so one in a later period than its foul can stand.
 - Undoing an amendment that removed a contradiction would add one, so it's refused, and takes an edit
   of the file.

@@ -71,6 +71,11 @@ A commit replaces the game file with a new one, so an event that another program
 commit can be lost, with no warning. A program that holds the file open, as `feed >> game` does, goes
 on writing to the old one, and all that it adds from then on is lost.
 
+If a save fails, the console reads the file again. If the change is there, as when the disk fails at the
+last step, it says "Committed, but the disk reported an error, so a power cut could undo it." That counts
+as a failed command, and later commands see the change. If the file can't be read either, the console
+reports the error, so look at `status` or `fouls` before you enter the command again.
+
 ## The game file
 
     # A line that starts with # is a comment. The limits are optional, and these are the defaults.
@@ -161,6 +166,9 @@ Proved, for any game that loads:
   voiding that foul.
 - **Saving.** Only the game file is saved, and only after a yes to a change that wasn't refused. From a
   pipe, only y or yes is a yes. Just before saving, the file is checked to be as it was for the preview.
+- **Failed saves.** A save counts as safe just when replacing the file succeeded. Otherwise it counts
+  as made only if the file was read again and the change was found. Finding it is only tested, with each
+  of a save's calls to the disk failing in turn.
 - **Piped answers.** A line that comes where an answer is due, and isn't a yes, a no or blank, always
   makes the command fail. The message that quotes it is only tested.
 - **The file's other lines.** An amendment rewrites only the foul's line, and `delete` takes out only

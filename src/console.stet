@@ -13,36 +13,14 @@ import ./game_file { BadLine }
 import ./keyboard { Keyboard, NotAnAnswer }
 import ./remedy { Obstacle, Remedy }
 import ./report
-import ./sheet { ChangedMeanwhile, Sheet }
+import ./sheet { ChangedMeanwhile, Saved, Sheet }
 
 // Runs commands until the scorer quits or the input ends. Returns false if any of them failed.
 pub fn run(edit sheet: Sheet) -> Bool {
-  claim never uses files except [files.read, amend, put_right, delete]
-
-  // Whatever is saved is the amendment that the last typed line asks for.
-  claim before Sheet.commit(shown, amended, foul) {
-    last Keyboard.read_command returned some(line) and any change: Change {
-      commands.asks_for(shown.game, line, foul, change)
-        and shown.game.log.has(foul)
-        and amendment.is_amended(
-          shown.game,
-          amended,
-          foul,
-          change.applied_to(shown.game.log.foul(foul).charge),
-        )
-    }
-  }
-
-  claim before Sheet.commit_free_throws(shown, amended, foul) {
-    last Keyboard.read_command returned some(line) and any how: Remedy {
-      commands.asks_for_remedy(shown.game, line, foul, how)
-        and remedy.is_remedied(shown.game, amended, foul, how)
-    }
-  }
-
-  claim before Sheet.commit_deletion(shown, foul) {
-    last Keyboard.read_command returned some(line)
-      and commands.asks_to_delete(shown.game, line, foul)
+  // Only the last typed line is run, and nothing else saves.
+  claim never uses files except [run_line]
+  claim before run_line(_, line) {
+    last Keyboard.read_command returned some(typed) and typed == line
   }
 
   // A line that was used up as an answer, and wasn't one, counts as a failed command.
@@ -68,6 +46,7 @@ pub fn run(edit sheet: Sheet) -> Bool {
           "Not committed, because \"{other.line}\" isn't y or n. That line wasn't run."
         ChangedMeanwhile(_) =>
           "Not committed, because the game file changed meanwhile. Enter the amendment again."
+        Unsynced(_) => "Committed, but the disk reported an error, so a power cut could undo it."
         system.FsError(reason) => "Error: {reason}"
         Interrupted(_) => break
         io.Error(reason) => "Error: {reason}"
@@ -85,6 +64,33 @@ pub fn run(edit sheet: Sheet) -> Bool {
 type Next = go_on | stop
 
 fn run_line(edit sheet: Sheet, line: Str) -> Next {
+  claim never uses files except [files.read, amend, put_right, delete]
+
+  // Whatever is saved is the amendment that the line asks for.
+  claim before Sheet.commit(shown, amended, foul) {
+    any change: Change {
+      commands.asks_for(shown.game, line, foul, change)
+        and shown.game.log.has(foul)
+        and amendment.is_amended(
+          shown.game,
+          amended,
+          foul,
+          change.applied_to(shown.game.log.foul(foul).charge),
+        )
+    }
+  }
+
+  claim before Sheet.commit_free_throws(shown, amended, foul) {
+    any how: Remedy {
+      commands.asks_for_remedy(shown.game, line, foul, how)
+        and remedy.is_remedied(shown.game, amended, foul, how)
+    }
+  }
+
+  claim before Sheet.commit_deletion(shown, foul) {
+    commands.asks_to_delete(shown.game, line, foul)
+  }
+
   claim if succeeds { keyboard.confirm never failed _ }
 
   if commands.needs_game(line) and sheet.refresh() {
@@ -172,8 +178,7 @@ fn amend(edit sheet: Sheet, foul: Id<Foul>, change: Change) {
     return
   }
 
-  sheet.commit(amended, foul)
-  say("Committed.")
+  report_commit(sheet.commit(amended, foul))
 }
 
 fn put_right(edit sheet: Sheet, foul: Id<Foul>, how: Remedy) {
@@ -224,8 +229,7 @@ fn put_right(edit sheet: Sheet, foul: Id<Foul>, how: Remedy) {
     return
   }
 
-  sheet.commit_free_throws(amended, foul)
-  say("Committed.")
+  report_commit(sheet.commit_free_throws(amended, foul))
 }
 
 fn delete(edit sheet: Sheet, foul: Id<Foul>) {
@@ -274,8 +278,17 @@ fn delete(edit sheet: Sheet, foul: Id<Foul>) {
     return
   }
 
-  sheet.commit_deletion(foul)
-  say("Committed.")
+  report_commit(sheet.commit_deletion(foul))
+}
+
+// A command whose change is in the file still fails if a power cut could undo it.
+type Unsynced {}
+
+fn report_commit(saved: Saved) {
+  match saved {
+    :synced => say("Committed.")
+    :unsynced => fail Unsynced {}
+  }
 }
 
 // Names come from the game file, so they may hold control characters.

@@ -1732,3 +1732,21 @@ test "a save that's slow to fail is reported rightly, though the file changes ag
     expect becomes_true(10s, () => console.stdout().ends_with("[y/N]\n{reply}\n"))
   })
 }
+
+test "a save that fails, and can't be read back, is an error until the next command looks"
+    with scenarios {
+  with_game(three_wrongs, () => {
+    console = start_command("game")
+    enter(console, "void F3", "[y/N]")
+    scenarios.set_disk_fault(:slow(5s), checks_next_run: false)
+    scenarios.main_host().edit_disk(disk => { disk.syncs_before_failure = 1 })
+    console.type_text("y\n")
+    scenarios.wait(7s)
+    scenarios.main_host().edit_disk(disk => { disk.denied = ["game"] })
+    scenarios.wait(7s)
+    expect console.stdout().ends_with("[y/N]\nError: \"game\": the system reported an error\n")
+
+    scenarios.main_host().edit_disk(disk => { disk.denied = [] })
+    enter(console, "void F3", "was loaded again.\nF3 is already recorded that way.")
+  })
+}

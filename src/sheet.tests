@@ -134,3 +134,16 @@ test "a game reads back without a deleted foul, whatever the line endings" {
   rest = game_file.parse(game_file.without_foul(text, game.log.fouls()[position]))
   expect deletion.lacks_only(game, rest, position)
 }
+
+test "a text has a change if it has gained and lost the same lines, whatever else it has" {
+  (was, now) = each(
+    ("a\nb\n", "a\nc\n"),
+    ("a\nb\nb\n", "a\nb\nc\n"),
+    ("a\nb", "a\nb\nb\n"),
+    ("a\nb\n", "a\n"),
+    ("a\r\nb", "a\r\n"),
+  )
+  (first, last) = each(("a", ""), ("a", "\nd\n"), ("d", ""), ("", ""))
+  expect has_change(now.replace("a", first) + last, was, now)
+  expect not has_change(was.replace("a", first) + last, was, now)
+}
