@@ -1750,3 +1750,13 @@ test "a save that fails, and can't be read back, is an error until the next comm
     enter(console, "void F3", "was loaded again.\nF3 is already recorded that way.")
   })
 }
+
+test "at a terminal with piped output, the question follows its preview there" with scenarios {
+  with_game(final, () => {
+    console = start_command("game", has_piped_output: true, has_terminal: true)
+    enter(console, "charge F3 Lee", "(new)\nCommit this amendment? [y/N]\n")
+    enter(console, "y", "Committed.\n")
+    expect console.stdout().starts_with("{opening}Type help for the commands.\nF3 at P1 7:12")
+    expect read_file("game") == final.replace("F3 Novak", "F3 Lee")
+  })
+}
