@@ -4,6 +4,7 @@
 import cli
 import io
 import system
+import terminal
 import ./console
 import ./game_file { BadLine }
 import ./keyboard
@@ -16,6 +17,9 @@ Options is cli.Cli { game as "GAME" }
 
 // The console's own claims say when it may write.
 claim never uses files except [files.read, console.run]
+
+// The harm: a prompt has the terminal in raw mode while a program such as tee prints our lines.
+claim before terminal.prompt(_) { Terminal.is_terminal(:output) returned true }
 
 fn run(path: Path) -> u8 {
   var sheet = Sheet.load(path)

@@ -1760,3 +1760,21 @@ test "at a terminal with piped output, the question follows its preview there" w
     expect read_file("game") == final.replace("F3 Novak", "F3 Lee")
   })
 }
+
+test "with piped output, typing at a terminal prints what a pipe would, and draws nothing"
+    with scenarios {
+  (line, _) = each(changes)
+  input = "{line}\n{each("y", " No ", "", "points")}\nstatus\nquit\n"
+  with_game(three_wrongs, () => {
+    status = run_command("game").stdout
+    piped = run_command("game", input: input).stdout
+    saved = read_file("game")
+
+    write_file("game", three_wrongs)
+    console = start_command("game", has_piped_output: true, has_terminal: true)
+    console.type_text(input)
+    expect console.wait_for_exit(5s) == 0
+    expect console.stdout() == "{status}Type help for the commands.\n{piped[status.size..]}"
+    expect console.terminal_output() == "" and read_file("game") == saved
+  })
+}
