@@ -53,8 +53,7 @@
 - A free throw's time isn't judged, so one in a later period than its foul can stand.
 - Undoing an amendment that removed a contradiction would add one, so it's refused, and takes an edit
   of the file.
-- With `> file` at a terminal, the preview and any refusal go to the file, and the question is still
-  asked on the screen. `| tee file` shows both.
+- Commands that are typed at a terminal never make the exit code 1, even with `| tee` or `> file`.
 - Events at the same time are in the order of their lines.
 - Only a game file's earliest mistake is reported. A carriage return in the middle of a line comes
   first, then an unusual line break, and then that line's other mistakes. Line numbers count line feeds
@@ -84,6 +83,6 @@
   reinstating leave the rest of a free throw's line as it was, spacing included.
 - A game file that something else changes is loaded again at the next command. If it changes while the
   question is open, the amendment isn't committed.
-- At a terminal, Ctrl-C and the end of the input are a no. One that can't draw (`TERM=dumb`) reads
-  answers as from a pipe.
+- At the prompt's question, Ctrl-C and the end of the input are a no. Without a prompt, Ctrl-C ends the
+  console. A terminal that can't draw (`TERM=dumb`) has none, and reads answers as from a pipe.
 - The history of typed lines lasts for one session.

@@ -67,6 +67,10 @@ a blank line or the input's end is a no, in any case and with any spaces around 
 quoted back, isn't run, and counts as a failed command. With piped commands, the exit code is 1 if one
 failed or was refused. It's 2 if the game can't be loaded.
 
+When the output isn't the terminal, as with `| tee out` or `> file`, there's no prompt, Tab or Up. The
+question follows its preview in the output, so with `> file` neither is on the screen. Answers are then
+read as from a pipe.
+
 A commit replaces the game file with a new one, so an event that another program adds during the
 commit can be lost, with no warning. A program that holds the file open, as `feed >> game` does, goes
 on writing to the old one, and all that it adds from then on is lost.
@@ -171,6 +175,7 @@ Proved, for any game that loads:
   of a save's calls to the disk failing in turn.
 - **Piped answers.** A line that comes where an answer is due, and isn't a yes, a no or blank, always
   makes the command fail. The message that quotes it is only tested.
+- **The prompt.** It's opened only if the output goes to a terminal.
 - **The file's other lines.** An amendment rewrites only the foul's line, and `delete` takes out only
   that line and its ending. `cancel` and `reinstate` rewrite only the lines of the foul's free throws.
   `shoot` only adds to the end. That the right line was found rests on the check below.

@@ -27,7 +27,11 @@ pub fn run(edit sheet: Sheet) -> Bool {
   claim if succeeds and result { keyboard.confirm never failed _ }
 
   say(report.status(sheet.game))
-  if keyboard.is_interactive() { say("Type help for the commands. Tab completes a word.") }
+  if keyboard.has_prompt() {
+    say("Type help for the commands. Tab completes a word.")
+  } else if keyboard.is_interactive() {
+    say("Type help for the commands.")
+  }
 
   var keys = Keyboard.new(), is_clean = true
   while keys.read_command(typed => commands.complete(sheet.game, typed)) is some(line) {

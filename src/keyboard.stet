@@ -1,5 +1,5 @@
 // Reads what the scorer types: with editing, history and completion at a terminal, and as plain
-// lines from a pipe or a terminal that can't draw.
+// lines from a pipe, at a terminal that can't draw, or when the output goes elsewhere.
 import io
 import screen_io { Interrupted, ScreenIo }
 import system
@@ -13,9 +13,12 @@ pub fn Keyboard.new() -> Keyboard { Keyboard { input: prompt.Input.new("> ", [])
 
 pub fn is_interactive() -> Bool { Terminal.is_terminal(:input) }
 
+// A prompt puts the terminal in raw mode, which would scramble what a program such as tee prints.
+pub fn has_prompt() -> Bool { is_interactive() and Terminal.is_terminal(:output) }
+
 // Returns none at the end of the input. Ctrl-C drops the line, which then reads as blank.
 pub fn Keyboard.read_command(edit self, complete: fn(Str) -> Completions) -> Text? {
-  if not is_interactive() { return read_plain_line() }
+  if not has_prompt() { return read_plain_line() }
 
   typed = @edit_line(complete) catch e {
     return match e {
@@ -51,7 +54,7 @@ pub fn confirm(question: Str) -> Bool {
     }
   }
 
-  if not is_interactive() { return confirm_plainly(question) }
+  if not has_prompt() { return confirm_plainly(question) }
 
   terminal.prompt(screen => with ScreenIo = screen {
     prompt.confirm(question, false) catch Interrupted(_) { false }
