@@ -1,11 +1,6 @@
 # Notes
 
 ## Open questions
-- **Should a foul that has free throws ever be deleted?** The ticket for `delete` takes out any foul and
-  keeps every other line, which would leave those free throws with no foul, in a file that no longer
-  loads. Rule 5 forbids that, and forbids removing or relinking them too. So `delete` fails for such a
-  foul, even if it's void and they're all cancelled. It can still be voided. If a foul was typed twice
-  and both copies have free throws, taking one out needs an edit of the file.
 - **What should the console say if a save fails and the file can't be read either?** Reading it is the
   only way that it has to tell whether the change was made. So it says "Error", as for any other failed
   save, though the change may be there, against rule 12. The next command that can read the file says
@@ -20,7 +15,7 @@
 4. An amendment is refused just when it adds a contradiction, such as a player who fouls out and yet
    appears later. A play at the very time of a player's last foul is never one.
 5. Every recorded free throw stays linked to exactly one foul. None is ever removed, or linked to
-   another. So a foul that has one, even a cancelled one, can't be deleted.
+   another. So a foul that has one, even a cancelled one, is never deleted.
 6. Nothing changes until I say yes. An amendment then changes only the foul that I amended. `cancel`,
    `reinstate` and `shoot` change only that foul's free throws, and the score as previewed, and never a
    foul, a team foul count or the bonus.

@@ -71,6 +71,11 @@ When the output isn't the terminal, as with `| tee out` or `> file`, there's no 
 question follows its preview in the output, so with `> file` neither is on the screen. Answers are then
 read as from a pipe.
 
+If the output can't be written, as on a full disk, the console still runs every command, and a yes still
+commits, though its preview and "Committed." are lost. When it ends, it says on standard error that it
+couldn't write its output, and exits with 101. If the output is a pipe that has closed, as after
+`| head`, it stops at its next write with no message, and exits with 141. What it had committed stays.
+
 A commit replaces the game file with a new one, so an event that another program adds during the
 commit can be lost, with no warning. A program that holds the file open, as `feed >> game` does, goes
 on writing to the old one, and all that it adds from then on is lost.
@@ -129,6 +134,9 @@ Two things are contradictions: a player who appears after fouling out, and a fou
 technical) by a player whom the period's substitutions put on the bench. A play in the same period and
 at the same time as a player's last foul, such as an offensive foul's turnover, isn't an appearance,
 whichever line comes first. A free throw, a foul that counts or coming on is one at once.
+
+Within a period, only a substitution brings a player back from the bench. A play or a free throw doesn't,
+so if a return wasn't recorded, add its `sub` line before you charge that player with a later foul.
 
 A player who fouls out has to go off before the clock runs, which after a foul at the buzzer may be at
 the next period's start. The file doesn't give a period's length, so a period is taken to start at its

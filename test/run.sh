@@ -28,3 +28,12 @@ code=0
 "$PROGRAM" missing 2> err || code=$?
 test "$code" = 2
 grep -qF 'no such file or folder' err
+
+# With output that can't be written, a yes still commits.
+if test -w /dev/full; then
+  code=0
+  printf 'restore F1\ny\n' | "$PROGRAM" game > /dev/full 2> err || code=$?
+  test "$code" = 101
+  grep -qF "couldn't write its standard output" err
+  grep -qxF '9:00 foul F1 Diaz personal' game
+fi
