@@ -38,3 +38,22 @@ printf '%s\n' 'delete Extra' y 'delete F0' | "$PROGRAM" game > out || code=$?
 test "$code" = 1
 cmp game expected
 test "$(tail -n 1 out)" = "F0 can't be deleted, because it has 100,001 recorded free throws."
+
+# A play with a word of 2 MB and 200,000 near misses loads, until an event is joined to it.
+awk 'BEGIN {
+  printf "0:10 play Lee "
+  for (i = 0; i < 1000000; i++) printf "0:"
+  for (i = 0; i < 200000; i++) printf " play 1:0"
+  for (i = 0; i < 200000; i++) printf "\v"
+}' >> game
+"$PROGRAM" game < /dev/null > out
+echo '0:05 foul Extra h0 personal' >> game
+code=0
+"$PROGRAM" game < /dev/null 2> err || code=$?
+test "$code" = 2
+grep -qF 'an unusual line break in the middle of a line' err
+tr -d '\v' < game > joined
+code=0
+"$PROGRAM" joined < /dev/null 2> err || code=$?
+test "$code" = 2
+grep -qF 'two events on one line' err
