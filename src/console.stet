@@ -35,8 +35,6 @@ pub fn run(edit sheet: Sheet) -> Bool {
 
   var keys = Keyboard.new(), is_clean = true
   while keys.read_command(typed => commands.complete(sheet.game, typed)) is some(line) {
-    invariant if is_clean { keyboard.confirm never failed _ }
-
     next = run_line(edit sheet, line) catch e {
       is_clean = false
       say(match e {
