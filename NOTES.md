@@ -1,11 +1,5 @@
 # Notes
 
-## Open questions
-- **What should the console say if a save fails and the file can't be read either?** Reading it is the
-  only way that it has to tell whether the change was made. So it says "Error", as for any other failed
-  save, though the change may be there, against rule 12. The next command that can read the file says
-  that it has changed.
-
 ## Rules that must always hold
 1. After any amendment, the team fouls and the bonus are what I'd get by counting the amended events
    from scratch.
@@ -27,7 +21,9 @@
 10. Nothing is deleted until I say yes, and then only the foul that I named. Its line goes, with its
     line ending, and every other line stays as it was, byte for byte.
 11. No piped command is dropped as an answer without my being told.
-12. After a yes, the console says "Committed" just when it has put the change in the file.
+12. After a yes, the console says "Committed" just when it has put the change in the file. The one
+    exception is a save that fails when the file can't be read either. The console then reports the
+    error, though the change may be there.
 
 ## Other rules
 - The counts are FIBA's: a team may commit four fouls in a period before a personal foul costs two
