@@ -43,6 +43,23 @@ test "a game that can't be loaded exits with 2" with scenarios {
   })
 }
 
+test "a free throw that's above its foul stops the game from loading" with scenarios {
+  text = """
+    home Hawks Diaz Novak Tran Coach
+    away Owls Lee Kim Moss
+    period 1
+    # F1 is typed below its free throw.
+    9:00 free-throw F1 Lee made
+    9:00 foul F1 Diaz and-one
+    9:30 play Lee layup
+
+    """
+  with_game(text, () => {
+    expect run_command("game", input: "status\n")
+      == CommandResult { exit_code: 2, stderr: "fouls: line 5: no earlier foul is called F1\n" }
+  })
+}
+
 test "a remark on a team's line stops the game from loading" with scenarios {
   text = """
     home Hawks Diaz Novak # Shah is hurt
@@ -175,6 +192,43 @@ test "control characters in a name don't reach the terminal" with scenarios {
   text = "home H A\u{1B}\naway O B\nplayer-foul-limit 1\nperiod 1\n1:00 foul F1 A\u{1B} double\n0:59 play A\u{1B}"
   with_game(text, () => {
     expect run_command("game").stdout.contains("Contradiction: A\u{FFFD} (H)")
+  })
+}
+
+test "fouls lists one period, which may have none, and has to be in the game" with scenarios {
+  text = """
+    home Hawks Diaz Novak Tran Coach
+    away Owls Lee Kim Moss
+    player-foul-limit 2
+    period 1
+    9:00 foul F1 Diaz personal
+    period 2
+    period 3
+    8:00 foul F2 Lee offensive
+    0:03.4 foul F3 Diaz double
+
+    """
+  printed = """
+    Period  Team   Fouls  In the bonus
+    1       Hawks  1      no
+    1       Owls   0      no
+    2       Hawks  0      no
+    2       Owls   0      no
+    3       Hawks  1      no
+    3       Owls   1      no
+    No free throw was wrongly awarded or missed.
+    Foul  Time       Player        Kind       Team foul  Due  Shot
+    F2    P3 8:00    Lee (Owls)    offensive  1          0    0
+    F3    P3 0:03.4  Diaz (Hawks)  double     1          0    0     fouls out
+    No fouls.
+    The game has no period 4.
+    Usage: fouls [PERIOD]
+
+    """
+  with_game(text, () => {
+    input = "fouls 3\nfouls 2\nfouls 4\nfouls 1 2\n"
+    expect run_command("game", input: input) == CommandResult { exit_code: 1, stdout: printed }
+    expect read_file("game") == text
   })
 }
 
@@ -398,6 +452,145 @@ test "after a last foul at the buzzer, a play at the next period's start is an a
   })
 }
 
+test "a bench technical that becomes a player's counts, and brings the bonus forward"
+    with scenarios {
+  text = """
+    home Hawks Diaz Novak Tran Coach
+    away Owls Lee Kim Moss
+    team-foul-limit 1
+    period 1
+    9:30 foul F1 Coach bench
+    9:30 free-throw F1 Lee made
+    9:00 foul F2 Diaz personal
+    8:00 foul F3 Novak double
+    8:00 foul F4 Lee double
+    7:00 foul F5 Tran flagrant
+    7:00 free-throw F5 Kim made
+    7:00 free-throw F5 Kim missed
+    6:00 foul F6 Diaz shooting3
+    6:00 free-throw F6 Moss made
+    6:00 free-throw F6 Moss made
+
+    """
+  printed = """
+    Period  Team   Fouls  In the bonus
+    1       Hawks  4      after F4 at 8:00
+    1       Owls   1      after F2 at 9:00
+    Free throws: 0 wrongly awarded, 1 wrongly missed
+      F6  P1 6:00  wrongly missed  Owls, shot 3
+    Foul  Time     Player         Kind       Team foul  Due  Shot
+    F1    P1 9:30  Coach (Hawks)  bench      -          1    1
+    F2    P1 9:00  Diaz (Hawks)   personal   1          0    0
+    F3    P1 8:00  Novak (Hawks)  double     2          0    0
+    F4    P1 8:00  Lee (Owls)     double     1          0    0
+    F5    P1 7:00  Tran (Hawks)   flagrant   3          2    2
+    F6    P1 6:00  Diaz (Hawks)   shooting3  4          3    2
+    F1 at P1 9:30: Coach (Hawks), bench -> Coach (Hawks), technical
+    Period  Team   Fouls   In the bonus
+    1       Hawks  4 -> 5  after F4 at 8:00
+    1       Owls   1       after F2 at 9:00 -> after F1 at 9:30
+    Free throws: 0 wrongly awarded, 3 wrongly missed
+      F2  P1 9:00  wrongly missed  Owls, shot 1  (new)
+      F2  P1 9:00  wrongly missed  Owls, shot 2  (new)
+      F6  P1 6:00  wrongly missed  Owls, shot 3  (as before)
+    Commit this amendment? [y/N]
+    Committed.
+    Team   Points to cancel  Points cancelled  Shots owed
+    Hawks  0                 0                 0
+    Owls   0                 0                 3
+
+    """
+  with_game(text, () => {
+    input = "fouls\nkind F1 technical\ny\npoints\n"
+    expect run_command("game", input: input) == CommandResult { stdout: printed }
+    expect read_file("game") == text.replace("Coach bench", "Coach technical")
+  })
+}
+
+test "a void foul stays void when its kind changes, and is restored when it's charged"
+    with scenarios {
+  text = """
+    home Hawks Diaz Novak Tran Coach
+    away Owls Lee Kim Moss
+    period 1
+    9:00 foul F1 Diaz personal void
+    9:00 free-throw F1 Tran made
+
+    """
+  printed = """
+    Period  Team   Fouls  In the bonus
+    1       Hawks  0      no
+    1       Owls   0      no
+    Free throws: 1 wrongly awarded, 0 wrongly missed
+      F1  P1 9:00  wrongly awarded  Tran (Hawks), scored
+    F1 is already recorded that way.
+    F1 at P1 9:00: Diaz (Hawks), personal, void -> Diaz (Hawks), offensive, void
+    Period  Team   Fouls  In the bonus
+    1       Hawks  0      no
+    1       Owls   0      no
+    Free throws: 1 wrongly awarded, 0 wrongly missed
+      F1  P1 9:00  wrongly awarded  Tran (Hawks), scored  (as before)
+    Commit this amendment? [y/N]
+    Committed.
+    F1 at P1 9:00: Diaz (Hawks), offensive, void -> Lee (Owls), and-one
+    Period  Team   Fouls   In the bonus
+    1       Hawks  0       no
+    1       Owls   0 -> 1  no
+    No free throw was wrongly awarded or missed.
+    No longer wrong:
+      F1  P1 9:00  wrongly awarded  Tran (Hawks), scored
+    Commit this amendment? [y/N]
+    Committed.
+    F1 is already recorded that way.
+    F1 is already recorded that way.
+    Foul  Time     Player      Kind     Team foul  Due  Shot
+    F1    P1 9:00  Lee (Owls)  and-one  1          1    1
+
+    """
+  with_game(text, () => {
+    input =
+      "void F1\nkind F1 offensive\ny\ncharge F1 Lee and-one\ny\ncharge f1 LEE\nrestore F1\nfouls\n"
+    expect run_command("game", input: input) == CommandResult { stdout: printed }
+    expect read_file("game") == text.replace("Diaz personal void", "Lee and-one")
+  })
+}
+
+test "a player on the bench can be charged with a technical, and no other foul" with scenarios {
+  text = """
+    home Hawks Diaz Novak Tran Coach
+    away Owls Lee Kim Moss
+    period 1
+    9:00 foul F1 Lee personal
+    8:00 sub Tran for Diaz
+    7:00 foul F2 Kim personal
+
+    """
+  printed = """
+    Period  Team   Fouls  In the bonus
+    1       Hawks  0      no
+    1       Owls   2      no
+    No free throw was wrongly awarded or missed.
+    Refused. The amendment would contradict other events:
+      Tran (Hawks) fouls at P1 9:00 (line 4), yet only comes on at P1 8:00 (line 5)
+    Refused. The amendment would contradict other events:
+      Diaz (Hawks) fouls at P1 7:00 (line 6), yet went off at P1 8:00 (line 5)
+    F2 at P1 7:00: Kim (Owls), personal -> Diaz (Hawks), technical
+    Period  Team   Fouls   In the bonus
+    1       Hawks  0 -> 1  no
+    1       Owls   2 -> 1  no
+    Free throws: 0 wrongly awarded, 1 wrongly missed
+      F2  P1 7:00  wrongly missed  Owls, shot 1  (new)
+    Commit this amendment? [y/N]
+    Committed.
+
+    """
+  with_game(text, () => {
+    input = "charge F1 Tran\ncharge F2 Diaz\ncharge F2 Diaz technical\ny\n"
+    expect run_command("game", input: input) == CommandResult { exit_code: 1, stdout: printed }
+    expect read_file("game") == text.replace("Kim personal", "Diaz technical")
+  })
+}
+
 test "an amendment that changes nothing says so" with scenarios {
   with_game(final, () => {
     expect run_command("game", input: "restore F1").stdout
@@ -526,6 +719,92 @@ test "a file with a byte-order mark and CR LF keeps them through a commit" with 
   with_game(text, () => {
     expect run_command("game", input: "charge F3 Lee\ny\n").stdout.ends_with("Committed.\n")
     expect read_file("game") == text.replace("F3 Novak", "F3 Lee")
+  })
+}
+
+test "every kind of change keeps a byte-order mark and CR LF, and a new session reads them all"
+    with scenarios {
+  text = """
+    home Hawks Diaz Novak Tran Coach
+    away Owls Lee Kim Moss
+    period 1
+    9:00 foul F1 Diaz personal
+    9:00 free-throw F1 Lee made
+    8:30 foul F2 Kim offensive
+    8:00 foul F3 Novak personal
+    """
+  first = """
+    Period  Team   Fouls  In the bonus
+    1       Hawks  2      no
+    1       Owls   1      no
+    Free throws: 1 wrongly awarded, 0 wrongly missed
+      F1  P1 9:00  wrongly awarded  Lee (Owls), scored
+    F1 at P1 9:00: cancel 1 free throw
+    No free throw was wrongly awarded or missed.
+    No longer wrong:
+      F1  P1 9:00  wrongly awarded  Lee (Owls), scored
+    Score change: Hawks 0, Owls -1
+    Commit this amendment? [y/N]
+    Committed.
+    F2 at P1 8:30: delete Kim (Owls), offensive
+    Period  Team   Fouls   In the bonus
+    1       Hawks  2       no
+    1       Owls   1 -> 0  no
+    No free throw was wrongly awarded or missed.
+    Commit this amendment? [y/N]
+    Committed.
+    F3 at P1 8:00: Novak (Hawks), personal -> Novak (Hawks), and-one
+    Period  Team   Fouls  In the bonus
+    1       Hawks  2      no
+    1       Owls   0      no
+    Free throws: 0 wrongly awarded, 1 wrongly missed
+      F3  P1 8:00  wrongly missed  Owls, shot 1  (new)
+    Commit this amendment? [y/N]
+    Committed.
+    F3 at P1 8:00: shoot at P1 7:15, Moss (Owls), scored
+    No free throw was wrongly awarded or missed.
+    No longer wrong:
+      F3  P1 8:00  wrongly missed  Owls, shot 1
+    Score change: Hawks 0, Owls +1
+    Commit this amendment? [y/N]
+    Committed.
+    F1 at P1 9:00: reinstate 1 free throw
+    Free throws: 1 wrongly awarded, 0 wrongly missed
+      F1  P1 9:00  wrongly awarded  Lee (Owls), scored  (new)
+    Score change: Hawks 0, Owls +1
+    Commit this amendment? [y/N]
+    Committed.
+
+    """
+  second = """
+    Period  Team   Fouls  In the bonus
+    1       Hawks  2      no
+    1       Owls   0      no
+    Free throws: 1 wrongly awarded, 0 wrongly missed
+      F1  P1 9:00  wrongly awarded  Lee (Owls), scored
+    Foul  Time     Player         Kind      Team foul  Due  Shot
+    F1    P1 9:00  Diaz (Hawks)   personal  1          0    1
+    F3    P1 8:00  Novak (Hawks)  and-one   2          1    1
+    Team   Points to cancel  Points cancelled  Shots owed
+    Hawks  0                 0                 0
+    Owls   1                 0                 0
+
+    """
+  saved = """
+    home Hawks Diaz Novak Tran Coach
+    away Owls Lee Kim Moss
+    period 1
+    9:00 foul F1 Diaz personal
+    9:00 free-throw F1 Lee made
+    8:00 foul F3 Novak and-one
+    7:15 free-throw F3 Moss made
+
+    """
+  with_game("\u{FEFF}" + text.replace("\n", "\r\n"), () => {
+    input = "cancel F1\ny\ndelete F2\ny\nkind F3 and-one\ny\nshoot F3 Moss made 07:15.0\ny\nreinstate F1\ny\n"
+    expect run_command("game", input: input) == CommandResult { stdout: first }
+    expect read_file("game") == "\u{FEFF}" + saved.replace("\n", "\r\n")
+    expect run_command("game", input: "fouls\npoints\n") == CommandResult { stdout: second }
   })
 }
 
@@ -1032,6 +1311,46 @@ test "two scorers who record the same late free throw at once add it only once" 
 test "after a crash or a failing disk, the file has all of a remedy or none of it" with scenarios {
   line = each(remedies)
   with_game(three_wrongs, () => check_all_or_nothing("game", input: "{line}\ny\n"))
+}
+
+test "help lists every command, a mistyped one says what's wrong, and quit ends the session"
+    with scenarios {
+  text = """
+    home Hawks Diaz Novak Tran Coach
+    away Owls Lee Kim Moss
+    period 1
+    9:00 foul F1 Diaz personal
+
+    """
+  printed = """
+    Period  Team   Fouls  In the bonus
+    1       Hawks  1      no
+    1       Owls   0      no
+    No free throw was wrongly awarded or missed.
+    charge FOUL PLAYER [KIND]           charge a foul to another player, of either team
+    kind FOUL KIND                      change what kind of foul it was
+    void FOUL                           it was never a foul
+    restore FOUL                        a void foul was a foul after all
+    delete FOUL                         take out a foul that was typed by mistake
+    cancel FOUL                         cancel a foul's wrongly awarded free throws
+    reinstate FOUL                      reinstate a foul's cancelled free throws
+    shoot FOUL PLAYER made|missed TIME  record a wrongly missed free throw that was shot late
+    status                              show the bonus, the wrong free throws and any contradictions
+    fouls [PERIOD]                      list the fouls
+    points                              show the points to cancel, those cancelled and the shots owed
+    help                                show this list
+    quit                                leave the console
+    A KIND is one of: personal, offensive, double, and-one, shooting2, shooting3, flagrant, technical, bench
+    dunk isn't a command. Try help.
+    rude isn't a kind of foul: personal, offensive, double, and-one, shooting2, shooting3, flagrant, technical, bench
+    Usage: charge FOUL PLAYER [KIND]
+
+    """
+  with_game(text, () => {
+    input = "HELP\n\ndunk\nkind F1 rude\ncharge F1\nquit\nvoid F1\ny\n"
+    expect run_command("game", input: input) == CommandResult { exit_code: 1, stdout: printed }
+    expect read_file("game") == text
+  })
 }
 
 test "help lists the commands that put free throws right" with scenarios {
