@@ -4,10 +4,10 @@ import ./conflicts { Conflict }
 import ./events { Charge, Foul, Kind, Player }
 import ./game { Game }
 
-pub type Change = charge(Player, Kind?) | kind(Kind) | void | restore
+pub type Amendment = charge(Player, Kind?) | kind(Kind) | void | restore
 
 // Charging a void foul also restores it, since it may be one that its old player can't be given.
-pub fn Change.applied_to(self, charge: Charge) -> Charge {
+pub fn Amendment.applied_to(self, charge: Charge) -> Charge {
   // Each part of the charge is what the scorer gave, or else stays as it was.
   claim result.player == if self is :charge(player, _) { player } else { charge.player }
   claim result.kind == if self is :charge(_, some(kind)) | :kind(kind) { kind } else { charge.kind }

@@ -6,21 +6,21 @@ fn game_of(events: [Str]) -> Game {
   game_file.parse(heading + events.join("\n"))
 }
 
-fn amend(game: Game, label: Str, change: Change) -> Game {
+fn amend(game: Game, label: Str, amendment: Amendment) -> Game {
   id = game.log.find(label) else panic("the test names one of its fouls")
-  propose(game, id, change.applied_to(game.log.foul(id).charge))
+  propose(game, id, amendment.applied_to(game.log.foul(id).charge))
 }
 
 // The lines that the amendment would contradict.
-fn refused_at(game: Game, label: Str, change: Change) -> List<Int> {
-  _ = amend(game, label, change) catch e {
+fn refused_at(game: Game, label: Str, amendment: Amendment) -> List<Int> {
+  _ = amend(game, label, amendment) catch e {
     return e.conflicts.map(conflict => Int(conflict.at.line))
   }
 
   []
 }
 
-fn to_hawk(name: Str) -> Change { :charge(Player { name, side: :home }, none) }
+fn to_hawk(name: Str) -> Amendment { :charge(Player { name, side: :home }, none) }
 
 test "a foul moves to the other team, and the counts follow" {
   game = amend(game_of(["9:00 foul F1 Lee offensive"]), "F1", to_hawk("Diaz"))

@@ -2,14 +2,14 @@
 import idmap { Id }
 import unicode
 import extra/term_ui { Completions }
-import ./amendment { Change }
+import ./amendment { Amendment }
 import ./events { Foul, Kind, Player }
 import ./game { Game }
 import ./game_file
 import ./remedy { LateShot, Remedy }
 
 pub type Command =
-  | amend(Id<Foul>, Change)
+  | amend(Id<Foul>, Amendment)
   | put_right(Id<Foul>, Remedy)
   | delete(Id<Foul>)
   | status
@@ -52,8 +52,9 @@ pub fn parse(game: Game, line: Str) -> Command? {
   proved require game.is_well_formed()
 
   // A line is read as an amendment just when it asks for that one.
-  claim every foul: Id<Foul>, change: Change {
-    (succeeds and result == :amend(foul, change)) == asks_for(game, line, foul, change)
+  claim every foul: Id<Foul>, amendment: Amendment {
+    (succeeds and result == :amend(foul, amendment))
+      == asks_for_amendment(game, line, foul, amendment)
   }
 
   claim every foul: Id<Foul>, remedy: Remedy {
@@ -98,12 +99,17 @@ pub fn parse(game: Game, line: Str) -> Command? {
   }
 }
 
-pub spec fn asks_for(game: Game, line: Str, foul: Id<Foul>, change: Change) -> Bool {
+pub spec fn asks_for_amendment(
+  game: Game,
+  line: Str,
+  foul: Id<Foul>,
+  amendment: Amendment,
+) -> Bool {
   words = line.words().list()
   if words.size < 2 or not game.log.has(foul) { return false }
 
   verb = words[0].lower_ascii()
-  is_same_name(game.log.foul(foul).label, words[1]) and match change {
+  is_same_name(game.log.foul(foul).label, words[1]) and match amendment {
     :charge(player, none) => verb == "charge" and words.size == 3 and names(game, words[2], player)
     :charge(player, some(kind)) => verb == "charge"
       and words.size == 4

@@ -25,7 +25,7 @@ test "a mistyped command says what's wrong" {
   expect problem("fouls {period}") == "The game has no period {period}."
 }
 
-test "each amendment names a foul and a change" {
+test "each amendment names a foul, and how to amend it" {
   game = sample()
   id = game.log.find("F2") else panic("the sample has F2")
   okafor = Player { name: "Okafor", side: :home }

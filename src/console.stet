@@ -4,7 +4,7 @@ import io
 import printf
 import screen_io { Interrupted }
 import system
-import ./amendment { Change, Refusal }
+import ./amendment { Amendment, Refusal }
 import ./commands { BadCommand }
 import ./conflicts
 import ./deletion { HasFreeThrows }
@@ -69,15 +69,15 @@ fn run_line(edit sheet: Sheet, line: Str) -> Next {
   claim never uses files except [files.read, amend, put_right, delete]
 
   // Whatever is saved is the amendment that the line asks for.
-  claim before Sheet.commit(shown, amended, foul) {
-    any change: Change {
-      commands.asks_for(shown.game, line, foul, change)
+  claim before Sheet.commit_amendment(shown, amended, foul) {
+    any how: Amendment {
+      commands.asks_for_amendment(shown.game, line, foul, how)
         and shown.game.log.has(foul)
         and amendment.is_amended(
           shown.game,
           amended,
           foul,
-          change.applied_to(shown.game.log.foul(foul).charge),
+          how.applied_to(shown.game.log.foul(foul).charge),
         )
     }
   }
@@ -101,7 +101,7 @@ fn run_line(edit sheet: Sheet, line: Str) -> Next {
 
   command = commands.parse(sheet.game, line) else return :go_on
   match command {
-    :amend(foul, change) => amend(edit sheet, foul, change)
+    :amend(foul, how) => amend(edit sheet, foul, how)
     :put_right(foul, how) => put_right(edit sheet, foul, how)
     :delete(foul) => delete(edit sheet, foul)
     :status => say(report.status(sheet.game))
@@ -114,12 +114,12 @@ fn run_line(edit sheet: Sheet, line: Str) -> Next {
   :go_on
 }
 
-fn amend(edit sheet: Sheet, foul: Id<Foul>, change: Change) {
+fn amend(edit sheet: Sheet, foul: Id<Foul>, how: Amendment) {
   require sheet.game.log.has(foul)
 
   // Only a proposal that wasn't refused is saved, and only after a yes.
-  claim never uses files except [Sheet.commit]
-  claim before Sheet.commit(_, amended, _) {
+  claim never uses files except [Sheet.commit_amendment]
+  claim before Sheet.commit_amendment(_, amended, _) {
     last amendment.propose returned proposal
       and identical(amended, proposal)
       and last keyboard.confirm returned true
@@ -127,8 +127,8 @@ fn amend(edit sheet: Sheet, foul: Id<Foul>, change: Change) {
 
   // It's the change that was asked for, to the game that the scorer was shown.
   spec game = (old sheet).game
-  spec asked = change.applied_to(game.log.foul(foul).charge)
-  claim before Sheet.commit(shown, amended, saved) {
+  spec asked = how.applied_to(game.log.foul(foul).charge)
+  claim before Sheet.commit_amendment(shown, amended, saved) {
     identical(shown, old sheet)
       and saved == foul
       and amendment.is_amended(game, amended, foul, asked)
@@ -136,7 +136,7 @@ fn amend(edit sheet: Sheet, foul: Id<Foul>, change: Change) {
   }
 
   claim before keyboard.confirm(_) {
-    last report.preview(was, now, position) returned text
+    last report.amendment_preview(was, now, position) returned text
       and identical(was, game)
       and amendment.is_amended(game, now, foul, asked)
       and position == game.log.position_of(foul)
@@ -148,10 +148,10 @@ fn amend(edit sheet: Sheet, foul: Id<Foul>, change: Change) {
 
   // A yes is always acted on, and nothing changes without one.
   claim if succeeds {
-    (Sheet.commit returned _) == (keyboard.confirm returned true)
+    (Sheet.commit_amendment returned _) == (keyboard.confirm returned true)
   }
 
-  claim if Sheet.commit returned _ {
+  claim if Sheet.commit_amendment returned _ {
     amendment.is_amended(game, sheet.game, foul, asked)
   } else {
     identical(sheet, old sheet)
@@ -167,20 +167,20 @@ fn amend(edit sheet: Sheet, foul: Id<Foul>, change: Change) {
   }
 
   was = sheet.game.log.foul(foul)
-  charge = change.applied_to(was.charge)
+  charge = how.applied_to(was.charge)
   if charge == was.charge {
     say("{was.label} is already recorded that way.")
     return
   }
 
   amended = amendment.propose(sheet.game, foul, charge)
-  say(report.preview(sheet.game, amended, sheet.game.log.position_of(foul)))
+  say(report.amendment_preview(sheet.game, amended, sheet.game.log.position_of(foul)))
   if not keyboard.confirm("Commit this amendment?") {
     say("Not committed.")
     return
   }
 
-  report_commit(sheet.commit(amended, foul))
+  report_commit(sheet.commit_amendment(amended, foul))
 }
 
 fn put_right(edit sheet: Sheet, foul: Id<Foul>, how: Remedy) {
@@ -251,7 +251,12 @@ fn delete(edit sheet: Sheet, foul: Id<Foul>) {
   claim before keyboard.confirm(_) {
     last report.deletion_preview(was, now, previewed) returned text
       and identical(was, game)
-      and amendment.is_amended(game, now, foul, Change.void.applied_to(game.log.foul(foul).charge))
+      and amendment.is_amended(
+        game,
+        now,
+        foul,
+        Amendment.void.applied_to(game.log.foul(foul).charge),
+      )
       and previewed == position
       and last say(said) returned _
       and said == text

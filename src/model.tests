@@ -43,7 +43,7 @@ pub type Step =
   | buzzer
   | next_period
 
-pub type Edit = charge(Name, Sort?) | kind(Sort) | void | restore
+pub type Amendment = charge(Name, Sort?) | kind(Sort) | void | restore
 
 // A late free throw's time is given from the clock's last reading.
 pub type When = same_time | later | too_early
@@ -320,8 +320,8 @@ fn expect_same(game: Game, rows: [Row]) {
 }
 
 // The line that the scorer types, and the foul as it should then be.
-pub fn amend_call(label: Str, call: Call, change: Edit) -> (Text, Call) {
-  match change {
+pub fn amend_call(label: Str, call: Call, how: Amendment) -> (Text, Call) {
+  match how {
     :charge(player, none) =>
       ("charge {label} {player.name}", Call { ..call, player, is_void: false })
     :charge(player, some(sort)) =>
@@ -415,7 +415,7 @@ test "every way to appear soon after a last foul matches the model" {
 
 test "after each amendment, the game and its file match the model" (
   steps: List<Step>,
-  edits: List<(u8, Edit)>,
+  amendments: List<(u8, Amendment)>,
 ) {
   set_time_limit(120s)
   var rows = rows_of(steps)
@@ -424,16 +424,16 @@ test "after each amendment, the game and its file match the model" (
   expect_same(game, rows)
   if foul_rows(rows).is_empty() { return }
 
-  for (pick, change) in edits {
+  for (pick, how) in amendments {
     i = linked_row(rows, rows.size, pick)
-    (line, call) = amend_call("F{i}", foul_at(rows, i), change)
+    (line, call) = amend_call("F{i}", foul_at(rows, i), how)
     var proposed = copy rows
     proposed[i].action = :foul(call)
     is_allowed = added_contradictions(rows, proposed).is_empty()
 
     some(:amend(id, parsed)) = commands.parse(game, line) else panic("it's an amendment")
     game = amendment.propose(game, id, parsed.applied_to(game.log.foul(id).charge)) catch _ {
-      expect not is_allowed and change != :void
+      expect not is_allowed and how != :void
       continue
     }
 

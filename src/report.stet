@@ -63,7 +63,7 @@ pub fn points_table(game: Game) -> Text {
 }
 
 // What amending the foul at `position` does.
-pub fn preview(before: Game, after: Game, position: Size) -> Text {
+pub fn amendment_preview(before: Game, after: Game, position: Size) -> Text {
   was = before.log.fouls()[position]
   now = after.log.fouls()[position]
   "{now.label} at {moment(now.at)}: {charged(before, was.charge)} -> {charged(after, now.charge)}\n"

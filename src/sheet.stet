@@ -47,7 +47,7 @@ pub data ChangedMeanwhile {}
 pub type Saved = synced | unsynced
 
 // Saves `amended`, which is this sheet's game with one foul changed.
-pub fn Sheet.commit(edit self, take amended: Game, foul: Id<Foul>) -> Saved {
+pub fn Sheet.commit_amendment(edit self, take amended: Game, foul: Id<Foul>) -> Saved {
   require amended.log.has(foul)
   proved require amended.is_well_formed()
 

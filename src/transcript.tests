@@ -1,11 +1,11 @@
 // What the console should print for a generated session, worked out from the model alone. Columns
 // are separated by one space, since report.tests covers the layout.
-import ./model { Call, Contradiction, Edit, Fix, Name, Row, Step, Wrong }
+import ./model { Call, Contradiction, Amendment, Fix, Name, Row, Step, Wrong }
 
 // A scorer who forgets to answer goes on to another command.
 pub type Answer = yes | no | forgotten
 
-pub type Request = amend(Edit) | fix(Fix) | delete
+pub type Request = amend(Amendment) | fix(Fix) | delete
 
 // Each request picks one of the game's fouls.
 pub data Script { steps: List<Step>, requests: List<(u8, Request, Answer)> }
@@ -29,7 +29,7 @@ pub fn expected(script: Script) -> Session {
     if model.foul_rows(rows).is_empty() { break }
 
     (line, reply) = match request {
-      :amend(change) => amend(rows, pick, change)
+      :amend(amendment) => amend(rows, pick, amendment)
       :fix(fix) => (fix_line(rows, pick, fix), fix_reply(rows, pick, fix))
       :delete => delete(rows, pick)
     }
@@ -62,9 +62,9 @@ pub fn expected(script: Script) -> Session {
   session
 }
 
-fn amend(rows: [Row], pick: u8, change: Edit) -> (Text, Reply) {
+fn amend(rows: [Row], pick: u8, amendment: Amendment) -> (Text, Reply) {
   i = model.linked_row(rows, rows.size, pick)
-  (line, call) = model.amend_call("F{i}", model.foul_at(rows, i), change)
+  (line, call) = model.amend_call("F{i}", model.foul_at(rows, i), amendment)
   var proposed = copy rows
   proposed[i].action = :foul(call)
   if proposed == rows { return (line, :says("F{i} is already recorded that way.")) }
