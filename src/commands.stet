@@ -2,21 +2,13 @@
 import idmap { Id }
 import unicode
 import extra/term_ui { Completions }
-import ./amendment { Amendment }
+import ./change { Change }
 import ./events { Foul, Kind, Player }
 import ./game { Game }
 import ./game_file
-import ./remedy { LateShot, Remedy }
+import ./remedy { LateShot }
 
-pub type Command =
-  | amend(Id<Foul>, Amendment)
-  | put_right(Id<Foul>, Remedy)
-  | delete(Id<Foul>)
-  | status
-  | fouls(period: Size?)
-  | points
-  | help
-  | quit
+pub type Command = change(Id<Foul>, Change) | status | fouls(period: Size?) | points | help | quit
 
 pub data BadCommand { message: Text }
 
@@ -51,18 +43,9 @@ pub fn needs_game(line: Str) -> Bool {
 pub fn parse(game: Game, line: Str) -> Command? {
   proved require game.is_well_formed()
 
-  // A line is read as an amendment just when it asks for that one.
-  claim every foul: Id<Foul>, amendment: Amendment {
-    (succeeds and result == :amend(foul, amendment))
-      == asks_for_amendment(game, line, foul, amendment)
-  }
-
-  claim every foul: Id<Foul>, remedy: Remedy {
-    (succeeds and result == :put_right(foul, remedy)) == asks_for_remedy(game, line, foul, remedy)
-  }
-
-  claim every foul: Id<Foul> {
-    (succeeds and result == :delete(foul)) == asks_to_delete(game, line, foul)
+  // A line is read as a change just when it asks for that one.
+  claim every foul: Id<Foul>, change: Change {
+    (succeeds and result == :change(foul, change)) == asks_for(game, line, foul, change)
   }
 
   words = line.words().list()
@@ -70,24 +53,25 @@ pub fn parse(game: Game, line: Str) -> Command? {
   verb = Verb.from_name(first.lower_ascii())
     else fail BadCommand { message: "{first} isn't a command. Try help." }
   match (verb, words[1..]) {
-    (:charge, [label, name]) => :amend(foul(game, label), :charge(player(game, name), none))
+    (:charge, [label, name]) =>
+      :change(foul(game, label), :amendment(:charge(player(game, name), none)))
     (:charge, [label, name, word]) =>
-      :amend(foul(game, label), :charge(player(game, name), kind(word)))
-    (:kind, [label, word]) => :amend(foul(game, label), :kind(kind(word)))
-    (:void, [label]) => :amend(foul(game, label), :void)
-    (:restore, [label]) => :amend(foul(game, label), :restore)
-    (:delete, [label]) => :delete(foul(game, label))
-    (:cancel, [label]) => :put_right(foul(game, label), :cancel)
-    (:reinstate, [label]) => :put_right(foul(game, label), :reinstate)
+      :change(foul(game, label), :amendment(:charge(player(game, name), kind(word))))
+    (:kind, [label, word]) => :change(foul(game, label), :amendment(:kind(kind(word))))
+    (:void, [label]) => :change(foul(game, label), :amendment(:void))
+    (:restore, [label]) => :change(foul(game, label), :amendment(:restore))
+    (:delete, [label]) => :change(foul(game, label), :deletion)
+    (:cancel, [label]) => :change(foul(game, label), :remedy(:cancel))
+    (:reinstate, [label]) => :change(foul(game, label), :remedy(:reinstate))
     (:shoot, [label, name, outcome, time])
       if outcome.lower_ascii() is "made" | "missed"
-        and game_file.parse_clock(time) is some(clock) => :put_right(
+        and game_file.parse_clock(time) is some(clock) => :change(
           foul(game, label),
-          :shoot(LateShot {
+          :remedy(:shoot(LateShot {
             shooter: player(game, name),
             is_made: outcome.lower_ascii() == "made",
             clock,
-          }),
+          })),
         )
     (:status, []) => :status
     (:fouls, []) => :fouls(none)
@@ -99,50 +83,31 @@ pub fn parse(game: Game, line: Str) -> Command? {
   }
 }
 
-pub spec fn asks_for_amendment(
-  game: Game,
-  line: Str,
-  foul: Id<Foul>,
-  amendment: Amendment,
-) -> Bool {
+pub spec fn asks_for(game: Game, line: Str, foul: Id<Foul>, change: Change) -> Bool {
   words = line.words().list()
   if words.size < 2 or not game.log.has(foul) { return false }
 
   verb = words[0].lower_ascii()
-  is_same_name(game.log.foul(foul).label, words[1]) and match amendment {
-    :charge(player, none) => verb == "charge" and words.size == 3 and names(game, words[2], player)
-    :charge(player, some(kind)) => verb == "charge"
+  is_same_name(game.log.foul(foul).label, words[1]) and match change {
+    :amendment(:charge(player, none)) =>
+      verb == "charge" and words.size == 3 and names(game, words[2], player)
+    :amendment(:charge(player, some(kind))) => verb == "charge"
       and words.size == 4
       and names(game, words[2], player)
       and kind.word == words[3].lower_ascii()
-    :kind(kind) => verb == "kind" and words.size == 3 and kind.word == words[2].lower_ascii()
-    :void => verb == "void" and words.size == 2
-    :restore => verb == "restore" and words.size == 2
-  }
-}
-
-pub spec fn asks_for_remedy(game: Game, line: Str, foul: Id<Foul>, remedy: Remedy) -> Bool {
-  words = line.words().list()
-  if words.size < 2 or not game.log.has(foul) { return false }
-
-  verb = words[0].lower_ascii()
-  is_same_name(game.log.foul(foul).label, words[1]) and match remedy {
-    :cancel => verb == "cancel" and words.size == 2
-    :reinstate => verb == "reinstate" and words.size == 2
-    :shoot(late) => verb == "shoot"
+    :amendment(:kind(kind)) =>
+      verb == "kind" and words.size == 3 and kind.word == words[2].lower_ascii()
+    :amendment(:void) => verb == "void" and words.size == 2
+    :amendment(:restore) => verb == "restore" and words.size == 2
+    :remedy(:cancel) => verb == "cancel" and words.size == 2
+    :remedy(:reinstate) => verb == "reinstate" and words.size == 2
+    :remedy(:shoot(late)) => verb == "shoot"
       and words.size == 5
       and names(game, words[2], late.shooter)
       and words[3].lower_ascii() == (if late.is_made { "made" } else { "missed" })
       and game_file.parse_clock(words[4]) == late.clock
+    :deletion => verb == "delete" and words.size == 2
   }
-}
-
-pub spec fn asks_to_delete(game: Game, line: Str, foul: Id<Foul>) -> Bool {
-  words = line.words().list()
-  words.size == 2
-    and words[0].lower_ascii() == "delete"
-    and game.log.has(foul)
-    and is_same_name(game.log.foul(foul).label, words[1])
 }
 
 spec fn names(game: Game, word: Str, player: Player) -> Bool {

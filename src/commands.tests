@@ -29,18 +29,19 @@ test "each amendment names a foul, and how to amend it" {
   game = sample()
   id = game.log.find("F2") else panic("the sample has F2")
   okafor = Player { name: "Okafor", side: :home }
-  expect parse(game, "charge f2 okafor") == :amend(id, :charge(okafor, none))
-  expect parse(game, "charge F2 Okafor And-One") == :amend(id, :charge(okafor, :and_one))
-  expect parse(game, "kind F2 shooting3") == :amend(id, :kind(:shooting_three))
-  expect parse(game, "void F2") == :amend(id, :void)
-  expect parse(game, "restore F2") == :amend(id, :restore)
+  expect parse(game, "charge f2 okafor") == :change(id, :amendment(:charge(okafor, none)))
+  expect parse(game, "charge F2 Okafor And-One")
+    == :change(id, :amendment(:charge(okafor, :and_one)))
+  expect parse(game, "kind F2 shooting3") == :change(id, :amendment(:kind(:shooting_three)))
+  expect parse(game, "void F2") == :change(id, :amendment(:void))
+  expect parse(game, "restore F2") == :change(id, :amendment(:restore))
 }
 
 test "cancelling and reinstating each name one foul" {
   game = sample()
   id = game.log.find("F2") else panic("the sample has F2")
-  expect parse(game, "Cancel f2") == :put_right(id, :cancel)
-  expect parse(game, "reinstate F2") == :put_right(id, :reinstate)
+  expect parse(game, "Cancel f2") == :change(id, :remedy(:cancel))
+  expect parse(game, "reinstate F2") == :change(id, :remedy(:reinstate))
 
   verb = each("cancel", "reinstate")
   expect problem("{verb} {each("", "F3 F1")}") == "Usage: {verb} FOUL"
@@ -52,7 +53,7 @@ test "cancelling and reinstating each name one foul" {
 test "deleting names one foul" {
   game = sample()
   id = game.log.find("F2") else panic("the sample has F2")
-  expect parse(game, "Delete f2") == :delete(id)
+  expect parse(game, "Delete f2") == :change(id, :deletion)
   expect problem("delete {each("", "F3 F1")}") == "Usage: delete FOUL"
   expect complete(game, "d").candidates == ["delete"]
   expect complete(game, "delete ").candidates == ["F1", "F2"]
@@ -64,9 +65,9 @@ test "shooting names a foul, a player, an outcome and a time" {
   id = game.log.find("F2") else panic("the sample has F2")
   shooter = Player { name: "Okafor", side: :home }
   expect parse(game, "shoot f2 okafor MADE 01:15")
-    == :put_right(id, :shoot(LateShot { shooter, is_made: true, clock: 750 }))
+    == :change(id, :remedy(:shoot(LateShot { shooter, is_made: true, clock: 750 })))
   expect parse(game, "shoot F2 Okafor missed 0:03.4")
-    == :put_right(id, :shoot(LateShot { shooter, is_made: false, clock: 34 }))
+    == :change(id, :remedy(:shoot(LateShot { shooter, is_made: false, clock: 34 })))
 
   rest = each("made", "made 1:15 cancelled", "scored 1:15", "made 1:60", "made 75", "1:15 made")
   expect problem("shoot F3 Wu {rest}") == "Usage: shoot FOUL PLAYER made|missed TIME"

@@ -71,7 +71,7 @@ fn run_line(edit sheet: Sheet, line: Str) -> Next {
   // Whatever is saved is the amendment that the line asks for.
   claim before Sheet.commit_amendment(shown, amended, foul) {
     any how: Amendment {
-      commands.asks_for_amendment(shown.game, line, foul, how)
+      commands.asks_for(shown.game, line, foul, :amendment(how))
         and shown.game.log.has(foul)
         and amendment.is_amended(
           shown.game,
@@ -84,13 +84,13 @@ fn run_line(edit sheet: Sheet, line: Str) -> Next {
 
   claim before Sheet.commit_free_throws(shown, amended, foul) {
     any how: Remedy {
-      commands.asks_for_remedy(shown.game, line, foul, how)
+      commands.asks_for(shown.game, line, foul, :remedy(how))
         and remedy.is_remedied(shown.game, amended, foul, how)
     }
   }
 
   claim before Sheet.commit_deletion(shown, foul) {
-    commands.asks_to_delete(shown.game, line, foul)
+    commands.asks_for(shown.game, line, foul, :deletion)
   }
 
   claim if succeeds { keyboard.confirm never failed _ }
@@ -101,9 +101,9 @@ fn run_line(edit sheet: Sheet, line: Str) -> Next {
 
   command = commands.parse(sheet.game, line) else return :go_on
   match command {
-    :amend(foul, how) => amend(edit sheet, foul, how)
-    :put_right(foul, how) => put_right(edit sheet, foul, how)
-    :delete(foul) => delete(edit sheet, foul)
+    :change(foul, :amendment(how)) => amend(edit sheet, foul, how)
+    :change(foul, :remedy(how)) => put_right(edit sheet, foul, how)
+    :change(foul, :deletion) => delete(edit sheet, foul)
     :status => say(report.status(sheet.game))
     :fouls(period) => say(report.fouls(sheet.game, period))
     :points => say(report.points_table(sheet.game))

@@ -431,7 +431,8 @@ test "after each amendment, the game and its file match the model" (
     proposed[i].action = :foul(call)
     is_allowed = added_contradictions(rows, proposed).is_empty()
 
-    some(:amend(id, parsed)) = commands.parse(game, line) else panic("it's an amendment")
+    some(:change(id, :amendment(parsed))) =
+      commands.parse(game, line) else panic("it's an amendment")
     game = amendment.propose(game, id, parsed.applied_to(game.log.foul(id).charge)) catch _ {
       expect not is_allowed and how != :void
       continue
