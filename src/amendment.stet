@@ -32,7 +32,7 @@ pub fn propose(game: Game, id: Id<Foul>, charge: Charge) -> Game {
 
   // It's refused exactly when it would add a conflict, and the refusal lists those that it would
   // add.
-  claim succeeds == conflicts.adds_none(game, amended(game, id, charge))
+  claim succeeds == is_allowed(game, id, charge)
   claim if fails Refusal(refusal) {
     every conflict: Conflict {
       refusal.conflicts.has(conflict)
@@ -67,6 +67,10 @@ pub fn propose(game: Game, id: Id<Foul>, charge: Charge) -> Game {
   if not added.is_empty() { fail Refusal { conflicts: added } }
   proof if conflicts.find(game).is_empty() { conflicts.appearing_is_a_conflict(proposal) }
   proposal
+}
+
+pub spec fn is_allowed(game: Game, id: Id<Foul>, charge: Charge) -> Bool {
+  game.log.has(id) and conflicts.adds_none(game, amended(game, id, charge))
 }
 
 // True if `after` is `before` with that foul's charge replaced, and nothing else changed.

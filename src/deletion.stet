@@ -17,6 +17,7 @@ pub fn propose(game: Game, id: Id<Foul>) -> Game {
   claim succeeds == game.log.linked_to(game.log.position_of(id)).is_empty()
   claim if succeeds {
     amendment.is_amended(game, result, id, Charge { ..game.log.foul(id).charge, is_void: true })
+      and result.is_well_formed()
   }
 
   foul = game.log.foul(id)

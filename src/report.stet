@@ -2,12 +2,13 @@
 import unicode
 import ./audit { Finding }
 import ./bonus { Bonus }
+import ./change { Change }
 import ./conflicts { Conflict }
 import ./deletion { HasFreeThrows }
 import ./events { Charge, Foul, FreeThrow, Player, Side, Stamp, time_text }
 import ./game { Game }
 import ./points
-import ./remedy { Obstacle, Remedy }
+import ./remedy { Obstacle }
 
 // The bonus, the wrong free throws, and any contradictions.
 pub fn status(game: Game) -> Text {
@@ -62,38 +63,27 @@ pub fn points_table(game: Game) -> Text {
   unicode.format_table(rows, [])
 }
 
-// What amending the foul at `position` does.
-pub fn amendment_preview(before: Game, after: Game, position: Size) -> Text {
+// What a change to the foul at `position` does. `after` is the game that the change proposes.
+pub fn preview(before: Game, after: Game, position: Size, change: Change) -> Text {
   was = before.log.fouls()[position]
   now = after.log.fouls()[position]
-  "{now.label} at {moment(now.at)}: {charged(before, was.charge)} -> {charged(after, now.charge)}\n"
-    + consequences(before, after, was, now)
-}
-
-// What deleting the foul at `position` does. `voided` is the game with that foul void.
-pub fn deletion_preview(before: Game, voided: Game, position: Size) -> Text {
-  foul = before.log.fouls()[position]
-  "{foul.label} at {moment(foul.at)}: delete {charged(before, foul.charge)}\n"
-    + consequences(before, voided, foul, voided.log.fouls()[position])
-}
-
-// What a remedy does to the free throws of the foul at `position`.
-pub fn remedy_preview(before: Game, after: Game, position: Size, remedy: Remedy) -> Text {
-  foul = before.log.fouls()[position]
-  gained = after.log.uncancelled_for(position).size - before.log.uncancelled_for(position).size
-  count = gained.abs().with_noun("free throw", "free throws")
-  action = match remedy {
-    :cancel => "cancel {count}"
-    :reinstate => "reinstate {count}"
-    :shoot(_) => {
+  action = match change {
+    :amendment(_) => "{charged(before, was.charge)} -> {charged(after, now.charge)}"
+    :remedy(:cancel) => "cancel {free_throws_affected(before, after, position)}"
+    :remedy(:reinstate) => "reinstate {free_throws_affected(before, after, position)}"
+    :remedy(:shoot(_)) => {
       late = after.log.all_free_throws().last() else panic("the late free throw was added")
       "shoot at {moment(late.at)}, {shooter_and_outcome(after, late)}"
     }
+    :deletion => "delete {charged(before, was.charge)}"
   }
 
-  "{foul.label} at {moment(foul.at)}: {action}\n"
-    + free_throw_changes(before, after)
-    + score_change(before, after)
+  effects = match change {
+    :amendment(_) | :deletion => consequences(before, after, was, now)
+    :remedy(_) => free_throw_changes(before, after) + score_change(before, after)
+  }
+
+  "{was.label} at {moment(was.at)}: {action}\n{effects}"
 }
 
 pub fn obstacle(game: Game, why: Obstacle) -> Text {
@@ -114,6 +104,11 @@ pub fn undeletable(foul: HasFreeThrows) -> Text {
 pub fn refusal(game: Game, added: [Conflict]) -> Text {
   "Refused. The amendment would contradict other events:\n"
     + added.map(conflict => "  {contradiction(game, conflict)}\n").join("")
+}
+
+fn free_throws_affected(before: Game, after: Game, position: Size) -> Text {
+  gained = after.log.uncancelled_for(position).size - before.log.uncancelled_for(position).size
+  gained.abs().with_noun("free throw", "free throws")
 }
 
 fn consequences(before: Game, after: Game, was: Foul, now: Foul) -> Text {

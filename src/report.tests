@@ -108,7 +108,8 @@ test "a preview has what changes in the bonus, the free throws and who fouls out
     7:00 free-throw F3 Lee made
     """
   amended = game_file.parse(text.replace("F2 Diaz", "F2 Lee"))
-  expect amendment_preview(game_file.parse(text), amended, 1) == """
+  change = Change.amendment(:charge(Player { name: "Lee", side: :away }, none))
+  expect preview(game_file.parse(text), amended, 1, change) == """
     F2 at P1 8:00: Diaz (Hawks), personal -> Lee (Owls), personal
     Period  Team   Fouls   In the bonus
     1       Hawks  2 -> 1  after F1 at 9:00

@@ -1,6 +1,7 @@
 // The game as it stands in its file.
 import idmap { Id }
 import io
+import ./change { Change }
 import ./deletion
 import ./events { Foul }
 import ./game { Game }
@@ -46,122 +47,96 @@ pub data ChangedMeanwhile {}
 // The file has the change either way, but a power cut could undo an unsynced one.
 pub type Saved = synced | unsynced
 
-// Saves `amended`, which is this sheet's game with one foul changed.
-pub fn Sheet.commit_amendment(edit self, take amended: Game, foul: Id<Foul>) -> Saved {
-  require amended.log.has(foul)
-  proved require amended.is_well_formed()
+// Saves a change to one foul. `proposal` is the game that the change proposes.
+pub fn Sheet.commit(edit self, foul: Id<Foul>, change: Change, take proposal: Game) -> Saved {
+  require @game.log.has(foul), proposal.log.has(foul)
+  proved require proposal.is_well_formed()
 
+  spec game = (old self).game
+  spec position = game.log.position_of(foul)
   claim if fails { identical(self, old self) }
-  claim if succeeds { identical(@game, old amended) }
-
-  // The one write replaces the text that the scorer was shown with one that reads as `amended`.
-  claim never uses files except [replace_text]
-  claim before replace_text(path, was, now) {
-    identical(path, (old self).path)
-      and was == (old self).text
-      and game_file.parse(now).is_same_as(old amended)
-  }
-
   claim if succeeds {
-    @text == game_file.with_foul(old @text, (old amended).log.foul(foul))
-  }
-
-  claim if succeeds {
-    last replace_text(_, _, now) returned saved and now == @text and saved == result
-  }
-
-  @save(game_file.with_foul(@text, amended.log.foul(foul)), amended)
-}
-
-// Saves `amended`, which is this sheet's game with one foul's free throws cancelled or reinstated,
-// or with a late one added.
-pub fn Sheet.commit_free_throws(edit self, take amended: Game, foul: Id<Foul>) -> Saved {
-  require amended.log.has(foul)
-  proved require amended.is_well_formed()
-
-  claim if fails { identical(self, old self) }
-  claim if succeeds { identical(@game, old amended) }
-
-  // The one write replaces the text that the scorer was shown with one that reads as `amended`.
-  claim never uses files except [replace_text]
-  claim before replace_text(path, was, now) {
-    identical(path, (old self).path)
-      and was == (old self).text
-      and game_file.parse(now).is_same_as(old amended)
-  }
-
-  claim if succeeds {
-    last replace_text(_, _, now) returned saved and now == @text and saved == result
-  }
-
-  // Either a line is added at the end, or only the lines of that foul's free throws change.
-  spec log = (old amended).log
-  claim if succeeds {
-    if log.all_free_throws().size > (old self).game.log.all_free_throws().size {
-      @text.starts_with(old @text)
+    if change is :deletion {
+      deletion.lacks_only(game, @game, position)
     } else {
-      game_file.changes_only(old @text, @text, log.linked_to(log.position_of(foul)))
+      identical(@game, old proposal)
     }
   }
 
-  text = match amended.log.all_free_throws().get(@game.log.all_free_throws().size) {
-    some(late) => game_file.with_late_shot(@text, amended.log.foul(foul).label, late)
-    none => game_file.with_cancellations(
-      @text,
-      amended.log.free_throws_for(amended.log.position_of(foul)),
-    )
-  }
-
-  @save(text, amended)
-}
-
-// Saves this sheet's game without one foul. The lines below it move up, so the game is read again
-// from the new text, and has to be the same in all else.
-pub fn Sheet.commit_deletion(edit self, foul: Id<Foul>) -> Saved {
-  require @game.log.has(foul)
-
-  spec game = (old self).game
-  claim if fails { identical(self, old self) }
-  claim if succeeds { deletion.lacks_only(game, @game, game.log.position_of(foul)) }
-
-  // The one write replaces the text that the scorer was shown with that text less the foul's line.
+  // The one write replaces the text that the scorer was shown with one that reads as the new game.
   claim never uses files except [replace_text]
   claim before replace_text(path, was, now) {
     identical(path, (old self).path)
       and was == (old self).text
-      and now == game_file.without_foul(was, game.log.foul(foul))
-      and deletion.lacks_only(game, game_file.parse(now), game.log.position_of(foul))
+      and is_rewritten(was, now, game, foul, change, old proposal)
+      and if change is :deletion {
+        deletion.lacks_only(game, game_file.parse(now), position)
+      } else {
+        game_file.parse(now).is_same_as(old proposal)
+      }
   }
 
   claim if succeeds {
     last replace_text(_, _, now) returned saved and now == @text and saved == result
   }
 
-  text = game_file.without_foul(@text, @game.log.foul(foul))
-  rest = game_file.parse(text) catch _ { panic("the game file loads without the deleted foul") }
-  if not deletion.lacks_only(@game, rest, @game.log.position_of(foul)) {
-    panic("the rewritten game file lacks only the deleted foul")
+  text = match change {
+    :amendment(_) => game_file.with_foul(@text, proposal.log.foul(foul))
+    :remedy(:cancel | :reinstate) => game_file.with_cancellations(
+      @text,
+      proposal.log.free_throws_for(proposal.log.position_of(foul)),
+    )
+    :remedy(:shoot(_)) => {
+      late = proposal.log.all_free_throws().last() else panic("the late free throw was added")
+      game_file.with_late_shot(@text, proposal.log.foul(foul).label, late)
+    }
+    :deletion => game_file.without_foul(@text, @game.log.foul(foul))
+  }
+
+  // The new text is read back first, so that a slip in the reader or the writer can't damage the
+  // only record of the game.
+  changed = if change is :deletion {
+    read_without(text, @game, @game.log.position_of(foul))
+  } else {
+    if not reads_as(text, proposal) { panic("the rewritten game file reads back as the proposal") }
+    proposal
   }
 
   saved = replace_text(@path, @text, text)
   @text = text
-  @game = rest
+  @game = changed
   saved
 }
 
-// The new text is read back first, so that a slip in the reader or the writer can't damage the only
-// record of the game.
-fn Sheet.save(edit self, take text: Text, take amended: Game) -> Saved {
-  proved require amended.is_well_formed()
+// True if `now` differs from `was` only in the lines that the change is about.
+spec fn is_rewritten(
+  was: Str,
+  now: Str,
+  game: Game,
+  foul: Id<Foul>,
+  change: Change,
+  proposal: Game,
+) -> Bool {
+  game.log.has(foul) and proposal.log.has(foul) and match change {
+    :amendment(_) => now == game_file.with_foul(was, proposal.log.foul(foul))
+    :remedy(:cancel | :reinstate) =>
+      game_file.changes_only(was, now, proposal.log.linked_to(proposal.log.position_of(foul)))
+    :remedy(:shoot(_)) => now.starts_with(was)
+    :deletion => now == game_file.without_foul(was, game.log.foul(foul))
+  }
+}
 
-  if not reads_as(text, amended) {
-    panic("the rewritten game file reads back as the amended game")
+// The lines below a deleted foul move up, so the game is read again from the new text. It has to be
+// `game` in all else.
+fn read_without(text: Str, game: Game, position: Size) -> Game {
+  require position < game.log.fouls().size
+
+  rest = game_file.parse(text) catch _ { panic("the game file loads without the deleted foul") }
+  if not deletion.lacks_only(game, rest, position) {
+    panic("the rewritten game file lacks only the deleted foul")
   }
 
-  saved = replace_text(@path, @text, text)
-  @text = text
-  @game = amended
-  saved
+  rest
 }
 
 fn reads_as(text: Str, game: Game) -> Bool {
