@@ -1,10 +1,5 @@
 import ./game_file
-
-// A game in which two fouls put a player out. Its events start on line 5.
-fn game_of(events: [Str]) -> Game {
-  heading = "home Hawks Diaz Okafor\naway Owls Lee\nplayer-foul-limit 2\nperiod 1\n"
-  game_file.parse(heading + events.join("\n"))
-}
+import ./games { short_game }
 
 fn amend(game: Game, label: Str, amendment: Amendment) -> Game {
   id = game.log.find(label) else panic("the test names one of its fouls")
@@ -23,20 +18,20 @@ fn refused_at(game: Game, label: Str, amendment: Amendment) -> List<Int> {
 fn to_hawk(name: Str) -> Amendment { :charge(Player { name, side: :home }, none) }
 
 test "a foul moves to the other team, and the counts follow" {
-  game = amend(game_of(["9:00 foul F1 Lee offensive"]), "F1", to_hawk("Diaz"))
+  game = amend(game_file.parse(short_game(["9:00 foul F1 Lee offensive"])), "F1", to_hawk("Diaz"))
   expect game.log.fouls()[0].charge.kind == :offensive
   expect game.bonus().tally(1, :home).fouls == 1 and game.bonus().tally(1, :away).fouls == 0
 }
 
 test "a player can't be fouled out and then appear" {
-  game = game_of([
+  game = game_file.parse(short_game([
     "9:00 foul F1 Diaz personal",
     "8:00 foul F2 Lee personal",
     "7:00 foul F3 Diaz personal void",
     "6:00 foul F4 Diaz bench",
     "5:00 play Diaz",
     "4:00 foul F5 Lee personal",
-  ])
+  ]))
   expect refused_at(game, "F2", to_hawk("Diaz")) == [9]
   expect refused_at(game, "F3", :restore) == [9]
   expect refused_at(game, "F4", :kind(:technical)) == [9]
@@ -44,25 +39,25 @@ test "a player can't be fouled out and then appear" {
 }
 
 test "a foul can't go to a player who is already out, or on the bench" {
-  out = game_of([
+  out = game_file.parse(short_game([
     "9:00 foul F1 Diaz personal",
     "8:00 foul F2 Diaz personal",
     "7:00 foul F3 Lee personal",
-  ])
+  ]))
   expect refused_at(out, "F3", to_hawk("Diaz")) == [7]
 
-  benched = game_of(["9:00 foul F1 Diaz personal", "8:00 sub Okafor for Diaz"])
+  benched = game_file.parse(short_game(["9:00 foul F1 Diaz personal", "8:00 sub Okafor for Diaz"]))
   expect refused_at(benched, "F1", to_hawk("Okafor")) == [5]
 }
 
 test "a game that contradicts itself can be mended a step at a time, but not made worse" {
-  game = game_of([
+  game = game_file.parse(short_game([
     "9:00 foul F1 Diaz personal",
     "8:00 foul F2 Diaz personal",
     "7:00 foul F3 Diaz personal",
     "6:00 play Diaz",
     "5:00 foul F4 Lee personal",
-  ])
+  ]))
   expect refused_at(game, "F4", to_hawk("Diaz")) == [9]
 
   better = amend(game, "F1", :void)
@@ -71,12 +66,12 @@ test "a game that contradicts itself can be mended a step at a time, but not mad
 }
 
 test "two players' fouls can be swapped by voiding one first" {
-  game = game_of([
+  game = game_file.parse(short_game([
     "9:00 foul F1 Diaz personal",
     "8:00 foul F2 Okafor personal",
     "7:00 play Diaz",
     "7:00 play Okafor",
-  ])
+  ]))
   expect refused_at(game, "F1", to_hawk("Okafor")) == [8]
 
   swapped = amend(amend(amend(game, "F1", :void), "F2", to_hawk("Diaz")), "F1", to_hawk("Okafor"))

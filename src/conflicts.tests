@@ -1,9 +1,9 @@
 import ./game_file
+import ./games { short_game }
 
-// The conflicts of a game in which two fouls put a player out. Its events start on line 5.
+// The conflicts of a short game.
 fn conflicts(events: [Str]) -> List<Text> {
-  heading = "home Hawks Diaz Okafor\naway Owls Lee\nplayer-foul-limit 2\nperiod 1\n"
-  find(game_file.parse(heading + events.join("\n"))).map(conflict => {
+  find(game_file.parse(short_game(events))).map(conflict => {
     "{conflict.at.line}: {conflict.player.name} {conflict.reason.name}, by {conflict.evidence.line}"
   })
 }

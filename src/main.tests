@@ -4,25 +4,10 @@ import server/scenarios {
   CommandResult, becomes_true, check_all_or_nothing, read_file, run_command, start_command,
   write_file,
 }
+import ./games { final, low_limit_heading, short_game, three_wrongs }
 import ./model { Call, Step }
+import ./sessions/helpers { enter, opening, quiet_status, with_game }
 import ./transcript { Request, Script }
-
-const final: Str = embed "../examples/final.game"
-
-const opening: Str = """
-  Period  Team   Fouls  In the bonus
-  1       Hawks  5      no
-  1       Owls   1      after F5 at 5:48
-  2       Hawks  3      after F13 at 2:40
-  2       Owls   4      no
-  No free throw was wrongly awarded or missed.
-
-  """
-
-// Runs a test's commands on a machine whose file "game" holds this text.
-fn with_game(text: Str, scene: fn()) {
-  scenarios.run(main, autostart: false, files: [("game", text)], scene)
-}
 
 test "a game opens with its status" with scenarios {
   with_game(final, () => {
@@ -105,15 +90,6 @@ test "a foul behind a carriage return stops the game from loading" with scenario
     }
   })
 }
-
-// The events of a game that starts with this are on line 5 and below.
-const low_limit_heading: Str = """
-  home Hawks Diaz Novak Tran
-  away Owls Lee Kim Moss
-  team-foul-limit 2
-  period 1
-
-  """
 
 test "an event that's joined to a play stops the game from loading" with scenarios {
   fouls = "9:30 foul F1 Lee personal\n9:00 foul F2 Kim personal\n"
@@ -244,13 +220,6 @@ test "commands run until quit, and a failed one makes the exit code 1" with scen
   })
 }
 
-// Types a line, and waits for the console to print the text.
-fn enter(console: scenarios.HostProcess, line: Str, expected: Str) {
-  printed = console.stdout().size
-  console.type_text("{line}\n")
-  expect becomes_true(1s, () => console.stdout()[printed..].contains(expected))
-}
-
 test "events that are added during a session are picked up, and a damaged file can be left"
     with scenarios {
   with_game(final, () => {
@@ -355,22 +324,6 @@ test "a foul at the buzzer can't put out a player who is still on well into the 
     expect run_command("game", input: "charge F2 Diaz\n").stdout
       .ends_with("fouls out at P1 0:00 (line 6), yet appears at P2 {time} (line 9)\n")
   })
-}
-
-// A game in which two fouls put a player out. Its events start on line 5.
-fn short_game(events: [Str]) -> Text {
-  heading = "home Hawks Diaz Novak Tran\naway Owls Lee Kim\nplayer-foul-limit 2\nperiod 1\n"
-  heading + events.join("\n") + "\n"
-}
-
-// The status of a game with no bonus and no wrong free throws, from each period's team fouls.
-fn quiet_status(periods: [(Int, Int)]) -> Text {
-  var text = "Period  Team   Fouls  In the bonus\n"
-  for index, (hawks, owls) in periods {
-    text.add("{index + 1}       Hawks  {hawks}      no\n{index + 1}       Owls   {owls}      no\n")
-  }
-
-  text + "No free throw was wrongly awarded or missed.\n"
 }
 
 test "an offensive foul can be a player's last, though its turnover is listed below it"
@@ -1250,19 +1203,6 @@ test "a remedy that fails shows the first reason, asks nothing and changes nothi
     expect read_file("game") == text
   })
 }
-
-// F1's free throw is wrongly awarded, F2's is cancelled, and F3's is wrongly missed.
-const three_wrongs: Str = """
-  home Hawks Diaz
-  away Owls Lee
-  period 1
-  9:00 foul F1 Diaz personal
-  9:00 free-throw F1 Lee made
-  8:00 foul F2 Diaz and-one
-  8:00 free-throw F2 Lee missed cancelled
-  7:00 foul F3 Diaz and-one
-
-  """
 
 const remedies: List<Text> = ["cancel F1", "reinstate F2", "shoot F3 Lee made 1:15"]
 
