@@ -15,6 +15,57 @@ pub const three_wrongs: Str = """
 
   """
 
+// A yes to `line` turns `game` into `changed`. Typing the line again then gets `repeated`.
+pub data SavingCommand { game: Text, line: Text, changed: Text, repeated: Text }
+
+// Every way of saving.
+pub const changes: List<SavingCommand> = [
+  SavingCommand {
+    game: three_wrongs,
+    line: "void F3",
+    changed: three_wrongs.replace("F3 Diaz and-one", "F3 Diaz and-one void"),
+    repeated: "F3 is already recorded that way.",
+  },
+  SavingCommand {
+    game: three_wrongs,
+    line: "cancel F1",
+    changed: three_wrongs.replace("Lee made", "Lee made cancelled"),
+    repeated: "F1 has no wrongly awarded free throw.",
+  },
+  SavingCommand {
+    game: three_wrongs,
+    line: "reinstate F2",
+    changed: three_wrongs.replace(" cancelled", ""),
+    repeated: "F2 has no cancelled free throw.",
+  },
+  SavingCommand {
+    game: three_wrongs,
+    line: "shoot F3 Lee made 1:15",
+    changed: three_wrongs + "1:15 free-throw F3 Lee made\n",
+    repeated: "F3 has no wrongly missed free throw.",
+  },
+  SavingCommand {
+    game: three_wrongs,
+    line: "delete F3",
+    changed: three_wrongs.replace("7:00 foul F3 Diaz and-one\n", ""),
+    repeated: "No foul is called F3.",
+  },
+
+  // In this game, F3 has lines below it.
+  SavingCommand {
+    game: final,
+    line: "void F3",
+    changed: final.replace("F3 Novak personal", "F3 Novak personal void"),
+    repeated: "F3 is already recorded that way.",
+  },
+  SavingCommand {
+    game: final,
+    line: "delete F3",
+    changed: final.replace("7:12 foul F3 Novak personal\n", ""),
+    repeated: "No foul is called F3.",
+  },
+]
+
 // The events of a game that starts with this are on line 5 and below.
 pub const low_limit_heading: Str = """
   home Hawks Diaz Novak Tran
