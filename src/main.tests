@@ -8,6 +8,24 @@ import ./model { Call, Step }
 import ./sessions/helpers { enter, opening, quiet_status, with_game }
 import ./transcript { Request, Script }
 
+const help: Str = """
+  charge FOUL PLAYER [KIND]           charge a foul to another player, of either team
+  kind FOUL KIND                      change what kind of foul it was
+  void FOUL                           it was never a foul
+  restore FOUL                        a void foul was a foul after all
+  delete FOUL                         take out a foul that was typed by mistake
+  cancel FOUL                         cancel a foul's wrongly awarded free throws
+  reinstate FOUL                      reinstate a foul's cancelled free throws
+  shoot FOUL PLAYER made|missed TIME  record a wrongly missed free throw that was shot late
+  status                              show the bonus, the wrong free throws and any contradictions
+  fouls [PERIOD]                      list the fouls
+  points                              show the points to cancel, those cancelled and the shots owed
+  help                                show this list
+  quit                                leave the console
+  A KIND is one of: personal, offensive, double, and-one, shooting2, shooting3, flagrant, technical, bench
+
+  """
+
 test "a game opens with its status" with scenarios {
   with_game(final, () => {
     expect run_command("game") == CommandResult { stdout: opening }
@@ -211,11 +229,42 @@ test "commands run until quit, and a failed one makes the exit code 1" with scen
   with_game(final, () => {
     expect run_command("game", input: "\nstatus\nquit\nstatus\n")
       == CommandResult { stdout: opening + opening }
-    expect run_command("game", input: "help").stdout.contains("fouls [PERIOD]")
     expect run_command("game", input: "dunk\nstatus") == CommandResult {
       exit_code: 1,
       stdout: "{opening}dunk isn't a command. Try help.\n{opening}",
     }
+  })
+}
+
+test "a mistyped command says what's wrong, and nothing after quit is run" with scenarios {
+  text = """
+    home Hawks Diaz Novak Tran Coach
+    away Owls Lee Kim Moss
+    period 1
+    9:00 foul F1 Diaz personal
+
+    """
+  printed = """
+    Period  Team   Fouls  In the bonus
+    1       Hawks  1      no
+    1       Owls   0      no
+    No free throw was wrongly awarded or missed.
+    {help}dunk isn't a command. Try help.
+    rude isn't a kind of foul: personal, offensive, double, and-one, shooting2, shooting3, flagrant, technical, bench
+    Usage: charge FOUL PLAYER [KIND]
+
+    """
+  with_game(text, () => {
+    input = "HELP\n\ndunk\nkind F1 rude\ncharge F1\nquit\nvoid F1\ny\n"
+    expect run_command("game", input: input) == CommandResult { exit_code: 1, stdout: printed }
+    expect read_file("game") == text
+  })
+}
+
+test "help lists every command, and every kind of foul" with scenarios {
+  with_game(each(final, three_wrongs), () => {
+    status = run_command("game").stdout
+    expect run_command("game", input: "help") == CommandResult { stdout: status + help }
   })
 }
 
@@ -1077,61 +1126,6 @@ test "points and a late free throw go by the lines that were added since the las
     enter(console, "shoot F3 Lee made 0:30", "[y/N]")
     enter(console, "y", "Committed.")
     expect read_file("game") == longer + "# A break.\n0:30 free-throw F3 Lee made\n"
-  })
-}
-
-test "help lists every command, a mistyped one says what's wrong, and quit ends the session"
-    with scenarios {
-  text = """
-    home Hawks Diaz Novak Tran Coach
-    away Owls Lee Kim Moss
-    period 1
-    9:00 foul F1 Diaz personal
-
-    """
-  printed = """
-    Period  Team   Fouls  In the bonus
-    1       Hawks  1      no
-    1       Owls   0      no
-    No free throw was wrongly awarded or missed.
-    charge FOUL PLAYER [KIND]           charge a foul to another player, of either team
-    kind FOUL KIND                      change what kind of foul it was
-    void FOUL                           it was never a foul
-    restore FOUL                        a void foul was a foul after all
-    delete FOUL                         take out a foul that was typed by mistake
-    cancel FOUL                         cancel a foul's wrongly awarded free throws
-    reinstate FOUL                      reinstate a foul's cancelled free throws
-    shoot FOUL PLAYER made|missed TIME  record a wrongly missed free throw that was shot late
-    status                              show the bonus, the wrong free throws and any contradictions
-    fouls [PERIOD]                      list the fouls
-    points                              show the points to cancel, those cancelled and the shots owed
-    help                                show this list
-    quit                                leave the console
-    A KIND is one of: personal, offensive, double, and-one, shooting2, shooting3, flagrant, technical, bench
-    dunk isn't a command. Try help.
-    rude isn't a kind of foul: personal, offensive, double, and-one, shooting2, shooting3, flagrant, technical, bench
-    Usage: charge FOUL PLAYER [KIND]
-
-    """
-  with_game(text, () => {
-    input = "HELP\n\ndunk\nkind F1 rude\ncharge F1\nquit\nvoid F1\ny\n"
-    expect run_command("game", input: input) == CommandResult { exit_code: 1, stdout: printed }
-    expect read_file("game") == text
-  })
-}
-
-test "help lists the commands that put free throws right" with scenarios {
-  with_game(three_wrongs, () => {
-    help = run_command("game", input: "help").stdout
-    for form in ["cancel FOUL", "reinstate FOUL", "shoot FOUL PLAYER made|missed TIME", "points"] {
-      expect help.contains("\n{form}  ")
-    }
-  })
-}
-
-test "help lists delete" with scenarios {
-  with_game(final, () => {
-    expect run_command("game", input: "help").stdout.contains("\ndelete FOUL  ")
   })
 }
 
