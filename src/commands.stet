@@ -3,9 +3,8 @@ import idmap { Id }
 import unicode
 import extra/term_ui { Completions }
 import ./change { Change }
-import ./events { Foul, Kind, Player }
+import ./events { Foul, Kind, Player, parse_clock }
 import ./game { Game }
-import ./game_file
 import ./remedy { LateShot }
 
 pub type Command = change(Id<Foul>, Change) | status | fouls(period: Size?) | points | help | quit
@@ -64,15 +63,14 @@ pub fn parse(game: Game, line: Str) -> Command? {
     (:cancel, [label]) => :change(foul(game, label), :remedy(:cancel))
     (:reinstate, [label]) => :change(foul(game, label), :remedy(:reinstate))
     (:shoot, [label, name, outcome, time])
-      if outcome.lower_ascii() is "made" | "missed"
-        and game_file.parse_clock(time) is some(clock) => :change(
-          foul(game, label),
-          :remedy(:shoot(LateShot {
-            shooter: player(game, name),
-            is_made: outcome.lower_ascii() == "made",
-            clock,
-          })),
-        )
+      if outcome.lower_ascii() is "made" | "missed" and parse_clock(time) is some(clock) => :change(
+        foul(game, label),
+        :remedy(:shoot(LateShot {
+          shooter: player(game, name),
+          is_made: outcome.lower_ascii() == "made",
+          clock,
+        })),
+      )
     (:status, []) => :status
     (:fouls, []) => :fouls(none)
     (:fouls, [word]) => :fouls(period(game, word))
@@ -105,7 +103,7 @@ pub spec fn asks_for(game: Game, line: Str, foul: Id<Foul>, change: Change) -> B
       and words.size == 5
       and names(game, words[2], late.shooter)
       and words[3].lower_ascii() == (if late.is_made { "made" } else { "missed" })
-      and game_file.parse_clock(words[4]) == late.clock
+      and parse_clock(words[4]) == late.clock
     :deletion => verb == "delete" and words.size == 2
   }
 }

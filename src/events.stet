@@ -19,6 +19,23 @@ pub fn time_text(clock: Size) -> Text {
   if clock % 10 == 0 { whole } else { "{whole}.{clock % 10}" }
 }
 
+// Reads 9:41 or 0:03.4 as tenths of a second.
+pub fn parse_clock(word: Str) -> Size? {
+  (whole, fraction) = word.cut('.')
+  (minutes_text, some(seconds_text)) = whole.cut(':') else return none
+  tenths_text = fraction else "0"
+  if minutes_text.size > 2 or seconds_text.size != 2 or tenths_text.size != 1 { return none }
+
+  minutes = try minutes_text.parse_digits(10)
+  seconds = try seconds_text.parse_digits(10)
+  tenths = try tenths_text.parse_digits(10)
+  if seconds >= 60 { return none }
+  (minutes * 60 + seconds) * 10 + tenths
+}
+
+// The longest word that `parse_clock` reads has two digits of minutes, and tenths.
+pub const max_time_size = "10:00.0".size
+
 // `shots` is the free throws that a foul costs, and `bonus_shots` is what it costs once the other
 // team is in the bonus. A foul that `counts` is a team foul, and one of its player's own.
 pub table Kind   | word: Str   | shots: Size | bonus_shots: Size | counts: Bool | needs_court: Bool {

@@ -1,7 +1,8 @@
 // The game file, whose format is in README.md.
 import unicode
 import ./events {
-  Charge, Foul, FreeThrow, Kind, Play, Player, Side, Stamp, Substitution, time_text,
+  Charge, Foul, FreeThrow, Kind, Play, Player, Side, Stamp, Substitution, max_time_size,
+  parse_clock, time_text,
 }
 import ./game { Game, Limit, Setup, is_filed_by_name }
 import ./game_clock { GameClock }
@@ -348,20 +349,6 @@ fn start_period(edit clock: GameClock, line: Line) {
   clock.start_period()
 }
 
-// Reads 9:41 or 0:03.4 as tenths of a second.
-pub fn parse_clock(word: Str) -> Size? {
-  (whole, fraction) = word.cut('.')
-  (minutes_text, some(seconds_text)) = whole.cut(':') else return none
-  tenths_text = fraction else "0"
-  if minutes_text.size > 2 or seconds_text.size != 2 or tenths_text.size != 1 { return none }
-
-  minutes = try minutes_text.parse_digits(10)
-  seconds = try seconds_text.parse_digits(10)
-  tenths = try tenths_text.parse_digits(10)
-  if seconds >= 60 { return none }
-  (minutes * 60 + seconds) * 10 + tenths
-}
-
 fn add_event(edit game: Game, line: Line, at: Stamp) {
   proved require game.is_in_order(), every earlier in game.stamps() { earlier.line < at.line }
 
@@ -388,7 +375,7 @@ fn add_event(edit game: Game, line: Line, at: Stamp) {
         player: player(game, line, name),
         kind: Kind.from_word(kind)
           else fail line.error("{kind} isn't a kind of foul: {Kind.words().join(", ")}"),
-        is_void: line.words.size == 6,
+        is_void: line.words.last() == "void",
       }
 
       if not game.log.add_foul(Foul { label, at, charge }) {
@@ -403,7 +390,7 @@ fn add_event(edit game: Game, line: Line, at: Stamp) {
         at,
         shooter,
         is_made: outcome == "made",
-        is_cancelled: line.words.size == 6,
+        is_cancelled: line.words.last() == "cancelled",
       })
     }
     ["play", name, ..] => {
@@ -443,7 +430,8 @@ fn has_event(description: [Str]) -> Bool {
 fn ends_in_time(word: Str) -> Bool {
   claim result == any size: Int { parse_clock(word.last_bytes(size)) is not none }
 
-  for size in 1..="10:00.0".size {
+  // Any text may come before the time, so each ending is tried that could be one.
+  for size in 1..=max_time_size {
     if parse_clock(word.last_bytes(size)) is not none { return true }
   }
 
