@@ -1,11 +1,11 @@
 // The game file, whose format is in README.md.
 import unicode
 import ./events {
-  Charge, Foul, FreeThrow, Kind, Play, Player, Side, Stamp, Substitution, max_time_size,
-  parse_clock, time_text,
+  Charge, Foul, FreeThrow, Kind, Play, Player, Side, Stamp, Substitution, parse_clock, time_text,
 }
 import ./game { Game, Limit, Setup, is_filed_by_name }
 import ./game_clock { GameClock }
+import ./hidden_events { is_unbroken, shows_as_one_line, swallows_event }
 
 pub data BadLine { line: Size, message: Text }
 
@@ -42,7 +42,7 @@ pub fn parse(text: Str) -> Game {
   }
 
   // The earliest mistake is reported. A line break wins a tie, since it may cause the other.
-  stray = stray_break(text)
+  stray = first_broken_line(text)
   game = read_game(text) catch e {
     fail if stray is some(bad) and bad.line <= e.line { bad } else { e }
   }
@@ -51,74 +51,20 @@ pub fn parse(text: Str) -> Game {
   game
 }
 
-// True if all the line's words stay together in an editor that breaks lines at a carriage return.
-spec fn shows_as_one_line(line: [u8]) -> Bool {
-  every last in 0..line.size {
-    every first in 0..last {
-      if not line[first].is_space() and not line[last].is_space() {
-        every between in first..last { line[between] != '\r' }
-      }
-    }
-  }
-}
-
-// The same, in an editor that breaks lines wherever else Unicode does.
-spec fn is_unbroken(line: [Char]) -> Bool {
-  every last in 0..line.size {
-    every first in 0..last {
-      if is_in_a_word(line[first]) and is_in_a_word(line[last]) {
-        every between in first..last {
-          line[between] is not '\u{B}' | '\u{C}' | '\u{85}' | '\u{2028}' | '\u{2029}'
-        }
-      }
-    }
-  }
-}
-
-spec fn is_in_a_word(c: Char) -> Bool {
-  c is not ' ' | '\t'..='\r' | '\u{85}' | '\u{2028}' | '\u{2029}'
-}
-
-// True if these are a play's words, and an event starts somewhere in its description.
-spec fn swallows_event(words: [Str]) -> Bool {
-  words is [time, "play", ..] and parse_clock(time) is not none and any index in 4..words.size {
-    words[index] is "foul" | "free-throw" | "sub" | "play"
-      and any size: Int { parse_clock(words[index - 1].last_bytes(size)) is not none }
-  }
-}
-
 // Finds the first line that has words on both sides of a line break.
-fn stray_break(text: Str) -> BadLine? {
-  claim (result is none) == every line in text.trim_prefix("\u{FEFF}").lines() {
+fn first_broken_line(text: Str) -> BadLine? {
+  claim (result is none) == every line in lines_of(text) {
     shows_as_one_line(line.bytes) and is_unbroken(line.char_list())
   }
 
-  lines = lines_of(text)
-  index = try lines.find_where(line => has_stray_return(line) or has_unusual_break(line))
-  what = if has_stray_return(lines[index]) { "a carriage return" } else { "an unusual line break" }
-  BadLine { line: index + 1, message: "{what} in the middle of a line" }
+  for index, line in lines_of(text) {
+    if hidden_events.stray_break(line) is some(what) {
+      return BadLine { line: index + 1, message: "{what} in the middle of a line" }
+    }
+  }
+
+  none
 }
-
-fn has_stray_return(line: Str) -> Bool {
-  claim result == not shows_as_one_line(line.bytes)
-
-  line.trim().has('\r')
-}
-
-fn has_unusual_break(line: Str) -> Bool {
-  claim result == not is_unbroken(line.char_list())
-
-  if not line.chars.any(is_unusual_break) { return false }  // Most lines need no list.
-
-  chars = line.char_list()
-  first = chars.find_where(c => not is_blank(c)) else return false
-  last = chars.find_last_where(c => not is_blank(c)) else panic("the line has a word")
-  chars[first..last].any(is_unusual_break)
-}
-
-fn is_blank(c: Char) -> Bool { c is ' ' | '\t' | '\n' | '\r' or is_unusual_break(c) }
-
-fn is_unusual_break(c: Char) -> Bool { c is '\u{B}' | '\u{C}' | '\u{85}' | '\u{2028}' | '\u{2029}' }
 
 fn read_game(text: Str) -> Game {
   claim if succeeds { result.is_well_formed() }
@@ -190,7 +136,7 @@ fn foul_line(was: Str, foul: Foul) -> Text {
 // The last name on a team's line may end in line breaks, which can't go in the middle of a line.
 // Names match without them, and one that has nothing else matches a no-break space.
 fn written(player: Player) -> Str {
-  name = unicode.trim_where(player.name, is_unusual_break)
+  name = unicode.trim_where(player.name, hidden_events.is_unusual_break)
   if name.is_empty() { "\u{A0}" } else { name }
 }
 
@@ -395,7 +341,7 @@ fn add_event(edit game: Game, line: Line, at: Stamp) {
     }
     ["play", name, ..] => {
       play = Play { at, player: player(game, line, name) }
-      if has_event(line.words[3..]) { fail line.error("two events on one line") }
+      if hidden_events.has_event(line.words[3..]) { fail line.error("two events on one line") }
       game.plays.push(play)
     }
     ["sub", entering, "for", leaving] => {
@@ -413,29 +359,6 @@ fn add_event(edit game: Game, line: Line, at: Stamp) {
     ["sub", ..] => fail line.error("expected TIME sub PLAYER for PLAYER")
     else => fail line.error("expected foul, free-throw, play or sub after the time")
   }
-}
-
-// An event that's added to a file with no last line ending joins its time to the word before it.
-fn has_event(description: [Str]) -> Bool {
-  for index in 1..description.size {
-    if description[index] is "foul" | "free-throw" | "sub" | "play"
-        and ends_in_time(description[index - 1]) {
-      return true
-    }
-  }
-
-  false
-}
-
-fn ends_in_time(word: Str) -> Bool {
-  claim result == any size: Int { parse_clock(word.last_bytes(size)) is not none }
-
-  // Any text may come before the time, so each ending is tried that could be one.
-  for size in 1..=max_time_size {
-    if parse_clock(word.last_bytes(size)) is not none { return true }
-  }
-
-  false
 }
 
 fn player(game: Game, line: Line, name: Str) -> Player {
