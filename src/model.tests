@@ -6,6 +6,7 @@ import ./commands
 import ./conflicts
 import ./game { Game }
 import ./game_file
+import ./rewrite
 
 // The limits are small and the players few, so that short games reach the bonus and foul-outs.
 pub const team_limit = 1
@@ -440,7 +441,7 @@ test "after each amendment, the game and its file match the model" (
 
     expect is_allowed
     rows = proposed
-    text = game_file.with_foul(text, game.log.foul(id))
+    text = rewrite.with_foul(text, game.log.foul(id))
     expect text == text_of(rows)
     expect_same(game, rows)
     expect_same(game_file.parse(text), rows)

@@ -6,6 +6,7 @@ import ./deletion
 import ./events { Foul }
 import ./game { Game }
 import ./game_file
+import ./rewrite
 
 pub type Sheet { path: Path, text: Text, pub readonly game: Game }
   claim @game.is_well_formed()
@@ -81,16 +82,16 @@ pub fn Sheet.commit(edit self, foul: Id<Foul>, change: Change, take proposal: Ga
   }
 
   text = match change {
-    :amendment(_) => game_file.with_foul(@text, proposal.log.foul(foul))
-    :remedy(:cancel | :reinstate) => game_file.with_cancellations(
+    :amendment(_) => rewrite.with_foul(@text, proposal.log.foul(foul))
+    :remedy(:cancel | :reinstate) => rewrite.with_cancellations(
       @text,
       proposal.log.free_throws_for(proposal.log.position_of(foul)),
     )
     :remedy(:shoot(_)) => {
       late = proposal.log.all_free_throws().last() else panic("the late free throw was added")
-      game_file.with_late_shot(@text, proposal.log.foul(foul).label, late)
+      rewrite.with_late_shot(@text, proposal.log.foul(foul).label, late)
     }
-    :deletion => game_file.without_foul(@text, @game.log.foul(foul))
+    :deletion => rewrite.without_foul(@text, @game.log.foul(foul))
   }
 
   // The new text is read back first, so that a slip in the reader or the writer can't damage the
@@ -118,11 +119,11 @@ spec fn is_rewritten(
   proposal: Game,
 ) -> Bool {
   game.log.has(foul) and proposal.log.has(foul) and match change {
-    :amendment(_) => now == game_file.with_foul(was, proposal.log.foul(foul))
+    :amendment(_) => now == rewrite.with_foul(was, proposal.log.foul(foul))
     :remedy(:cancel | :reinstate) =>
-      game_file.changes_only(was, now, proposal.log.linked_to(proposal.log.position_of(foul)))
+      rewrite.changes_only(was, now, proposal.log.linked_to(proposal.log.position_of(foul)))
     :remedy(:shoot(_)) => now.starts_with(was)
-    :deletion => now == game_file.without_foul(was, game.log.foul(foul))
+    :deletion => now == rewrite.without_foul(was, game.log.foul(foul))
   }
 }
 

@@ -80,7 +80,7 @@ test "a rewritten foul reads back, whatever its words, spacing and line endings"
   expect not gap.has('\r') and not has_break(gap + label)
   id = game.log.find(game.log.fouls()[0].label) else panic("the game has that foul")
   game.log.set_charge(id, Charge { player: Player { name, side: :away }, kind, is_void })
-  expect reads_as(game_file.with_foul(text, game.log.foul(id)), game)
+  expect reads_as(rewrite.with_foul(text, game.log.foul(id)), game)
 }
 
 // A commit panics if this doesn't hold, too.
@@ -104,9 +104,9 @@ test "cancelled, late and reinstated free throws read back, whatever the words a
     game = remedy.propose(game, id, how, game_file.next_line(text))
     shots = game.log.free_throws_for(0)
     text = if how is :shoot(_) {
-      game_file.with_late_shot(text, word, shots[shots.size - 1])
+      rewrite.with_late_shot(text, word, shots[shots.size - 1])
     } else {
-      game_file.with_cancellations(text, shots)
+      rewrite.with_cancellations(text, shots)
     }
 
     expect reads_as(text, game)
@@ -131,7 +131,7 @@ test "a game reads back without a deleted foul, whatever the line endings" {
   ].join(ending) + last
   game = game_file.parse(text)
   position = each(0, 1, 3)
-  rest = game_file.parse(game_file.without_foul(text, game.log.fouls()[position]))
+  rest = game_file.parse(rewrite.without_foul(text, game.log.fouls()[position]))
   expect deletion.lacks_only(game, rest, position)
 }
 
