@@ -56,7 +56,7 @@ test "a rewritten foul reads back, whatever its words, spacing and line endings"
   gap = [" ", "\t", " \r ", "\u{C}"][layout.1 % 4]
   ending = ["\n", "\r\n", " \r\r\n", "\n\n", "\n\r"][layout.2 % 5]
   last = ["", "\r", "\n", "\n0:00 play Diaz"][layout.3 % 4]
-  name = odd_word(name_text, "void") + each("", "\u{2028}")
+  name = odd_word(each(name_text, "Diaz"), "void") + each("", "\u{2028}")
   label = odd_word(label_text, "#")
   text = "{start}home H Diaz{ending}away A {name}{ending}period 1{ending}"
     + ["", "00:03.4", "foul", label, "diaz", "personal", "void"].join(gap)
