@@ -1,6 +1,6 @@
 // Amends a foul, unless that would contradict another event.
 import idmap { Id }
-import ./conflicts { Conflict }
+import ./contradictions { Contradiction }
 import ./events { Charge, Foul, Kind, Player }
 import ./game { Game }
 
@@ -22,27 +22,27 @@ pub fn Amendment.applied_to(self, charge: Charge) -> Charge {
 }
 
 // The contradictions that an amendment would have added.
-pub data Refusal { conflicts: List<Conflict> }
+pub data Refusal { contradictions: List<Contradiction> }
 
-// Returns the game as it would be with the foul charged this way. A conflict that the game already
-// has is no reason to refuse, or a game that needed two amendments could get neither.
+// Returns the game as it would be with the foul charged this way. A contradiction that the game
+// already has is no reason to refuse, or a game that needed two amendments could get neither.
 pub fn propose(game: Game, id: Id<Foul>, charge: Charge) -> Game {
   require game.log.has(id)
   proved require game.is_well_formed()
 
-  // It's refused exactly when it would add a conflict, and the refusal lists those that it would
-  // add.
+  // It's refused exactly when it would add a contradiction, and the refusal lists those that it
+  // would add.
   claim succeeds == is_allowed(game, id, charge)
   claim if fails Refusal(refusal) {
-    every conflict: Conflict {
-      refusal.conflicts.has(conflict)
-        == conflicts.is_added(game, amended(game, id, charge), conflict)
+    every contradiction: Contradiction {
+      refusal.contradictions.has(contradiction)
+        == contradictions.is_added(game, amended(game, id, charge), contradiction)
     }
   }
 
   claim if succeeds {
     is_amended(game, result, id, charge)
-      and conflicts.adds_none(game, result)
+      and contradictions.adds_none(game, result)
       and result.is_well_formed()
   }
 
@@ -50,27 +50,30 @@ pub fn propose(game: Game, id: Id<Foul>, charge: Charge) -> Game {
   claim if charge == Charge { ..game.log.foul(id).charge, is_void: true } { succeeds }
 
   // The harm: a sound game never comes to have someone who plays on after fouling out.
-  claim if succeeds and conflicts.find(game).is_empty() {
+  claim if succeeds and contradictions.find(game).is_empty() {
     every i, foul in result.log.fouls() {
-      if conflicts.fouls_out(result.log.fouls(), i, game.setup.player_foul_limit) {
-        conflicts.never_appears_after(result, foul.charge.player, foul.at)
+      if contradictions.fouls_out(result.log.fouls(), i, game.setup.player_foul_limit) {
+        contradictions.never_appears_after(result, foul.charge.player, foul.at)
       }
     }
   }
 
   proposal = amended(game, id, charge)
   proof if charge == Charge { ..game.log.foul(id).charge, is_void: true } {
-    conflicts.voiding_adds_none(game, proposal, game.log.position_of(id))
+    contradictions.voiding_adds_none(game, proposal, game.log.position_of(id))
   }
 
-  added = conflicts.added(game, proposal)
-  if not added.is_empty() { fail Refusal { conflicts: added } }
-  proof if conflicts.find(game).is_empty() { conflicts.appearing_is_a_conflict(proposal) }
+  added = contradictions.added(game, proposal)
+  if not added.is_empty() { fail Refusal { contradictions: added } }
+  proof if contradictions.find(game).is_empty() {
+    contradictions.appearing_is_a_contradiction(proposal)
+  }
+
   proposal
 }
 
 pub spec fn is_allowed(game: Game, id: Id<Foul>, charge: Charge) -> Bool {
-  game.log.has(id) and conflicts.adds_none(game, amended(game, id, charge))
+  game.log.has(id) and contradictions.adds_none(game, amended(game, id, charge))
 }
 
 // True if `after` is `before` with that foul's charge replaced, and nothing else changed.

@@ -9,7 +9,7 @@ fn amend(game: Game, label: Str, amendment: Amendment) -> Game {
 // The lines that the amendment would contradict.
 fn refused_at(game: Game, label: Str, amendment: Amendment) -> List<Int> {
   _ = amend(game, label, amendment) catch e {
-    return e.conflicts.map(conflict => Int(conflict.at.line))
+    return e.contradictions.map(contradiction => Int(contradiction.at.line))
   }
 
   []
@@ -61,8 +61,8 @@ test "a game that contradicts itself can be mended a step at a time, but not mad
   expect refused_at(game, "F4", to_hawk("Diaz")) == [9]
 
   better = amend(game, "F1", :void)
-  expect conflicts.find(better).size == 1
-  expect conflicts.find(amend(better, "F2", to_hawk("Okafor"))).is_empty()
+  expect contradictions.find(better).size == 1
+  expect contradictions.find(amend(better, "F2", to_hawk("Okafor"))).is_empty()
 }
 
 test "two players' fouls can be swapped by voiding one first" {

@@ -1,7 +1,7 @@
 // The commands that alter a game. Each names one foul, and is previewed, confirmed and saved.
 import idmap { Id }
 import ./amendment { Amendment }
-import ./conflicts
+import ./contradictions
 import ./deletion
 import ./events { Foul }
 import ./game { Game }
@@ -30,7 +30,7 @@ pub spec fn Change.proposes(self, game: Game, id: Id<Foul>, proposal: Game) -> B
   was = game.log.foul(id).charge
   match self {
     :amendment(how) => amendment.is_amended(game, proposal, id, how.applied_to(was))
-      and conflicts.adds_none(game, proposal)
+      and contradictions.adds_none(game, proposal)
     :remedy(how) => remedy.is_remedied(game, proposal, id, how)
     :deletion => amendment.is_amended(game, proposal, id, Amendment.void.applied_to(was))
   }

@@ -41,7 +41,7 @@ pub fn run(edit sheet: Sheet) -> Bool {
         BadCommand(bad) => bad.message
         BadLine(bad) =>
           "The game file has changed, and now has a mistake on line {bad.line}: {bad.message}"
-        Refusal(refused) => report.refusal(sheet.game, refused.conflicts)
+        Refusal(refused) => report.refusal(sheet.game, refused.contradictions)
         Obstacle(why) => report.obstacle(sheet.game, why)
         HasFreeThrows(foul) => report.undeletable(foul)
         NotAnAnswer(other) =>

@@ -3,7 +3,7 @@
 import ./amendment
 import ./audit
 import ./commands
-import ./conflicts
+import ./contradictions
 import ./game { Game }
 import ./game_file
 import ./rewrite
@@ -252,7 +252,7 @@ fn clock_ran(rows: [Row]) -> Bool {
 
 pub data Contradiction { row: Int, player: Name, is_on_bench: Bool, evidence: Int }
 
-pub fn contradictions(rows: [Row]) -> List<Contradiction> {
+pub fn all_contradictions(rows: [Row]) -> List<Contradiction> {
   var found = List<Contradiction>()
   for i, row in rows {
     action = row.action else continue
@@ -282,8 +282,8 @@ pub fn contradictions(rows: [Row]) -> List<Contradiction> {
 }
 
 pub fn added_contradictions(before: [Row], after: [Row]) -> List<Contradiction> {
-  known = contradictions(before)
-  contradictions(after)
+  known = all_contradictions(before)
+  all_contradictions(after)
     .filter(now => not known.any(was => Contradiction { ..was, evidence: now.evidence } == now))
 }
 
@@ -312,11 +312,11 @@ fn expect_same(game: Game, rows: [Row]) {
     }
   })
 
-  expect contradictions(rows) == conflicts.find(game).map(conflict => Contradiction {
-    row: conflict.at.line - 1,
-    player: Name.from_name(conflict.player.name) else panic("it's one of the four players"),
-    is_on_bench: conflict.reason == :on_bench,
-    evidence: conflict.evidence.line - 1,
+  expect all_contradictions(rows) == contradictions.find(game).map(contradiction => Contradiction {
+    row: contradiction.at.line - 1,
+    player: Name.from_name(contradiction.player.name) else panic("it's one of the four players"),
+    is_on_bench: contradiction.reason == :on_bench,
+    evidence: contradiction.evidence.line - 1,
   })
 }
 

@@ -2,7 +2,7 @@
 import idmap { Id }
 import ./amendment { Refusal }
 import ./audit
-import ./conflicts
+import ./contradictions
 import ./events { Foul, FreeThrow, Player, Side, Stamp }
 import ./game { Game, links_by_value }
 import ./game_clock
@@ -29,7 +29,7 @@ pub fn propose(game: Game, id: Id<Foul>, remedy: Remedy, next_line: Size) -> Gam
 
   spec position = game.log.position_of(id)
   claim succeeds == is_possible(game, position, remedy)
-  claim if succeeds { conflicts.adds_none(game, result) }
+  claim if succeeds { contradictions.adds_none(game, result) }
 
   // Cancelling and shooting take just what they put right off the list, and never add to it.
   claim if succeeds and remedy is :cancel { audit.clears_awarded(game, result, position) }
@@ -48,7 +48,7 @@ pub spec fn is_possible(game: Game, position: Size, remedy: Remedy) -> Bool {
     :reinstate => any shot in game.log.linked_to(position) { shot.is_cancelled }
     :shoot(late) => audit.missed_for(game, position).size > 0
       and late.shooter.side != game.log.fouls()[position].charge.player.side
-      and conflicts.own_fouls(game.log.fouls(), late.shooter) < game.setup.player_foul_limit
+      and contradictions.own_fouls(game.log.fouls(), late.shooter) < game.setup.player_foul_limit
       and every at in game.stamps() {
         if at.period == game.periods() { late.clock <= at.clock }
       }
@@ -99,7 +99,7 @@ fn cancel(game: Game, id: Id<Foul>) -> Game {
   claim if succeeds {
     is_remedied(game, result, id, :cancel)
       and result.is_well_formed()
-      and conflicts.adds_none(game, result)
+      and contradictions.adds_none(game, result)
   }
 
   spec position = game.log.position_of(id)
@@ -130,7 +130,7 @@ fn reinstate(game: Game, id: Id<Foul>) -> Game {
   claim if succeeds {
     is_remedied(game, result, id, :reinstate)
       and result.is_well_formed()
-      and conflicts.adds_none(game, result)
+      and contradictions.adds_none(game, result)
   }
 
   claim succeeds == is_possible(game, game.log.position_of(id), :reinstate)
@@ -161,7 +161,7 @@ fn with_cancelled(game: Game, shots: [FreeThrow], is_cancelled: Bool) -> Game {
       and result.log.foul_of(index) == game.log.foul_of(index)
   }
 
-  claim result.stamps() == game.stamps() and conflicts.adds_none(game, result)
+  claim result.stamps() == game.stamps() and contradictions.adds_none(game, result)
   claim if game.is_well_formed() { result.is_well_formed() }
 
   var next = game
@@ -176,7 +176,7 @@ fn shoot(game: Game, id: Id<Foul>, late: LateShot, line: Size) -> Game {
   claim if succeeds {
     is_remedied(game, result, id, :shoot(late))
       and result.is_well_formed()
-      and conflicts.adds_none(game, result)
+      and contradictions.adds_none(game, result)
   }
 
   spec position = game.log.position_of(id)
@@ -200,13 +200,13 @@ fn shoot(game: Game, id: Id<Foul>, late: LateShot, line: Size) -> Game {
 
   proof game_clock.order_is_ignored(next.clock.stamps, next.stamps())
   proof audit.shooting_puts_right(game, next, position)
-  proof conflicts.late_shot_adds(
+  proof contradictions.late_shot_adds(
     game,
     next,
     next.log.all_free_throws()[game.log.all_free_throws().size],
   )
 
-  added = conflicts.added(game, next)
-  if not added.is_empty() { fail Refusal { conflicts: added } }
+  added = contradictions.added(game, next)
+  if not added.is_empty() { fail Refusal { contradictions: added } }
   next
 }

@@ -3,7 +3,7 @@ import unicode
 import ./audit { Finding }
 import ./bonus { Bonus }
 import ./change { Change }
-import ./conflicts { Conflict }
+import ./contradictions { Contradiction }
 import ./deletion { HasFreeThrows }
 import ./events { Charge, Foul, FreeThrow, Player, Side, Stamp, time_text }
 import ./game { Game }
@@ -15,8 +15,8 @@ pub fn status(game: Game) -> Text {
   proved require game.is_well_formed()
 
   var text = bonus_table(game) + wrong_free_throws(game)
-  for conflict in conflicts.find(game) {
-    text.add("Contradiction: {contradiction(game, conflict)}\n")
+  for contradiction in contradictions.find(game) {
+    text.add("Contradiction: {contradiction_text(game, contradiction)}\n")
   }
 
   text
@@ -25,7 +25,7 @@ pub fn status(game: Game) -> Text {
 // The fouls of one period, or of the whole game.
 pub fn fouls(game: Game, period: Size?) -> Text {
   state = game.bonus()
-  outs = conflicts.foul_outs(game.log.fouls(), game.setup.player_foul_limit)
+  outs = contradictions.foul_outs(game.log.fouls(), game.setup.player_foul_limit)
   var rows: List<List<Text>> = [["Foul", "Time", "Player", "Kind", "Team foul", "Due", "Shot"]]
   for position, foul in game.log.fouls() {
     if period is some(only) and foul.at.period != only { continue }
@@ -101,9 +101,9 @@ pub fn undeletable(foul: HasFreeThrows) -> Text {
   "{foul.label} can't be deleted, because it has {count}.\n"
 }
 
-pub fn refusal(game: Game, added: [Conflict]) -> Text {
+pub fn refusal(game: Game, added: [Contradiction]) -> Text {
   "Refused. The amendment would contradict other events:\n"
-    + added.map(conflict => "  {contradiction(game, conflict)}\n").join("")
+    + added.map(contradiction => "  {contradiction_text(game, contradiction)}\n").join("")
 }
 
 fn free_throws_affected(before: Game, after: Game, position: Size) -> Text {
@@ -161,8 +161,8 @@ fn score_change(before: Game, after: Game) -> Text {
 }
 
 fn foul_out_changes(before: Game, after: Game, old_player: Player, new_player: Player) -> Text {
-  was = conflicts.foul_outs(before.log.fouls(), before.setup.player_foul_limit)
-  now = conflicts.foul_outs(after.log.fouls(), after.setup.player_foul_limit)
+  was = contradictions.foul_outs(before.log.fouls(), before.setup.player_foul_limit)
+  now = contradictions.foul_outs(after.log.fouls(), after.setup.player_foul_limit)
   var text = ""
   for player in Set.of([old_player, new_player]) {
     if now.get(player) == was.get(player) { continue }
@@ -235,14 +235,18 @@ fn shooter_and_outcome(game: Game, shot: FreeThrow) -> Text {
   "{who(game, shot.shooter)}, {if shot.is_made { "scored" } else { "didn't score" }}"
 }
 
-fn contradiction(game: Game, conflict: Conflict) -> Text {
-  player = who(game, conflict.player)
-  match conflict.reason {
-    :fouled_out =>
-      "{player} fouls out at {place(conflict.evidence)}, yet appears at {place(conflict.at)}"
+fn contradiction_text(game: Game, contradiction: Contradiction) -> Text {
+  player = who(game, contradiction.player)
+  match contradiction.reason {
+    :fouled_out => "{player} fouls out at {place(contradiction.evidence)}, yet appears at {place(contradiction.at)}"
     :on_bench => {
-      move = if conflict.evidence.line > conflict.at.line { "only comes on" } else { "went off" }
-      "{player} fouls at {place(conflict.at)}, yet {move} at {place(conflict.evidence)}"
+      move = if contradiction.evidence.line > contradiction.at.line {
+        "only comes on"
+      } else {
+        "went off"
+      }
+
+      "{player} fouls at {place(contradiction.at)}, yet {move} at {place(contradiction.evidence)}"
     }
   }
 }

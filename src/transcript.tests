@@ -166,7 +166,7 @@ fn status(rows: [Row]) -> List<Text> {
   lines
     + [summary(wrong)]
     + wrong.map(mistake => wrong_row(rows, mistake))
-    + model.contradictions(rows).map(found => "Contradiction: {contradiction(rows, found)}")
+    + model.all_contradictions(rows).map(found => "Contradiction: {contradiction(rows, found)}")
 }
 
 fn fouls(rows: [Row]) -> List<Text> {

@@ -1,5 +1,5 @@
 // Finds the events that contradict the fouls.
-part proofs/conflicts
+part proofs/contradictions
 
 import ./events { Charge, Foul, FreeThrow, Play, Player, Stamp, Substitution }
 import ./game { Game }
@@ -9,17 +9,19 @@ pub type Reason = fouled_out | on_bench
 
 // The event `at` has a player who can't have been playing. `evidence` is the event that shows it:
 // the player's last foul, or a substitution.
-pub data Conflict { at: Stamp, player: Player, reason: Reason, evidence: Stamp }
+pub data Contradiction { at: Stamp, player: Player, reason: Reason, evidence: Stamp }
 
-// Two conflicts are the same one even if an amendment has changed the evidence.
-fn Conflict.key(self) -> (Stamp, Player, Reason) { (@at, @player, @reason) }
+// Two contradictions are the same one even if an amendment has changed the evidence.
+fn Contradiction.key(self) -> (Stamp, Player, Reason) { (@at, @player, @reason) }
 
-// Returns the game's conflicts, in the order of the game.
-pub fn find(game: Game) -> List<Conflict> {
+// Returns the game's contradictions, in the order of the game.
+pub fn find(game: Game) -> List<Contradiction> {
   proved require game.is_well_formed()
 
-  // Every conflict is found, and nothing else is.
-  claim every conflict: Conflict { result.has(conflict) == is_conflict(game, conflict) }
+  // Every contradiction is found, and nothing else is.
+  claim every contradiction: Contradiction {
+    result.has(contradiction) == is_contradiction(game, contradiction)
+  }
 
   // The harm: someone plays on after fouling out, and it goes unnoticed.
   claim every i, foul in game.log.fouls() {
@@ -30,53 +32,60 @@ pub fn find(game: Game) -> List<Conflict> {
 
   // The harm: a player who left properly is said to play on. At the very time of a last foul, it
   // takes more than a play, or going off, to contradict it.
-  claim every conflict in result {
-    if conflict.reason == :fouled_out and is_same_time(conflict.at, conflict.evidence) {
-      shoots_fouls_or_comes_on(game, conflict.player, conflict.at)
+  claim every contradiction in result {
+    if contradiction.reason == :fouled_out
+        and is_same_time(contradiction.at, contradiction.evidence) {
+      shoots_fouls_or_comes_on(game, contradiction.player, contradiction.at)
     }
   }
 
-  found =
-    (after_fouling_out(game) + fouls_from_the_bench(game)).sorted_by(conflict => conflict.at.line)
-  proof if found.is_empty() { appearing_is_a_conflict(game) }
+  found = (after_fouling_out(game) + fouls_from_the_bench(game)).sorted_by(
+    contradiction => contradiction.at.line
+  )
+  proof if found.is_empty() { appearing_is_a_contradiction(game) }
   found
 }
 
-// Returns the conflicts that `after` has and `before` doesn't, in the order of the game.
-pub fn added(before: Game, after: Game) -> List<Conflict> {
+// Returns the contradictions that `after` has and `before` doesn't, in the order of the game.
+pub fn added(before: Game, after: Game) -> List<Contradiction> {
   proved require before.is_well_formed(), after.is_well_formed()
 
-  claim every conflict: Conflict { result.has(conflict) == is_added(before, after, conflict) }
+  claim every contradiction: Contradiction {
+    result.has(contradiction) == is_added(before, after, contradiction)
+  }
+
   claim result.is_empty() == adds_none(before, after)
 
-  known = Set.of(find(before).map(conflict => conflict.key()))
-  prove every conflict: Conflict {
-    if was_known(before, conflict) { known.has(conflict.key()) }
+  known = Set.of(find(before).map(contradiction => contradiction.key()))
+  prove every contradiction: Contradiction {
+    if was_known(before, contradiction) { known.has(contradiction.key()) }
   }
 
-  prove every conflict: Conflict {
-    if known.has(conflict.key()) { was_known(before, conflict) }
+  prove every contradiction: Contradiction {
+    if known.has(contradiction.key()) { was_known(before, contradiction) }
   }
 
-  find(after).filter(conflict => not known.has(conflict.key()))
+  find(after).filter(contradiction => not known.has(contradiction.key()))
 }
 
 pub spec fn adds_none(before: Game, after: Game) -> Bool {
-  every conflict: Conflict { not is_added(before, after, conflict) }
+  every contradiction: Contradiction { not is_added(before, after, contradiction) }
 }
 
-pub spec fn is_added(before: Game, after: Game, conflict: Conflict) -> Bool {
-  is_conflict(after, conflict) and not was_known(before, conflict)
+pub spec fn is_added(before: Game, after: Game, contradiction: Contradiction) -> Bool {
+  is_contradiction(after, contradiction) and not was_known(before, contradiction)
 }
 
-spec fn was_known(game: Game, conflict: Conflict) -> Bool {
-  any evidence: Stamp { is_conflict(game, Conflict { ..conflict, evidence }) }
+spec fn was_known(game: Game, contradiction: Contradiction) -> Bool {
+  any evidence: Stamp {
+    is_contradiction(game, Contradiction { ..contradiction, evidence })
+  }
 }
 
 // What a contradiction is. This shares no code with the search.
-pub spec fn is_conflict(game: Game, conflict: Conflict) -> Bool {
+pub spec fn is_contradiction(game: Game, contradiction: Contradiction) -> Bool {
   opaque
-  Conflict { at, player, reason, evidence } = conflict
+  Contradiction { at, player, reason, evidence } = contradiction
   match reason {
     :fouled_out => fouls_out_at(game.log.fouls(), game.setup.player_foul_limit, player, evidence)
       and at.line > evidence.line
@@ -220,26 +229,28 @@ pub fn foul_outs(fouls: [Foul], limit: Int) -> Map<Player, Stamp> {
   outs
 }
 
-fn after_fouling_out(game: Game) -> List<Conflict> {
+fn after_fouling_out(game: Game) -> List<Contradiction> {
   proved require game.is_well_formed()
 
-  claim every conflict in result {
-    conflict.reason == :fouled_out and is_conflict(game, conflict)
+  claim every contradiction in result {
+    contradiction.reason == :fouled_out and is_contradiction(game, contradiction)
   }
 
-  claim every conflict: Conflict {
-    if conflict.reason == :fouled_out and is_conflict(game, conflict) { result.has(conflict) }
+  claim every contradiction: Contradiction {
+    if contradiction.reason == :fouled_out and is_contradiction(game, contradiction) {
+      result.has(contradiction)
+    }
   }
 
   outs = foul_outs(game.log.fouls(), game.setup.player_foul_limit)
   appearances(game, outs) + late_exits(game.substitutions, outs)
 }
 
-fn appearances(game: Game, outs: Map<Player, Stamp>) -> List<Conflict> {
-  claim every conflict: Conflict {
-    result.has(conflict)
-      == (follows_foul_out(outs, conflict)
-        and takes_part(game, conflict.player, conflict.at, conflict.evidence))
+fn appearances(game: Game, outs: Map<Player, Stamp>) -> List<Contradiction> {
+  claim every contradiction: Contradiction {
+    result.has(contradiction)
+      == (follows_foul_out(outs, contradiction)
+        and takes_part(game, contradiction.player, contradiction.at, contradiction.evidence))
   }
 
   game.plays.filter_map(play => plays_on(outs, play))
@@ -252,51 +263,56 @@ fn appearances(game: Game, outs: Map<Player, Stamp>) -> List<Conflict> {
     + game.substitutions.filter_map(sub => appears(outs, sub.enters, sub.at))
 }
 
-fn late_exits(subs: [Substitution], outs: Map<Player, Stamp>) -> List<Conflict> {
-  claim every conflict: Conflict {
-    result.has(conflict)
-      == (follows_foul_out(outs, conflict)
-        and goes_off(subs, conflict.player, conflict.at)
-        and conflict.at.stoppage != conflict.evidence.stoppage)
+fn late_exits(subs: [Substitution], outs: Map<Player, Stamp>) -> List<Contradiction> {
+  claim every contradiction: Contradiction {
+    result.has(contradiction)
+      == (follows_foul_out(outs, contradiction)
+        and goes_off(subs, contradiction.player, contradiction.at)
+        and contradiction.at.stoppage != contradiction.evidence.stoppage)
   }
 
   subs.filter_map(sub => leaves_late(outs, sub))
 }
 
-spec fn follows_foul_out(outs: Map<Player, Stamp>, conflict: Conflict) -> Bool {
-  conflict.reason == :fouled_out
-    and outs.get(conflict.player) == conflict.evidence
-    and conflict.at.line > conflict.evidence.line
+spec fn follows_foul_out(outs: Map<Player, Stamp>, contradiction: Contradiction) -> Bool {
+  contradiction.reason == :fouled_out
+    and outs.get(contradiction.player) == contradiction.evidence
+    and contradiction.at.line > contradiction.evidence.line
 }
 
-fn appears(outs: Map<Player, Stamp>, player: Player, at: Stamp) -> Conflict? {
+fn appears(outs: Map<Player, Stamp>, player: Player, at: Stamp) -> Contradiction? {
   out = try outs.get(player)
   if at.line <= out.line { return none }
-  Conflict { at, player, reason: :fouled_out, evidence: out }
+  Contradiction { at, player, reason: :fouled_out, evidence: out }
 }
 
 // A play at the time of a last foul may be part of it, as an offensive foul's turnover is. Sharing
 // a stoppage isn't enough, since one can last into the next period.
-fn plays_on(outs: Map<Player, Stamp>, play: Play) -> Conflict? {
-  conflict = try appears(outs, play.player, play.at)
-  out = conflict.evidence
-  if play.at.period == out.period and play.at.clock == out.clock { none } else { conflict }
+fn plays_on(outs: Map<Player, Stamp>, play: Play) -> Contradiction? {
+  contradiction = try appears(outs, play.player, play.at)
+  out = contradiction.evidence
+  if play.at.period == out.period and play.at.clock == out.clock { none } else { contradiction }
 }
 
 // A player who fouls out is replaced before the clock runs again. Leaving later means playing on.
-fn leaves_late(outs: Map<Player, Stamp>, sub: Substitution) -> Conflict? {
-  conflict = try appears(outs, sub.leaves, sub.at)
-  if sub.at.stoppage == conflict.evidence.stoppage { none } else { conflict }
+fn leaves_late(outs: Map<Player, Stamp>, sub: Substitution) -> Contradiction? {
+  contradiction = try appears(outs, sub.leaves, sub.at)
+  if sub.at.stoppage == contradiction.evidence.stoppage { none } else { contradiction }
 }
 
 // Lineups can change between periods with no record, so only a period's own substitutions show that
 // a player was on the bench.
-fn fouls_from_the_bench(game: Game) -> List<Conflict> {
+fn fouls_from_the_bench(game: Game) -> List<Contradiction> {
   proved require game.is_in_order()
 
-  claim every conflict in result { conflict.reason == :on_bench and is_conflict(game, conflict) }
-  claim every conflict: Conflict {
-    if conflict.reason == :on_bench and is_conflict(game, conflict) { result.has(conflict) }
+  claim every contradiction in result {
+    contradiction.reason == :on_bench and is_contradiction(game, contradiction)
+  }
+
+  claim every contradiction: Contradiction {
+    if contradiction.reason == :on_bench and is_contradiction(game, contradiction) {
+      result.has(contradiction)
+    }
   }
 
   moves = moves_by_player(game.substitutions)
@@ -310,7 +326,7 @@ fn fouls_from_the_bench(game: Game) -> List<Conflict> {
     player = foul.charge.player
     if foul.charge.is_void or not foul.charge.kind.needs_court { return none }
     evidence = try benched_by(try moves.get((foul.at.period, player)), player, foul.at)
-    Conflict { at: foul.at, player, reason: :on_bench, evidence }
+    Contradiction { at: foul.at, player, reason: :on_bench, evidence }
   })
 }
 

@@ -1,8 +1,8 @@
-// Lemmas about conflicts.
-part of conflicts
+// Lemmas about contradictions.
+part of contradictions
 
-pub proof fn appearing_is_a_conflict(game: Game) {
-  require every conflict: Conflict { not is_conflict(game, conflict) }
+pub proof fn appearing_is_a_contradiction(game: Game) {
+  require every contradiction: Contradiction { not is_contradiction(game, contradiction) }
 
   claim every i, foul in game.log.fouls() {
     if fouls_out(game.log.fouls(), i, game.setup.player_foul_limit) {
@@ -14,7 +14,7 @@ pub proof fn appearing_is_a_conflict(game: Game) {
 }
 
 proof fn stays_out(game: Game, player: Player, evidence: Stamp) {
-  require every conflict: Conflict { not is_conflict(game, conflict) }
+  require every contradiction: Contradiction { not is_contradiction(game, contradiction) }
   require fouls_out_at(game.log.fouls(), game.setup.player_foul_limit, player, evidence)
 
   claim never_appears_after(game, player, evidence)
@@ -26,7 +26,7 @@ proof fn stays_out(game: Game, player: Player, evidence: Stamp) {
           or stood_still(game.stamps(), evidence, at))
     }
   } by {
-    prove not is_conflict(game, Conflict { at, player, reason: :fouled_out, evidence })
+    prove not is_contradiction(game, Contradiction { at, player, reason: :fouled_out, evidence })
   }
 }
 
@@ -43,10 +43,12 @@ pub proof fn voiding_adds_none(before: Game, after: Game, position: Size) {
 
   claim adds_none(before, after)
 
-  prove every conflict: Conflict {
-    if is_conflict(after, conflict) { was_known(before, conflict) }
+  prove every contradiction: Contradiction {
+    if is_contradiction(after, contradiction) { was_known(before, contradiction) }
   } by {
-    if conflict.reason == :fouled_out { was_out_already(before, after, position, conflict) }
+    if contradiction.reason == :fouled_out {
+      was_out_already(before, after, position, contradiction)
+    }
   }
 }
 
@@ -62,38 +64,38 @@ pub spec fn is_voided(before: Game, after: Game, position: Size) -> Bool {
     and after.stamps() == before.stamps()
 }
 
-proof fn was_out_already(before: Game, after: Game, position: Size, conflict: Conflict) {
+proof fn was_out_already(before: Game, after: Game, position: Size, contradiction: Contradiction) {
   require before.is_well_formed(), is_voided(before, after, position)
-  require conflict.reason == :fouled_out, is_conflict(after, conflict)
+  require contradiction.reason == :fouled_out, is_contradiction(after, contradiction)
 
-  claim was_known(before, conflict)
+  claim was_known(before, contradiction)
 
   fouls = before.log.fouls()
   voided = after.log.fouls()
   limit = before.setup.player_foul_limit
   prove every later in 0..fouls.size {
     if fouls_out(voided, later, limit)
-        and voided[later].charge.player == conflict.player
-        and voided[later].at == conflict.evidence {
-      was_known(before, conflict)
+        and voided[later].charge.player == contradiction.player
+        and voided[later].at == contradiction.evidence {
+      was_known(before, contradiction)
     }
   } by {
-    prove own_fouls(fouls[..later + 1], conflict.player) >= limit by {
-      fewer_fouls(fouls, voided, later + 1, conflict.player)
+    prove own_fouls(fouls[..later + 1], contradiction.player) >= limit by {
+      fewer_fouls(fouls, voided, later + 1, contradiction.player)
     }
 
-    earlier = last_foul(fouls, later + 1, conflict.player, limit)
+    earlier = last_foul(fouls, later + 1, contradiction.player, limit)
     evidence = fouls[earlier].at
-    prove fouls_out_at(fouls, limit, conflict.player, evidence)
-    prove evidence == conflict.evidence or evidence.line < conflict.evidence.line
+    prove fouls_out_at(fouls, limit, contradiction.player, evidence)
+    prove evidence == contradiction.evidence or evidence.line < contradiction.evidence.line
 
     // If the clock stood still since the earlier foul, it did since the later one.
-    prove if goes_off(before.substitutions, conflict.player, conflict.at)
-        and stood_still(before.stamps(), evidence, conflict.at) {
-      stood_still(before.stamps(), conflict.evidence, conflict.at)
+    prove if goes_off(before.substitutions, contradiction.player, contradiction.at)
+        and stood_still(before.stamps(), evidence, contradiction.at) {
+      stood_still(before.stamps(), contradiction.evidence, contradiction.at)
     }
 
-    prove is_conflict(before, Conflict { ..conflict, evidence })
+    prove is_contradiction(before, Contradiction { ..contradiction, evidence })
   }
 }
 
@@ -139,12 +141,18 @@ pub proof fn late_shot_adds(before: Game, after: Game, late: FreeThrow) {
   limit = before.setup.player_foul_limit
   if own_fouls(fouls, late.shooter) >= limit {
     evidence = fouls[last_foul(fouls, fouls.size, late.shooter, limit)].at
-    conflict = Conflict { at: late.at, player: late.shooter, reason: :fouled_out, evidence }
+    contradiction = Contradiction {
+      at: late.at,
+      player: late.shooter,
+      reason: :fouled_out,
+      evidence,
+    }
+
     prove before.stamps().has(evidence)
     prove every other: Stamp {
-      not is_conflict(before, Conflict { ..conflict, evidence: other })
+      not is_contradiction(before, Contradiction { ..contradiction, evidence: other })
     } by {
-      is_an_event(before, Conflict { ..conflict, evidence: other })
+      is_an_event(before, Contradiction { ..contradiction, evidence: other })
     }
   } else {
     prove every i, foul in fouls {
@@ -153,19 +161,19 @@ pub proof fn late_shot_adds(before: Game, after: Game, late: FreeThrow) {
       prove own_fouls(fouls[..i + 1], late.shooter) <= own_fouls(fouls, late.shooter)
     }
 
-    prove every conflict: Conflict {
-      if is_conflict(after, conflict) { is_conflict(before, conflict) }
+    prove every contradiction: Contradiction {
+      if is_contradiction(after, contradiction) { is_contradiction(before, contradiction) }
     } by {
       // The late free throw can't change when a period started, and so make a substitution late.
-      prove if goes_off(before.substitutions, conflict.player, conflict.at)
-          and conflict.reason == :fouled_out
-          and stood_still(before.stamps(), conflict.evidence, conflict.at) {
-        stood_still(after.stamps(), conflict.evidence, conflict.at)
+      prove if goes_off(before.substitutions, contradiction.player, contradiction.at)
+          and contradiction.reason == :fouled_out
+          and stood_still(before.stamps(), contradiction.evidence, contradiction.at) {
+        stood_still(after.stamps(), contradiction.evidence, contradiction.at)
       }
     }
   }
 }
 
-proof fn is_an_event(game: Game, conflict: Conflict) {
-  claim if is_conflict(game, conflict) { game.stamps().has(conflict.at) }
+proof fn is_an_event(game: Game, contradiction: Contradiction) {
+  claim if is_contradiction(game, contradiction) { game.stamps().has(contradiction.at) }
 }
