@@ -7,10 +7,10 @@ import ./game { Game, links_by_value }
 
 // `missed` is a free throw that was due and never given, and not one that failed to score. Its
 // `number` says which of the foul's free throws it would have been, from 1.
-pub type Mistake = awarded(FreeThrow) | missed(team: Side, number: Size)
+pub type WrongFreeThrow = awarded(FreeThrow) | missed(team: Side, number: Size)
 
 // `foul` is a position in the log's fouls.
-pub data Finding { foul: Size, mistake: Mistake }
+pub data Finding { foul: Size, wrong: WrongFreeThrow }
 
 // Returns the game's wrong free throws, in the order of their fouls.
 pub fn findings(game: Game) -> List<Finding> {
@@ -29,9 +29,9 @@ pub fn findings(game: Game) -> List<Finding> {
     invariant every done in 0..position { listed_for(found, done) == wrong_for(game, done) }
 
     fouled_team = foul.charge.player.side.opponent()
-    wrong = mistakes(game.log.uncancelled_for(position), fouled_team, rulings[position].shots)
-    added = wrong.map(mistake => Finding { foul: position, mistake })
-    proof listing_more(found, added, wrong, position)
+    wrongs = judge(game.log.uncancelled_for(position), fouled_team, rulings[position].shots)
+    added = wrongs.map(wrong => Finding { foul: position, wrong })
+    proof listing_more(found, added, wrongs, position)
     found.append(added)
   }
 
@@ -39,31 +39,31 @@ pub fn findings(game: Game) -> List<Finding> {
 }
 
 // Returns what's wrong with the free throws of the foul at `position`.
-pub fn mistakes_for(game: Game, position: Size) -> List<Mistake> {
+pub fn wrong_free_throws_for(game: Game, position: Size) -> List<WrongFreeThrow> {
   require position < game.log.fouls().size
 
   claim result == wrong_for(game, position)
 
   fouled_team = game.log.fouls()[position].charge.player.side.opponent()
-  mistakes(game.log.uncancelled_for(position), fouled_team, game.bonus().rulings[position].shots)
+  judge(game.log.uncancelled_for(position), fouled_team, game.bonus().rulings[position].shots)
 }
 
-proof fn listing_more(found: [Finding], added: [Finding], wrong: [Mistake], position: Int) {
+proof fn listing_more(found: [Finding], added: [Finding], wrongs: [WrongFreeThrow], position: Int) {
   require every finding in found { finding.foul < position }
-  require added.size == wrong.size
-  require every i, finding in added { finding.foul == position and finding.mistake == wrong[i] }
+  require added.size == wrongs.size
+  require every i, finding in added { finding.foul == position and finding.wrong == wrongs[i] }
 
-  claim listed_for(found + added, position) == wrong
+  claim listed_for(found + added, position) == wrongs
   claim every other in 0..position { listed_for(found + added, other) == listed_for(found, other) }
 }
 
-spec fn listed_for(found: [Finding], position: Int) -> [Mistake] {
-  found.filter(finding => finding.foul == position).map(finding => finding.mistake)
+spec fn listed_for(found: [Finding], position: Int) -> [WrongFreeThrow] {
+  found.filter(finding => finding.foul == position).map(finding => finding.wrong)
 }
 
 // What's wrong with the free throws that are linked to a foul, given a plain count of earlier
 // fouls.
-pub spec fn wrong_for(game: Game, position: Int) -> [Mistake] {
+pub spec fn wrong_for(game: Game, position: Int) -> [WrongFreeThrow] {
   require 0 <= position < game.log.fouls().size
 
   charge = game.log.fouls()[position].charge
@@ -74,16 +74,16 @@ pub spec fn wrong_for(game: Game, position: Int) -> [Mistake] {
   wrongly_awarded(shots, team, due) + wrongly_missed(shot_by(shots, team), team, due)
 }
 
-pub spec fn awarded_for(game: Game, position: Int) -> [Mistake] {
+pub spec fn awarded_for(game: Game, position: Int) -> [WrongFreeThrow] {
   require 0 <= position < game.log.fouls().size
 
-  wrong_for(game, position).filter(mistake => mistake is :awarded(_))
+  wrong_for(game, position).filter(wrong => wrong is :awarded(_))
 }
 
-pub spec fn missed_for(game: Game, position: Int) -> [Mistake] {
+pub spec fn missed_for(game: Game, position: Int) -> [WrongFreeThrow] {
   require 0 <= position < game.log.fouls().size
 
-  wrong_for(game, position).filter(mistake => mistake is :missed(_, _))
+  wrong_for(game, position).filter(wrong => wrong is :missed(_, _))
 }
 
 // True if the foul's wrongly awarded free throws are off the list, which is otherwise the same.
@@ -104,7 +104,7 @@ pub spec fn clears_first_missed(before: Game, after: Game, position: Size) -> Bo
     )
 }
 
-spec fn leaves(before: Game, after: Game, position: Size, left: [Mistake]) -> Bool {
+spec fn leaves(before: Game, after: Game, position: Size, left: [WrongFreeThrow]) -> Bool {
   after.log.fouls().size == before.log.fouls().size and every other in 0..before.log.fouls().size {
     wrong_for(after, other) == if other == position { left } else { wrong_for(before, other) }
   }
@@ -115,8 +115,8 @@ spec fn shot_by(shots: [FreeThrow], team: Side) -> Int {
 }
 
 // A free throw stands if the fouled team shot it, and hadn't yet had all that were due.
-spec fn wrongly_awarded(shots: [FreeThrow], team: Side, due: Int) -> [Mistake] {
-  claim every mistake in result { mistake is :awarded(shot) and shots.has(shot) }
+spec fn wrongly_awarded(shots: [FreeThrow], team: Side, due: Int) -> [WrongFreeThrow] {
+  claim every wrong in result { wrong is :awarded(shot) and shots.has(shot) }
 
   last = shots.last() else return []
   before = shots[..shots.size - 1]
@@ -124,8 +124,8 @@ spec fn wrongly_awarded(shots: [FreeThrow], team: Side, due: Int) -> [Mistake] {
   wrongly_awarded(before, team, due) + if stands { [] } else { [:awarded(last)] }
 }
 
-spec fn wrongly_missed(given: Int, team: Side, due: Size) -> [Mistake] {
-  claim every mistake in result { mistake is :missed(to, _) and to == team }
+spec fn wrongly_missed(given: Int, team: Side, due: Size) -> [WrongFreeThrow] {
+  claim every wrong in result { wrong is :missed(to, _) and to == team }
   claim result.size == max(due - max(given, 0), 0)
 
   if due == 0 or due <= given {
@@ -137,24 +137,23 @@ spec fn wrongly_missed(given: Int, team: Side, due: Size) -> [Mistake] {
 
 // Judges the free throws for one foul, which gave `due` of them to `team`. That team's first `due`
 // stand, and all others were wrongly awarded.
-fn mistakes(shots: [FreeThrow], team: Side, due: Size) -> List<Mistake> {
+fn judge(shots: [FreeThrow], team: Side, due: Size) -> List<WrongFreeThrow> {
   claim result
     == wrongly_awarded(shots, team, due) + wrongly_missed(shot_by(shots, team), team, due)
-  claim result.count(mistake => mistake is :missed(_, _)) == max(due - shot_by(shots, team), 0)
-  claim result.count(mistake => mistake is :awarded(_))
-    == shots.size - min(shot_by(shots, team), due)
+  claim result.count(wrong => wrong is :missed(_, _)) == max(due - shot_by(shots, team), 0)
+  claim result.count(wrong => wrong is :awarded(_)) == shots.size - min(shot_by(shots, team), due)
 
   // The team that fouled never keeps a free throw, and nobody keeps one when none was due.
   claim every shot in shots {
     if shot.shooter.side != team or due == 0 { result.has(:awarded(shot)) }
   }
 
-  var found = List<Mistake>(), standing: Size = 0
+  var found = List<WrongFreeThrow>(), standing: Size = 0
   for at, shot in shots {
     invariant found == wrongly_awarded(shots[..at], team, due)
     invariant standing == min(shot_by(shots[..at], team), due)
-    invariant found.count(mistake => mistake is :missed(_, _)) == 0
-    invariant found.count(mistake => mistake is :awarded(_)) == at - standing
+    invariant found.count(wrong => wrong is :missed(_, _)) == 0
+    invariant found.count(wrong => wrong is :awarded(_)) == at - standing
     invariant every done in shots[..at] {
       if done.shooter.side != team or due == 0 { found.has(:awarded(done)) }
     }
@@ -167,7 +166,7 @@ fn mistakes(shots: [FreeThrow], team: Side, due: Size) -> List<Mistake> {
   }
 
   for given in standing..due {
-    invariant found.count(mistake => mistake is :missed(_, _)) == given - standing
+    invariant found.count(wrong => wrong is :missed(_, _)) == given - standing
     invariant found
       == wrongly_awarded(shots, team, due) + wrongly_missed(shot_by(shots, team), team, given)
 

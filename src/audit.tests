@@ -8,7 +8,7 @@ fn audit(events: [Str]) -> List<Text> {
   )
   findings(game).map(finding => {
     label = game.log.fouls()[finding.foul].label
-    match finding.mistake {
+    match finding.wrong {
       :awarded(shot) => "{label} awarded on line {shot.at.line}"
       :missed(team, number) => "{label} missed {team.name} {number}"
     }

@@ -195,12 +195,12 @@ pub fn scoring_rows(rows: [Row], is_home: Bool) -> List<Int> {
   found
 }
 
-pub type Wrong =
+pub type WrongFreeThrow =
   | awarded(foul: Int, shot: Int, shooter: Name)
   | missed(foul: Int, is_home: Bool, number: Int)
 
-pub fn wrong_free_throws(rows: [Row]) -> List<Wrong> {
-  var wrong = List<Wrong>()
+pub fn wrong_free_throws(rows: [Row]) -> List<WrongFreeThrow> {
+  var wrongs = List<WrongFreeThrow>()
   for i in foul_rows(rows) {
     is_home = not foul_at(rows, i).player.is_home
     due = shots_due(rows, i)
@@ -209,14 +209,14 @@ pub fn wrong_free_throws(rows: [Row]) -> List<Wrong> {
       if owed > 0 and shooter.is_home == is_home {
         owed -= 1
       } else {
-        wrong.push(:awarded(i, j, shooter))
+        wrongs.push(:awarded(i, j, shooter))
       }
     }
 
-    for k in 0..owed { wrong.push(:missed(i, is_home, due - owed + k + 1)) }
+    for k in 0..owed { wrongs.push(:missed(i, is_home, due - owed + k + 1)) }
   }
 
-  wrong
+  wrongs
 }
 
 // The row of the substitution that shows the player on the bench at row `i`.
@@ -299,14 +299,14 @@ fn expect_same(game: Game, rows: [Row]) {
     }
   }
 
-  wrong = wrong_free_throws(rows).map(mistake => match mistake {
+  wrongs = wrong_free_throws(rows).map(wrong => match wrong {
     :awarded(foul, shot, _) => "F{foul} awarded on line {shot + 1}"
     :missed(foul, is_home, number) => "F{foul} missed {number} {is_home}"
   })
 
-  expect wrong == audit.findings(game).map(finding => {
+  expect wrongs == audit.findings(game).map(finding => {
     label = game.log.fouls()[finding.foul].label
-    match finding.mistake {
+    match finding.wrong {
       :awarded(shot) => "{label} awarded on line {shot.at.line}"
       :missed(team, number) => "{label} missed {number} {team == :home}"
     }
@@ -355,14 +355,14 @@ pub fn late_row(rows: [Row], pick: u8, shooter: Name, when: When) -> Row {
 // The rows after a fix to the foul that `pick` picks, or none if there's nothing for it to do.
 pub fn fixed(rows: [Row], pick: u8, fix: Fix) -> List<Row>? {
   i = linked_row(rows, rows.size, pick)
-  wrong = wrong_free_throws(rows)
+  wrongs = wrong_free_throws(rows)
   var after = copy rows
   match fix {
-    :cancel => for mistake in wrong {
-      if mistake is :awarded(foul, j, _) and foul == i { after[j].is_cancelled = true }
+    :cancel => for wrong in wrongs {
+      if wrong is :awarded(foul, j, _) and foul == i { after[j].is_cancelled = true }
     }
     :reinstate => for (j, _) in free_throws_for(rows, i) { after[j].is_cancelled = false }
-    :shoot(shooter, when) => if wrong.any(mistake => mistake is :missed(foul, _, _) and foul == i) {
+    :shoot(shooter, when) => if wrongs.any(wrong => wrong is :missed(foul, _, _) and foul == i) {
       after.push(late_row(rows, pick, shooter, when))
     }
   }

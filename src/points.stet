@@ -8,10 +8,10 @@ pub data Account { to_cancel: Size, cancelled: Size, shots_owed: Size }
 // `found` is the game's wrong free throws.
 pub fn account(game: Game, found: [Finding], side: Side) -> Account {
   Account {
-    to_cancel: found.count(finding => finding.mistake is :awarded(shot) and scores_for(shot, side)),
+    to_cancel: found.count(finding => finding.wrong is :awarded(shot) and scores_for(shot, side)),
     cancelled: game.log.all_free_throws()
       .count(shot => shot.is_cancelled and scores_for(shot, side)),
-    shots_owed: found.count(finding => finding.mistake is :missed(team, _) and team == side),
+    shots_owed: found.count(finding => finding.wrong is :missed(team, _) and team == side),
   }
 }
 

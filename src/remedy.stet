@@ -44,7 +44,7 @@ pub fn propose(game: Game, id: Id<Foul>, remedy: Remedy, next_line: Size) -> Gam
 
 pub spec fn is_possible(game: Game, position: Size, remedy: Remedy) -> Bool {
   position < game.log.fouls().size and match remedy {
-    :cancel => any mistake in audit.wrong_for(game, position) { mistake is :awarded(_) }
+    :cancel => any wrong in audit.wrong_for(game, position) { wrong is :awarded(_) }
     :reinstate => any shot in game.log.linked_to(position) { shot.is_cancelled }
     :shoot(late) => audit.missed_for(game, position).size > 0
       and late.shooter.side != game.log.fouls()[position].charge.player.side
@@ -106,19 +106,19 @@ fn cancel(game: Game, id: Id<Foul>) -> Game {
   claim succeeds == is_possible(game, position, :cancel)
   claim if succeeds { audit.clears_awarded(game, result, position) }
 
-  wrong = audit.mistakes_for(game, game.log.position_of(id))
-    .filter_map(mistake => if mistake is :awarded(shot) { shot } else { none })
-  if wrong.is_empty() {
+  awarded = audit.wrong_free_throws_for(game, game.log.position_of(id))
+    .filter_map(wrong => if wrong is :awarded(shot) { shot } else { none })
+  if awarded.is_empty() {
     fail Obstacle.nothing_to_do(game.log.foul(id).label, :cancel)
   }
 
   proof links_by_value(game, position)
   prove every shot: FreeThrow {
-    wrong.has(shot) == audit.wrong_for(game, position).has(:awarded(shot))
+    awarded.has(shot) == audit.wrong_for(game, position).has(:awarded(shot))
   }
 
-  prove every shot in wrong { game.log.linked_to(position).has(shot) }
-  next = with_cancelled(game, wrong, true)
+  prove every shot in awarded { game.log.linked_to(position).has(shot) }
+  next = with_cancelled(game, awarded, true)
   proof audit.cancelling_puts_right(game, next, position)
   next
 }
@@ -183,8 +183,8 @@ fn shoot(game: Game, id: Id<Foul>, late: LateShot, line: Size) -> Game {
   claim succeeds == is_possible(game, position, :shoot(late))
   claim if succeeds { audit.clears_first_missed(game, result, position) }
 
-  some(:missed(team, _)) = audit.mistakes_for(game, game.log.position_of(id))
-      .first_where(mistake => mistake is :missed(_, _))
+  some(:missed(team, _)) = audit.wrong_free_throws_for(game, game.log.position_of(id))
+      .first_where(wrong => wrong is :missed(_, _))
     else fail Obstacle.nothing_to_do(game.log.foul(id).label, :shoot(late))
   if late.shooter.side != team { fail Obstacle.due_to(team) }
   if game.clock.reading is some(now) and late.clock > now {

@@ -209,13 +209,13 @@ fn wrong_free_throws(game: Game) -> Text {
 fn free_throw_summary(found: [Finding]) -> Text {
   if found.is_empty() { return "No free throw was wrongly awarded or missed.\n" }
 
-  awarded = found.count(finding => finding.mistake is :awarded(_))
+  awarded = found.count(finding => finding.wrong is :awarded(_))
   "Free throws: {awarded} wrongly awarded, {found.size - awarded} wrongly missed\n"
 }
 
 fn finding_row(game: Game, finding: Finding) -> List<Text> {
   foul = game.log.fouls()[finding.foul]
-  match finding.mistake {
+  match finding.wrong {
     :awarded(shot) => [
       foul.label,
       moment(shot.at),

@@ -1,6 +1,6 @@
 // What the console should print for a generated session, worked out from the model alone. Columns
 // are separated by one space, since report.tests covers the layout.
-import ./model { Call, Contradiction, Amendment, Fix, Name, Row, Step, Wrong }
+import ./model { Call, Contradiction, Amendment, Fix, Name, Row, Step, WrongFreeThrow }
 
 // A scorer who forgets to answer goes on to another command.
 pub type Answer = yes | no | forgotten
@@ -162,10 +162,10 @@ fn status(rows: [Row]) -> List<Text> {
     }
   }
 
-  wrong = model.wrong_free_throws(rows)
+  wrongs = model.wrong_free_throws(rows)
   lines
-    + [summary(wrong)]
-    + wrong.map(mistake => wrong_row(rows, mistake))
+    + [summary(wrongs)]
+    + wrongs.map(wrong => wrong_row(rows, wrong))
     + model.all_contradictions(rows).map(found => "Contradiction: {contradiction(rows, found)}")
 }
 
@@ -186,12 +186,12 @@ fn fouls(rows: [Row]) -> List<Text> {
 }
 
 fn points(rows: [Row]) -> List<Text> {
-  wrong = model.wrong_free_throws(rows)
+  wrongs = model.wrong_free_throws(rows)
   var lines: List<Text> = ["Team Points to cancel Points cancelled Shots owed"]
   for is_home in [true, false] {
     scored = model.scoring_rows(rows, is_home)
-    to_cancel = wrong.count(mistake => mistake is :awarded(_, shot, _) and scored.has(shot))
-    owed = wrong.count(mistake => mistake is :missed(_, is_to_home, _) and is_to_home == is_home)
+    to_cancel = wrongs.count(wrong => wrong is :awarded(_, shot, _) and scored.has(shot))
+    owed = wrongs.count(wrong => wrong is :missed(_, is_to_home, _) and is_to_home == is_home)
     lines.push("{team(is_home)} {to_cancel} {scored.count(j => rows[j].is_cancelled)} {owed}")
   }
 
@@ -231,14 +231,14 @@ fn consequences(before: [Row], after: [Row], period: Int, players: [Name]) -> Li
 fn wrong_changes(before: [Row], after: [Row]) -> List<Text> {
   (was_wrong, is_wrong) = (model.wrong_free_throws(before), model.wrong_free_throws(after))
   var lines: List<Text> = [summary(is_wrong)]
-  for mistake in is_wrong {
-    age = if was_wrong.has(mistake) { "as before" } else { "new" }
-    lines.push("{wrong_row(after, mistake)} ({age})")
+  for wrong in is_wrong {
+    age = if was_wrong.has(wrong) { "as before" } else { "new" }
+    lines.push("{wrong_row(after, wrong)} ({age})")
   }
 
-  put_right = was_wrong.filter(mistake => not is_wrong.has(mistake))
+  put_right = was_wrong.filter(wrong => not is_wrong.has(wrong))
   if not put_right.is_empty() { lines.push("No longer wrong:") }
-  lines.append(put_right.map(mistake => wrong_row(before, mistake)))
+  lines.append(put_right.map(wrong => wrong_row(before, wrong)))
 
   lines
 }
@@ -252,16 +252,16 @@ fn in_bonus(rows: [Row], period: Int, is_home: Bool) -> Text {
   "after F{i} at {rows[i].time()}"
 }
 
-fn summary(wrong: [Wrong]) -> Text {
-  if wrong.is_empty() { return "No free throw was wrongly awarded or missed." }
+fn summary(wrongs: [WrongFreeThrow]) -> Text {
+  if wrongs.is_empty() { return "No free throw was wrongly awarded or missed." }
 
-  awarded = wrong.count(mistake => mistake is :awarded(_, _, _))
-  missed = wrong.count(mistake => mistake is :missed(_, _, _))
+  awarded = wrongs.count(wrong => wrong is :awarded(_, _, _))
+  missed = wrongs.count(wrong => wrong is :missed(_, _, _))
   "Free throws: {awarded} wrongly awarded, {missed} wrongly missed"
 }
 
-fn wrong_row(rows: [Row], mistake: Wrong) -> Text {
-  match mistake {
+fn wrong_row(rows: [Row], wrong: WrongFreeThrow) -> Text {
+  match wrong {
     :awarded(foul, shot, shooter) =>
       "F{foul} {moment(rows[shot])} wrongly awarded {who(shooter)}, {outcome(shot)}"
     :missed(foul, is_home, number) =>

@@ -3,7 +3,7 @@ part of audit
 
 // `after` has the same fouls, and starts with the same free throws, except that those in `dropped`
 // are cancelled.
-spec fn drops(before: Game, after: Game, dropped: [Mistake]) -> Bool {
+spec fn drops(before: Game, after: Game, dropped: [WrongFreeThrow]) -> Bool {
   identical(after.setup, before.setup)
     and after.log.fouls() == before.log.fouls()
     and after.log.all_free_throws().size >= before.log.all_free_throws().size
@@ -42,11 +42,11 @@ proof fn as_filtered(game: Game, position: Int, end: Int) {
   }
 }
 
-spec fn without(shots: [FreeThrow], dropped: [Mistake]) -> [FreeThrow] {
+spec fn without(shots: [FreeThrow], dropped: [WrongFreeThrow]) -> [FreeThrow] {
   shots.filter(shot => not dropped.has(:awarded(shot)))
 }
 
-proof fn dropping(before: Game, after: Game, dropped: [Mistake], position: Int, end: Int) {
+proof fn dropping(before: Game, after: Game, dropped: [WrongFreeThrow], position: Int, end: Int) {
   require drops(before, after, dropped), 0 <= end <= before.log.all_free_throws().size
 
   claim shots_up_to(after, position, end) == without(shots_up_to(before, position, end), dropped)
@@ -78,24 +78,24 @@ proof fn shots_are_distinct(game: Game, position: Int, end: Int) {
 proof fn the_rest_stand(shots: [FreeThrow], team: Side, due: Size) {
   require are_distinct(shots)
 
-  spec wrong = wrongly_awarded(shots, team, due)
-  claim wrongly_awarded(without(shots, wrong), team, due).size == 0
-  claim shot_by(without(shots, wrong), team) == min(shot_by(shots, team), due)
+  spec wrongs = wrongly_awarded(shots, team, due)
+  claim wrongly_awarded(without(shots, wrongs), team, due).size == 0
+  claim shot_by(without(shots, wrongs), team) == min(shot_by(shots, team), due)
 
   if shots.last() is some(last) {
     before = shots[..shots.size - 1]
     earlier = wrongly_awarded(before, team, due)
     the_rest_stand(before, team, due)
-    prove without(before, wrong) == without(before, earlier) by {
+    prove without(before, wrongs) == without(before, earlier) by {
       filter_same(
         before,
-        shot => not wrong.has(:awarded(shot)),
+        shot => not wrongs.has(:awarded(shot)),
         shot => not earlier.has(:awarded(shot)),
       )
     }
 
     stands = last.shooter.side == team and shot_by(before, team) < due
-    prove without(shots, wrong) == without(before, earlier) + if stands { [last] } else { [] }
+    prove without(shots, wrongs) == without(before, earlier) + if stands { [last] } else { [] }
   }
 }
 
@@ -123,14 +123,14 @@ proof fn in_parts(game: Game, position: Int) {
   sorting_out(awarded, missed)
 }
 
-proof fn sorting_out(awarded: [Mistake], missed: [Mistake]) {
-  require every mistake in awarded { mistake is :awarded(_) }
-  require every mistake in missed { mistake is :missed(_, _) }
+proof fn sorting_out(awarded: [WrongFreeThrow], missed: [WrongFreeThrow]) {
+  require every wrong in awarded { wrong is :awarded(_) }
+  require every wrong in missed { wrong is :missed(_, _) }
 
-  claim (awarded + missed).filter(mistake => mistake is :awarded(_)) == awarded
-  claim (awarded + missed).filter(mistake => mistake is :missed(_, _)) == missed
+  claim (awarded + missed).filter(wrong => wrong is :awarded(_)) == awarded
+  claim (awarded + missed).filter(wrong => wrong is :missed(_, _)) == missed
 
-  filter_all(awarded, mistake => mistake is :awarded(_))
+  filter_all(awarded, wrong => wrong is :awarded(_))
 }
 
 pub proof fn cancelling_puts_right(before: Game, after: Game, position: Size) {
