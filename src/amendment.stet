@@ -21,7 +21,7 @@ pub fn Amendment.applied_to(self, charge: Charge) -> Charge {
   }
 }
 
-// The contradictions that an amendment would have added.
+// The contradictions that an amendment, or a late free throw, would have added.
 pub data Refusal { contradictions: List<Contradiction> }
 
 // Returns the game as it would be with the foul charged this way. A contradiction that the game

@@ -1,6 +1,6 @@
 // Team fouls, the bonus, and the free throws that each foul calls for.
 //
-// Nothing here is kept from one amendment to the next. It's all counted again from the fouls, so
+// Nothing here is kept from one change to the next. It's all counted again from the fouls, so
 // it can't go stale. `limit` is how many fouls a team may commit in a period without penalty.
 import ./events { Charge, Foul, Side }
 

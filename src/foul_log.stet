@@ -3,7 +3,9 @@ import idmap { Groups, Id, IdMap, NamedIdMap }
 import unicode
 import ./events { Charge, Foul, FreeThrow }
 
-// Nothing is ever removed, so the fouls and the free throws stay in the order of the game.
+// A log has no way to remove anything, so its fouls and free throws stay in the order of the game.
+// `delete` takes a foul's line out of the file, and a new log is read from what's left. An Id from
+// the old log doesn't carry over to that one.
 pub type FoulLog {
   labeled: NamedIdMap<Text, Foul> = NamedIdMap.new(),
   free_throws: IdMap<FreeThrow> = IdMap.new(),

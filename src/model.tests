@@ -48,7 +48,7 @@ pub type Amendment = charge(Name, Sort?) | kind(Sort) | void | restore
 
 // A late free throw's time is given from the clock's last reading.
 pub type When = same_time | later | too_early
-pub type Fix = cancel | reinstate | shoot(Name, When)
+pub type Remedy = cancel | reinstate | shoot(Name, When)
 
 // Each row is a line. The heading's lines and the periods' have no action. The clock is in seconds.
 // A deleted foul leaves an empty row that has no line, so that the other fouls keep their labels.
@@ -352,12 +352,12 @@ pub fn late_row(rows: [Row], pick: u8, shooter: Name, when: When) -> Row {
   Row { action: :free_throw(shooter, pick), period, clock }
 }
 
-// The rows after a fix to the foul that `pick` picks, or none if there's nothing for it to do.
-pub fn fixed(rows: [Row], pick: u8, fix: Fix) -> List<Row>? {
+// The rows after a remedy to the foul that `pick` picks, or none if there's nothing for it to do.
+pub fn remedied(rows: [Row], pick: u8, remedy: Remedy) -> List<Row>? {
   i = linked_row(rows, rows.size, pick)
   wrongs = wrong_free_throws(rows)
   var after = copy rows
-  match fix {
+  match remedy {
     :cancel => for wrong in wrongs {
       if wrong is :awarded(foul, j, _) and foul == i { after[j].is_cancelled = true }
     }

@@ -1,4 +1,5 @@
-// Puts a foul's wrong free throws right.
+// A remedy cancels a foul's wrongly awarded free throws, reinstates its cancelled ones, or records
+// a wrongly missed one that was shot late.
 import idmap { Id }
 import ./amendment { Refusal }
 import ./audit
@@ -119,7 +120,7 @@ fn cancel(game: Game, id: Id<Foul>) -> Game {
 
   prove every shot in awarded { game.log.linked_to(position).has(shot) }
   next = with_cancelled(game, awarded, true)
-  proof audit.cancelling_puts_right(game, next, position)
+  proof audit.cancelling_clears(game, next, position)
   next
 }
 
@@ -199,7 +200,7 @@ fn shoot(game: Game, id: Id<Foul>, late: LateShot, line: Size) -> Game {
   }
 
   proof game_clock.order_is_ignored(next.clock.stamps, next.stamps())
-  proof audit.shooting_puts_right(game, next, position)
+  proof audit.shooting_clears(game, next, position)
   proof contradictions.late_shot_adds(
     game,
     next,

@@ -143,12 +143,12 @@ fn free_throw_changes(before: Game, after: Game) -> Text {
     finding => finding_row(after, finding)
       + [if was_wrong.has(finding) { "(as before)" } else { "(new)" }]
   )
-  put_right =
+  no_longer_wrong =
     was.filter(finding => not is_wrong.has(finding)).map(finding => finding_row(before, finding))
 
   text = free_throw_summary(now) + indent(unicode.format_table(rows, []))
-  if put_right.is_empty() { return text }
-  text + "No longer wrong:\n" + indent(unicode.format_table(put_right, []))
+  if no_longer_wrong.is_empty() { return text }
+  text + "No longer wrong:\n" + indent(unicode.format_table(no_longer_wrong, []))
 }
 
 fn score_change(before: Game, after: Game) -> Text {

@@ -1,11 +1,11 @@
 // What the console should print for a generated session, worked out from the model alone. Columns
 // are separated by one space, since report.tests covers the layout.
-import ./model { Call, Contradiction, Amendment, Fix, Name, Row, Step, WrongFreeThrow }
+import ./model { Amendment, Call, Contradiction, Name, Remedy, Row, Step, WrongFreeThrow }
 
 // A scorer who forgets to answer goes on to another command.
 pub type Answer = yes | no | forgotten
 
-pub type Request = amend(Amendment) | fix(Fix) | delete
+pub type Request = amend(Amendment) | remedy(Remedy) | delete
 
 // Each request picks one of the game's fouls.
 pub data Script { steps: List<Step>, requests: List<(u8, Request, Answer)> }
@@ -30,7 +30,7 @@ pub fn expected(script: Script) -> Session {
 
     (line, reply) = match request {
       :amend(amendment) => amend(rows, pick, amendment)
-      :fix(fix) => (fix_line(rows, pick, fix), fix_reply(rows, pick, fix))
+      :remedy(remedy) => (remedy_line(rows, pick, remedy), remedy_reply(rows, pick, remedy))
       :delete => delete(rows, pick)
     }
 
@@ -98,9 +98,9 @@ fn refusal(before: [Row], after: [Row]) -> Reply? {
   :fails_with(heading + added)
 }
 
-fn fix_line(rows: [Row], pick: u8, fix: Fix) -> Text {
+fn remedy_line(rows: [Row], pick: u8, remedy: Remedy) -> Text {
   i = model.linked_row(rows, rows.size, pick)
-  match fix {
+  match remedy {
     :cancel => "cancel F{i}"
     :reinstate => "reinstate F{i}"
     :shoot(shooter, when) => {
@@ -110,23 +110,24 @@ fn fix_line(rows: [Row], pick: u8, fix: Fix) -> Text {
   }
 }
 
-fn fix_reply(rows: [Row], pick: u8, fix: Fix) -> Reply {
+fn remedy_reply(rows: [Row], pick: u8, remedy: Remedy) -> Reply {
   i = model.linked_row(rows, rows.size, pick)
-  needed = match fix {
+  needed = match remedy {
     :cancel => "wrongly awarded"
     :reinstate => "cancelled"
     :shoot(_, _) => "wrongly missed"
   }
 
-  after = model.fixed(rows, pick, fix) else return :fails_with(["F{i} has no {needed} free throw."])
+  after =
+    model.remedied(rows, pick, remedy) else return :fails_with(["F{i} has no {needed} free throw."])
   var count = 0
   for j, row in rows {
     if after[j] != row { count += 1 }
   }
 
-  var action = "{if fix == :cancel { "cancel" } else { "reinstate" }} {count} free throw"
+  var action = "{if remedy == :cancel { "cancel" } else { "reinstate" }} {count} free throw"
   if count > 1 { action.add("s") }
-  if fix is :shoot(shooter, _) {
+  if remedy is :shoot(shooter, _) {
     if shooter.is_home == model.foul_at(rows, i).player.is_home {
       return :fails_with(["The free throw is due to {team(not shooter.is_home)}."])
     }
@@ -236,9 +237,9 @@ fn wrong_changes(before: [Row], after: [Row]) -> List<Text> {
     lines.push("{wrong_row(after, wrong)} ({age})")
   }
 
-  put_right = was_wrong.filter(wrong => not is_wrong.has(wrong))
-  if not put_right.is_empty() { lines.push("No longer wrong:") }
-  lines.append(put_right.map(wrong => wrong_row(before, wrong)))
+  no_longer_wrong = was_wrong.filter(wrong => not is_wrong.has(wrong))
+  if not no_longer_wrong.is_empty() { lines.push("No longer wrong:") }
+  lines.append(no_longer_wrong.map(wrong => wrong_row(before, wrong)))
 
   lines
 }

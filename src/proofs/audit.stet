@@ -133,7 +133,7 @@ proof fn sorting_out(awarded: [WrongFreeThrow], missed: [WrongFreeThrow]) {
   filter_all(awarded, wrong => wrong is :awarded(_))
 }
 
-pub proof fn cancelling_puts_right(before: Game, after: Game, position: Size) {
+pub proof fn cancelling_clears(before: Game, after: Game, position: Size) {
   require before.is_in_order(), position < before.log.fouls().size
   require drops(before, after, wrong_for(before, position))
   require after.log.all_free_throws().size == before.log.all_free_throws().size
@@ -204,7 +204,7 @@ spec fn adds_owed(before: Game, after: Game, position: Size) -> Bool {
       != before.log.fouls()[position].charge.player.side
 }
 
-pub proof fn shooting_puts_right(before: Game, after: Game, position: Size) {
+pub proof fn shooting_clears(before: Game, after: Game, position: Size) {
   require adds_owed(before, after, position)
 
   claim clears_first_missed(before, after, position)

@@ -34,8 +34,8 @@ test "every way to put one foul's free throws right matches the model" with scen
     ],
   ]
   endings: List<List<Step>> = [[], [:buzzer, :foul(:dee), :foul(:dee)], [:next_period]]
-  shoot = Request.fix(:shoot(each(:bea, :dee), each(:same_time, :later, :too_early)))
-  requests = [shoot, :fix(:cancel), shoot, :fix(:reinstate), :amend(:void), :fix(:cancel)]
+  shoot = Request.remedy(:shoot(each(:bea, :dee), each(:same_time, :later, :too_early)))
+  requests = [shoot, :remedy(:cancel), shoot, :remedy(:reinstate), :amend(:void), :remedy(:cancel)]
   expect_session(Script {
     steps: [Step.act(:foul(Call { player: :ann, sort: :flagrant, is_void: false }))]
       + each(shots)
@@ -61,7 +61,7 @@ test "every way to delete a foul near a buzzer matches the model" with scenarios
     + [:act(:sub(:bea)), :act(:play(:ann))]
     + each(waits)
     + [:foul(:dee)]
-  shoot = Request.fix(:shoot(:dee, :same_time))
+  shoot = Request.remedy(:shoot(:dee, :same_time))
   expect_session(Script {
     steps,
     requests: [(u8(each(0..5)), :delete, :yes), (1, shoot, :yes), (2, :delete, :yes)],
