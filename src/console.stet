@@ -1,19 +1,17 @@
 // The conversation with the scorer.
 import idmap { Id }
-import io
 import printf
 import screen_io { Interrupted }
-import system
-import ./amendment { Refusal }
+import ./amendment
 import ./change { Change }
-import ./commands { BadCommand }
-import ./deletion { HasFreeThrows }
+import ./commands
+import ./deletion
 import ./events { Foul }
-import ./game_file { BadLine }
-import ./keyboard { Keyboard, NotAnAnswer }
-import ./remedy { Obstacle }
+import ./failures { Unsynced }
+import ./keyboard { Keyboard }
+import ./remedy
 import ./report
-import ./sheet { ChangedMeanwhile, Sheet }
+import ./sheet { Sheet }
 
 // Runs commands until the scorer quits or the input ends. Returns false if any of them failed.
 pub fn run(edit sheet: Sheet) -> Bool {
@@ -37,22 +35,10 @@ pub fn run(edit sheet: Sheet) -> Bool {
   while keys.read_command(typed => commands.complete(sheet.game, typed)) is some(line) {
     next = run_line(edit sheet, line) catch e {
       is_clean = false
-      say(match e {
-        BadCommand(bad) => bad.message
-        BadLine(bad) =>
-          "The game file has changed, and now has a mistake on line {bad.line}: {bad.message}"
-        Refusal(refused) => report.refusal(sheet.game, refused.contradictions)
-        Obstacle(why) => report.obstacle(sheet.game, why)
-        HasFreeThrows(foul) => report.undeletable(foul)
-        NotAnAnswer(other) =>
-          "Not committed, because \"{other.line}\" isn't y or n. That line wasn't run."
-        ChangedMeanwhile(_) =>
-          "Not committed, because the game file changed meanwhile. Enter the amendment again."
-        Unsynced(_) => "Committed, but the disk reported an error, so a power cut could undo it."
-        system.FsError(reason) => "Error: {reason}"
+      match e {
         Interrupted(_) => break
-        io.Error(reason) => "Error: {reason}"
-      })
+        else => say(failures.message(sheet.game, () => fail e))
+      }
 
       continue
     }
@@ -162,9 +148,6 @@ fn make_change(edit sheet: Sheet, foul: Id<Foul>, change: Change) {
     :unsynced => fail Unsynced {}
   }
 }
-
-// A command whose change is in the file still fails if a power cut could undo it.
-type Unsynced {}
 
 // Names come from the game file, so they may hold control characters.
 fn say(text: Str) {

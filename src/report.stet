@@ -4,11 +4,9 @@ import ./audit { Finding }
 import ./bonus { Bonus }
 import ./change { Change }
 import ./contradictions { Contradiction }
-import ./deletion { HasFreeThrows }
 import ./events { Charge, Foul, FreeThrow, Player, Side, Stamp, time_text }
 import ./game { Game }
 import ./points
-import ./remedy { Obstacle }
 
 // The bonus, the wrong free throws, and any contradictions.
 pub fn status(game: Game) -> Text {
@@ -84,26 +82,6 @@ pub fn preview(before: Game, after: Game, position: Size, change: Change) -> Tex
   }
 
   "{was.label} at {moment(was.at)}: {action}\n{effects}"
-}
-
-pub fn obstacle(game: Game, why: Obstacle) -> Text {
-  match why {
-    :nothing_to_do(label, :cancel) => "{label} has no wrongly awarded free throw.\n"
-    :nothing_to_do(label, :reinstate) => "{label} has no cancelled free throw.\n"
-    :nothing_to_do(label, :shoot(_)) => "{label} has no wrongly missed free throw.\n"
-    :due_to(side) => "The free throw is due to {game.setup.team(side)}.\n"
-    :clock_is_at(period, clock) => "The clock is already at P{period} {time_text(clock)}.\n"
-  }
-}
-
-pub fn undeletable(foul: HasFreeThrows) -> Text {
-  count = foul.count.with_noun("recorded free throw", "recorded free throws")
-  "{foul.label} can't be deleted, because it has {count}.\n"
-}
-
-pub fn refusal(game: Game, added: [Contradiction]) -> Text {
-  "Refused. The amendment would contradict other events:\n"
-    + added.map(contradiction => "  {contradiction_text(game, contradiction)}\n").join("")
 }
 
 fn free_throws_affected(before: Game, after: Game, position: Size) -> Text {
@@ -235,7 +213,7 @@ fn shooter_and_outcome(game: Game, shot: FreeThrow) -> Text {
   "{who(game, shot.shooter)}, {if shot.is_made { "scored" } else { "didn't score" }}"
 }
 
-fn contradiction_text(game: Game, contradiction: Contradiction) -> Text {
+pub fn contradiction_text(game: Game, contradiction: Contradiction) -> Text {
   player = who(game, contradiction.player)
   match contradiction.reason {
     :fouled_out => "{player} fouls out at {place(contradiction.evidence)}, yet appears at {place(contradiction.at)}"
