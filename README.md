@@ -1,20 +1,29 @@
 # Team Foul Bonus Console
 
-A console for a basketball scorer who learns that a foul was charged to the wrong player or team, or
-was never a foul. Each amendment recounts the team fouls and the bonus, lists the free throws that
-were wrongly awarded or wrongly missed (due, but never given), and asks before it's saved to the game
-file. An amendment that would contradict a later event is refused. The scorer can then cancel the
-wrongly awarded free throws, and record the missed ones when they're shot. A foul that was typed by
-mistake can be deleted.
+This is a console for a basketball scorer who learns that a foul was charged to the wrong player or
+team, or was never a foul. You amend the foul, and the console recounts the team fouls and the bonus.
+It lists the free throws that were wrongly awarded, and those that were wrongly missed, which means
+due but never given. It asks before it saves anything, and refuses an amendment that would contradict
+another event.
 
-## Running it
+## Amending a foul
+
+Build the program, and open a copy of the example game:
 
     stet build
     cp examples/final.game tmp/final.game
     tmp/main tmp/final.game
 
-The console shows the game's status, and then takes commands:
+The console shows the game's status, and waits for a command. Here the scorer charges foul F3 to Lee,
+which means that F6's two free throws weren't due, and so cancels them. A second amendment is refused.
 
+    Period  Team   Fouls  In the bonus
+    1       Hawks  5      no
+    1       Owls   1      after F5 at 5:48
+    2       Hawks  3      after F13 at 2:40
+    2       Owls   4      no
+    No free throw was wrongly awarded or missed.
+    Type help for the commands. Tab completes a word.
     > charge F3 Lee
     F3 at P1 7:12: Novak (Hawks), personal -> Lee (Owls), personal
     Period  Team   Fouls   In the bonus
@@ -25,9 +34,6 @@ The console shows the game's status, and then takes commands:
       F6  P1 4:10  wrongly awarded  Moss (Owls), scored  (new)
     Commit this amendment? [y/N] y
     Committed.
-    > charge F10 Diaz
-    Refused. The amendment would contradict other events:
-      Diaz (Hawks) fouls out at P2 3:57 (line 27), yet appears at P2 1:15 (line 29)
     > cancel F6
     F6 at P1 4:10: cancel 2 free throws
     No free throw was wrongly awarded or missed.
@@ -37,55 +43,41 @@ The console shows the game's status, and then takes commands:
     Score change: Hawks 0, Owls -2
     Commit this amendment? [y/N] y
     Committed.
+    > charge F10 Diaz
+    Refused. The amendment would contradict other events:
+      Diaz (Hawks) fouls out at P2 3:57 (line 27), yet appears at P2 1:15 (line 29)
+    > quit
+
+Tab completes commands, fouls, players, kinds and outcomes, and Up recalls earlier lines.
+
+## The commands
 
 | Command | What it does |
 |-|-|
-| `charge FOUL PLAYER [KIND]` | charges a foul to another player, of either team |
-| `kind FOUL KIND` | changes what kind of foul it was |
-| `void FOUL`, `restore FOUL` | says that it was never a foul, or that it was after all |
-| `delete FOUL` | takes a foul that was typed by mistake out of the game and its file, unless it has free throws |
-| `cancel FOUL` | cancels all that foul's wrongly awarded free throws |
-| `reinstate FOUL` | reinstates all its cancelled ones, even if they're then wrong again |
-| `shoot FOUL PLAYER made\|missed TIME` | records one of its wrongly missed ones, shot late, in the game's last period |
-| `status` | shows the bonus, the wrong free throws and any contradictions |
-| `fouls [PERIOD]` | lists the fouls, with the free throws due and shot |
-| `points` | shows each team's points from wrongly awarded free throws, its cancelled points and the shots that it's owed |
-| `help`, `quit` | |
+| `charge FOUL PLAYER [KIND]` | It charges a foul to another player, of either team. |
+| `kind FOUL KIND` | It changes what kind of foul it was. |
+| `void FOUL`, `restore FOUL` | They say that it was never a foul, or that it was one after all. |
+| `cancel FOUL` | It cancels all that foul's wrongly awarded free throws. |
+| `reinstate FOUL` | It reinstates all its cancelled ones, even if they're then wrong again. |
+| `shoot FOUL PLAYER made\|missed TIME` | It records one of its wrongly missed ones, which was shot late. |
+| `delete FOUL` | It takes a foul that was typed by mistake out of the game and its file. |
+| `status` | It shows the bonus, the wrong free throws and any contradictions. |
+| `fouls [PERIOD]` | It lists the fouls, with the free throws due and shot. |
+| `points` | It shows each team's points from wrongly awarded free throws, its cancelled points and the shots that it's owed. |
+| `help`, `quit` | They list the commands, and leave the console. |
 
-`delete` asks and saves as amendments do, and previews what voiding the foul would. Its line then goes
-from the file, and the other fouls keep their labels. It fails for a foul that has any free throw
-recorded, even a cancelled one, since that would be left with no foul. Such a foul can still be voided.
-
-`cancel`, `reinstate` and `shoot` ask and save as amendments do. Amending a foul never cancels or
-reinstates anything. A late free throw goes at the file's end, with a TIME such as `1:15`. It's refused
-if its shooter's team fouled, if it has more time left than the last period's last event, or if its
-shooter has fouled out. A free throw's point belongs to its shooter's team.
-
-At a terminal, Tab completes commands, fouls, players, kinds and outcomes, and Up recalls earlier lines.
-Commands can also be piped in, with each answer on a line of its own. There y or yes commits, and n, no,
-a blank line or the input's end is a no, in any case and with any spaces around it. Any other line is
-quoted back, isn't run, and counts as a failed command. With piped commands, the exit code is 1 if one
-failed or was refused. It's 2 if the game can't be loaded.
-
-When the output isn't the terminal, as with `| tee out` or `> file`, there's no prompt, Tab or Up. The
-question follows its preview in the output, so with `> file` neither is on the screen. Answers are then
-read as from a pipe.
-
-If the output can't be written, as on a full disk, the console still runs every command, and a yes still
-commits, though its preview and "Committed." are lost. When it ends, it says on standard error that it
-couldn't write its output, and exits with 101. If the output is a pipe that has closed, as after
-`| head`, it stops at its next write with no message, and exits with 141. What it had committed stays.
-
-A commit replaces the game file with a new one, so an event that another program adds during the
-commit can be lost, with no warning. A program that holds the file open, as `feed >> game` does, goes
-on writing to the old one, and all that it adds from then on is lost.
-
-If a save fails, the console reads the file again. If the change is there, as when the disk fails at the
-last step, it says "Committed, but the disk reported an error, so a power cut could undo it." That counts
-as a failed command, and later commands see the change. If the file can't be read either, the console
-reports the error, so look at `status` or `fouls` before you enter the command again.
+There are three kinds of *change*. Each shows a preview, and is saved to the game file only after a yes.
+- An *amendment* is a `charge`, `kind`, `void` or `restore`. It never cancels or reinstates a free throw.
+- A *remedy* is a `cancel`, `reinstate` or `shoot`. A late free throw goes at the end of the game's last
+  period, with a TIME such as `1:15`. It's refused if its shooter's team fouled, if it has more time left
+  than that period's last event, or if its shooter has fouled out.
+- A *deletion* previews what voiding the foul would. The foul's line then goes from the file, and the
+  other fouls keep their labels. A foul that has any free throw recorded, even a cancelled one, can't be
+  deleted, but it can still be voided.
 
 ## The game file
+
+A game is a text file that lists the teams, and then each period's events:
 
     # A line that starts with # is a comment. The limits are optional, and these are the defaults.
     home Hawks Diaz Okafor Novak
@@ -103,24 +95,12 @@ reports the error, so look at `status` or `fouls` before you enter the command a
     0:03.4 play Moss anything else that shows a player on the court
 
 A team, a player and a foul's label are one word each. Periods count up from 1, and times count down.
-A free throw names the earlier foul that it was shot for. One that's `cancelled` stays linked to that
-foul, and is still an appearance by its shooter. Otherwise it counts as never shot: it's never listed
-as wrong, isn't in the `Shot` column, and fills none of the places due.
+A free throw names the earlier foul that it was shot for.
 
-A comment needs a line of its own, so a word that's just `#` on a team's line stops the game from
-loading. Names such as `#4` are players. Lines end in LF or CR LF. One with words on both sides of
-another line break stops the game from loading too, even if it's a comment. Those breaks are a carriage
-return, a vertical tab, a form feed, U+0085, U+2028 and U+2029.
-
-An event that's appended to a file with no last line ending joins that line, as in
-`1:15 play Diaz jump shot1:00 foul F14 Lee personal`. So a game doesn't load if, after a play's player,
-a word that ends in a time comes just before the word `foul`, `free-throw`, `sub` or `play`. That has
-two limits. An innocent description like that, such as `layup on a 0:03 play`, needs rewording. And
-whatever else is joined to a play or a comment isn't noticed, such as `period 2` after a play, or a foul
-after a comment.
+## The rules
 
 A team is in the bonus once its opponent has `team-foul-limit` fouls in the period. A player is out
-at `player-foul-limit` fouls in the game. Every kind but `bench` counts toward both.
+at `player-foul-limit` fouls in the game. Every kind of foul but `bench` counts toward both.
 
 | Kind | Free throws |
 |-|-|
@@ -130,94 +110,87 @@ at `player-foul-limit` fouls in the game. Every kind but `bench` counts toward b
 | `shooting2`, `flagrant` | 2 |
 | `shooting3` | 3 |
 
-Two things are contradictions: a player who appears after fouling out, and a foul (other than a
-technical) by a player whom the period's substitutions put on the bench. A play in the same period and
-at the same time as a player's last foul, such as an offensive foul's turnover, isn't an appearance,
-whichever line comes first. A free throw, a foul that counts or coming on is one at once.
+The fouled team's first free throws stand, up to the number due, whichever of its players shot them.
+All others are wrongly awarded, including any by the team that fouled. A free throw's point belongs to
+its shooter's team. A cancelled one stays linked to its foul, but counts as never shot. It's never
+listed as wrong, isn't in the `Shot` column, and fills none of the places due.
 
-Within a period, only a substitution brings a player back from the bench. A play or a free throw doesn't,
-so if a return wasn't recorded, add its `sub` line before you charge that player with a later foul.
+An amendment is refused if it would add a contradiction, of which there are two kinds:
+- **A player appears after fouling out.** Appearing means a play, a free throw (even a cancelled one), a
+  foul that counts or coming on. Going off counts too, if the clock has run since the last foul. A play
+  in the same period and at the same time as that foul, such as an offensive foul's turnover, isn't an
+  appearance, whichever line comes first.
+- **A player fouls from the bench.** This is a foul, other than a technical, by a player who only comes
+  on later in that period, or went off earlier in it. Only a substitution brings a player back, and a
+  play or a free throw doesn't. So if a return wasn't recorded, add its `sub` line before you charge
+  that player with a later foul.
 
-A player who fouls out has to go off before the clock runs, which after a foul at the buzzer may be at
-the next period's start. The file doesn't give a period's length, so a period is taken to start at its
-first event, if that has one or more whole minutes left. A late substitution at exactly 2:00, with
-nothing recorded earlier in the period, is therefore not seen as a contradiction.
+## Rare cases and limits
 
-## What's proved, and what's tested
+**A period's start.** A player who fouls out at the buzzer may be replaced at the next period's start.
+The file doesn't give a period's length, so a period is taken to start at its first event, if that has
+one or more whole minutes left. A late substitution at exactly 2:00, with nothing recorded earlier in
+the period, is therefore not seen as a contradiction.
 
-Here an amendment is a `charge`, `kind`, `void` or `restore`, and a change is any command that alters
-the game.
+**Comments and line breaks.** A comment needs a line of its own, so a word that's just `#` on a team's
+line stops the game from loading. Names such as `#4` are players. Lines end in LF or CR LF. One with
+words on both sides of another line break stops the game from loading too, even if it's a comment.
+Those breaks are a carriage return, a vertical tab, a form feed, U+0085, U+2028 and U+2029.
 
-Proved, for any game that loads:
-- **Line endings.** No line has words on both sides of any of the six line breaks above, so none of them
-  hides an event.
-- **Joined events.** No play's description has a word that ends in a time just before `foul`,
-  `free-throw`, `sub` or `play`, so none holds a whole event. Reading a time is only tested.
-- **The bonus.** The team fouls, the foul that starts the bonus and the free throws due are what you'd
-  get by counting the fouls from scratch. What a foul costs depends only on that foul and the earlier
-  fouls of its period.
-- **Links.** Every recorded free throw is linked to exactly one foul, the one that its line names. No
-  command removes a free throw or changes its link. For `delete`, that rests on the check below.
-- **Wrong free throws.** The list has just those that were wrongly awarded or wrongly missed, each once.
-  A cancelled one counts as never shot. Which of the fouled team's players shot isn't judged.
-- **Contradictions.** The two kinds that are described above are always found, and nothing else is. As
-  it says there, a late substitution can pass if nothing earlier in its period is recorded.
-- **Refusals.** An amendment is refused if, and only if, it would add a contradiction that the game
-  didn't already have. Voiding a foul is never refused.
-- **Amendments.** The one that's committed is the one that you just typed, and nothing else in the game
-  changes.
-- **Putting free throws right.** `cancel` cancels just that foul's wrongly awarded free throws, and
-  `reinstate` reinstates just its cancelled ones. `shoot` adds just the one that you typed, in place of
-  the foul's first wrongly missed one. None of them changes a foul or another event, or adds a
-  contradiction. `cancel` and `shoot` take what they put right off the list, and leave the rest of it.
-- **Deleting.** The foul that's deleted is the one that you just named.
-- **Being asked.** `cancel`, `reinstate` and `shoot` ask for a yes unless there's nothing to do, or the
-  shooter's team fouled, or the clock has passed that time, or the shooter is out. `delete` asks unless
-  the foul has a free throw.
-- **Previews.** A preview is made from the same change that a yes commits. For `delete`, it's made from
-  voiding that foul.
-- **Saving.** Only the game file is saved, and only after a yes to a change that wasn't refused. From a
-  pipe, only y or yes is a yes. Just before saving, the file is checked to be as it was for the preview.
-- **Failed saves.** A save counts as safe just when replacing the file succeeded. Otherwise it counts
-  as made only if the file was read again and the change was found. Finding it is only tested, with each
-  of a save's calls to the disk failing in turn.
-- **Piped answers.** A line that comes where an answer is due, and isn't a yes, a no or blank, always
-  makes the command fail. The message that quotes it is only tested.
-- **The prompt.** It's opened only if the output goes to a terminal.
-- **The file's other lines.** An amendment rewrites only the foul's line, and `delete` takes out only
-  that line and its ending. `cancel` and `reinstate` rewrite only the lines of the foul's free throws.
-  `shoot` only adds to the end. That the right line was found rests on the check below.
+**Two events on one line.** An event that's appended to a file with no last line ending joins that line,
+as in `1:15 play Diaz jump shot1:00 foul F14 Lee personal`. So a game doesn't load if, after a play's
+player, a word that ends in a time comes just before the word `foul`, `free-throw`, `sub` or `play`. An
+innocent description like that, such as `layup on a 0:03 play`, needs rewording. Whatever else is joined
+to a play or a comment isn't noticed, such as `period 2` after a play, or a foul after a comment.
 
-Checked on every commit: before the new text is saved, it's read back, and has to give the game with
-just that change. If it didn't, the console would stop and leave the file as it was. It's proved that no
-save skips this check. For `delete`, it's also proved that passing it means that the team fouls, the
-bonus and the free throws due are as if the foul had never been typed, and that every free throw keeps
-its foul. The rest of the check, and that it always passes, are only tested.
+**Other programs that write the file.** A commit replaces the game file with a new one, so that a crash
+can't leave half a game. Consoles take turns, but an event that an editor or a feed adds during the
+commit can be lost, with no warning. A program that holds the file open, as `feed >> game` does, goes on
+writing to the old one, and all that it adds from then on is lost.
 
-Where the proofs stop, and so what's only tested:
-- **Reading the game file.** The proofs are about the game as it was read. Its events are proved to be
-  in order. It isn't proved that no line is skipped, or that every valid file loads. Nor is it proved
-  that the teams, limits, players, periods, times, labels, kinds, outcomes, `void` and `cancelled` are
-  read as they're written, or that line numbers are right. Refusing a `#` on a team's line, and each
-  mistake's message, are only tested too.
-- **Reading what you type.** The proofs start from a line that has been read. Getting that line from the
-  terminal or a pipe is only tested, and so are Tab, the keys that answer the question, and reading the
-  TIME for `shoot`.
-- **That no command is ignored.** It's proved that no other change is saved in place of yours, but not
-  that the console takes up every one that you type.
-- **Printing.** The proofs are about the counts and lists, and not the text that shows them in `status`,
-  `fouls` and the previews. Nor do they cover "Committed.", the marks of what's new, which reason a
-  failed command gives, or the order of the contradictions and whether one is listed twice.
-- **That a deletion never adds a contradiction,** and that the game afterwards is as its preview showed.
-- **Points.** The numbers in `points`, and a preview's change in the score.
-- **The layout of a free throw's line,** such as its spacing and its line ending.
-- **`help`, `quit` and the exit codes,** and when a changed file is loaded again.
-- **Two consoles on one file,** and crashes during a save. Consoles take turns, but an editor or a feed
-  doesn't, so what it writes in the instant before a commit replaces the file can be lost.
+**A save that fails.** The console then reads the file again. If the change is there, as when the disk
+fails at the last step, it says "Committed, but the disk reported an error, so a power cut could undo
+it." That counts as a failed command, and later commands see the change. If the file can't be read
+either, the console reports the error, so look at `status` or `fouls` before you enter the command again.
 
-The proofs are about calls that return, so they don't rule out a panic. They take Stet's libraries as
-right, including how names are matched in any case.
+**Piped commands.** Commands can be piped in, with each answer on a line of its own. There y or yes
+commits, and n, no, a blank line or the input's end is a no, in any case and with any spaces around it.
+Any other line is quoted back, isn't run, and counts as a failed command.
 
-Generated games and amendments are compared with a slow model of the rules, and so is all that a
-generated session prints and saves, including deletions and the commands that put free throws right. A
-script runs the built program on a game of 100,000 fouls, one of which has 100,000 free throws to cancel.
+**Redirected output.** When the output isn't the terminal, as with `| tee out` or `> file`, there's no
+prompt, Tab or Up, and answers are read as from a pipe. The question follows its preview in the output,
+so with `> file` neither is on the screen.
+
+**Lost output.** If the output can't be written, as on a full disk, the console still runs every command,
+and a yes still commits, though its preview and "Committed." are lost. When it ends, it says on standard
+error that it couldn't write its output, and exits with 101. If the output is a pipe that has closed, as
+after `| head`, it stops at its next write with no message, and exits with 141. What it had committed stays.
+
+**Other exit codes.** The console exits with 2 if the game can't be loaded, and with 1 if a piped command
+failed or was refused. Commands that are typed at a terminal never make it 1, wherever the output goes.
+
+## What's proved, and what's only tested
+
+These are proved for any game that loads, as it was read:
+- The team fouls, the bonus and the free throws due are what you'd get by counting from scratch. What a
+  foul costs depends only on that foul and the earlier fouls of its period.
+- The list of wrong free throws has just those that were wrongly awarded or missed. Every free throw
+  stays linked to the one foul that its line names.
+- Both kinds of contradiction are always found, within the limit on a period's start, and nothing else
+  is. An amendment is refused if, and only if, it would add one, and voiding a foul never does.
+- An amendment or a remedy does what you typed, and nothing else in the game changes. A deletion is of
+  the foul that you named.
+- Only the game file is saved, and only after a yes. Just before that, it's checked to be as it was for
+  the preview. A piped line that comes where an answer is due, and isn't one, makes the command fail.
+- No line has words on both sides of a line break, and no play's description holds a whole event.
+
+One rule is checked on every commit, and it's proved that no save skips the check. The new text is read
+back, and has to give the game with just that change, or the console stops and leaves the file as it was.
+That the right line was rewritten, and that a deletion keeps every link, rest on that check.
+
+Reading the file, the keyboard and times is only tested, and so is that no command is ignored. So are all
+the printed text, the points, the exit codes, failed saves, crashes and two consoles on one file. It's
+also only tested that a deletion does what its preview showed and adds no contradiction, and that the
+check above is right and always passes. The proofs don't rule out a panic, and they take Stet's libraries
+as right. The tests compare generated sessions with a slow model of the rules, and run the built program
+on a game of 100,000 fouls.
